@@ -1,0 +1,52 @@
+import math { pi }
+
+const origin = Cell { x: 0, y: 0 }
+
+// Draws the tiles that one cell sweeps on its way round the origin, which is marked `+`.
+fn picture(start: Cell, turn: Turn) -> List<Text> {
+  sweep = Sweep { pivot: origin, turn, cells: [start] }
+  List.filled_by(5, row => {
+    List
+      .filled_by(5, column => {
+        cell = Cell { x: column - 2, y: row - 2 }
+        Text(if cell == origin { "+" } else if sweep.hits(cell) { "x" } else { "." })
+      })
+      .join("")
+  })
+}
+
+test "a neighbor of the pivot sweeps the corner between its start and its end" {
+  above = Cell { x: 0, y: -1 }
+  expect picture(above, :clockwise) == [".....", "..xx.", "..+x.", ".....", "....."]
+  expect picture(above, :counterclockwise) == [".....", ".xx..", ".x+..", ".....", "....."]
+}
+
+test "a cell further out sweeps a wider band, and misses the pivot's neighbors" {
+  expect picture(Cell { x: 0, y: -2 }, :clockwise) == ["..xxx", "...xx", "..+.x", ".....", "....."]
+}
+
+// The plain version moves a disc round in half-degree steps, and measures how near it gets.
+fn collides_on_the_way(start: Cell, turn: Turn, target: Cell) -> Bool {
+  for step in 0..=180 {
+    angle = F64(turn.sign * step) * pi / 360.0
+    x = F64(start.x) * angle.cos() - F64(start.y) * angle.sin()
+    y = F64(start.x) * angle.sin() + F64(start.y) * angle.cos()
+    if (x - F64(target.x)).hypot(y - F64(target.y)) < 0.999999 { return true }
+  }
+
+  false
+}
+
+test "a sweep hits just what a moving disc would" {
+  turn = each(Turn.clockwise, Turn.counterclockwise)
+  x = each(-6..=6)
+  pivot = Cell { x: 3, y: -2 }
+  for y in -6..=6 {
+    start = Cell { x, y }
+    for index in 0..19 * 19 {
+      target = Cell { x: index % 19 - 9, y: index / 19 - 9 }
+      is_hit = arc_hits(start.plus(pivot), pivot, turn, target.plus(pivot))
+      expect is_hit == collides_on_the_way(start, turn, target)
+    }
+  }
+}
