@@ -1,0 +1,78 @@
+// The loose things in the market, the hooks between them, and what they weigh together.
+import ./grid { Cell, Turn }
+
+// The crab is stopped by what's solid, walks under a roof and walks over what's flat.
+pub type Build = solid | roof | flat
+
+pub table Kind | build: Build {
+  bucket       | :solid
+  crate        | :solid
+  barrel       | :solid
+  parasol      | :roof
+  tray         | :roof
+  hose         | :flat
+}
+
+pub data Thing { kind: Kind, cells: List<Cell> }
+
+pub fn Thing.pounds(self) -> Int {
+  match @kind {
+    :bucket | :parasol | :hose => 1
+    :crate => 2
+    :barrel => 5
+    :tray => @cells.size
+  }
+}
+
+pub fn Thing.turned(self, pivot: Cell, turn: Turn) -> Thing {
+  Thing { kind: @kind, cells: @cells.map(cell => cell.turned(pivot, turn)) }
+}
+
+// A pair of neighboring cells, one from each thing, where a hook could join the two.
+pub fn Thing.contact(self, other: Thing) -> (Cell, Cell)? {
+  for cell in @cells {
+    if other.cells.first_where(near => near.touches(cell)) is some(near) { return (cell, near) }
+  }
+
+  none
+}
+
+// A hook names two things by their places in the market's list. The lower comes first, so that
+// there's just one way to write each hook.
+pub data Hook { low: Int, high: Int }
+
+pub fn Hook.between(a: Int, b: Int) -> Hook { Hook { low: min(a, b), high: max(a, b) } }
+
+// The thing at `first`, and everything that's hooked to it, however long the chain.
+pub fn bundle(hooks: [Hook], first: Int) -> List<Int> {
+  claim result.first() == first
+
+  // Nothing is left out, since no hook leads out of the bundle.
+  claim every hook in hooks { result.has(hook.low) == result.has(hook.high) }
+
+  // Nothing else gets in, and nothing is listed twice.
+  claim is_chained(hooks, result)
+
+  var members: List<Int> = [first]
+  loop {
+    invariant members.first() == first and is_chained(hooks, members)
+
+    hook =
+      hooks.first_where(hook => members.has(hook.low) != members.has(hook.high)) else return members
+    members.push(if members.has(hook.low) { hook.high } else { hook.low })
+  }
+}
+
+// Whether each member after the first is new, and is hooked to an earlier one.
+spec fn is_chained(hooks: [Hook], members: [Int]) -> Bool {
+  every at in 1..members.size {
+    not members[..at].has(members[at]) and any hook in hooks {
+      (hook.low == members[at] and members[..at].has(hook.high))
+        or (hook.high == members[at] and members[..at].has(hook.low))
+    }
+  }
+}
+
+pub fn total_pounds(things: [Thing], members: [Int]) -> Int {
+  members.sum(member => things[member].pounds())
+}
