@@ -3,10 +3,13 @@
 //     #  a counter    .  open floor    :  an awning    =  the harbor steps
 //     ^ > v <  the crab, under an awning, and the way that it faces
 //
-// Any other letter is one thing, which covers every tile that has that letter.
-import ./clutter { Kind, Thing }
+// Any other letter is one thing, which covers every tile that has that letter. A hook is written as
+// the letters of its two things, as in "Tc hB".
+import ./clutter { Hook, Kind, Thing }
 import ./grid { Cell, Heading }
-import ./market { Crab, Floor, Market }
+import ./crab { Crab }
+import ./floor { Floor }
+import ./market { Market }
 
 pub type BadChart = no_crab | no_steps | unknown_letter(Char) | breaks_a_rule
 
@@ -28,7 +31,7 @@ table facing_of(letter: Char) -> Heading? {
   else => none
 }
 
-pub fn read(chart: Str) -> Market {
+pub fn read(chart: Str, hooks: Str = "") -> Market {
   rows = chart.lines().map(line => line.replace(" ", ""))
   var counters = List<Cell>(), awnings = List<Cell>(), things = Map<Char, Thing>()
   var crab: Crab? = none, steps: Cell? = none
@@ -50,8 +53,22 @@ pub fn read(chart: Str) -> Market {
 
   exit = steps else fail BadChart.no_steps
   floor = Floor { width: rows[0].size, height: rows.size, counters, awnings, steps: exit }
-  Market.set_up(floor, crab else fail BadChart.no_crab, things.values())
-    else fail BadChart.breaks_a_rule
+  Market.set_up(
+    floor,
+    crab else fail BadChart.no_crab,
+    things.values(),
+    read_hooks(hooks, things.keys()),
+  ) else fail BadChart.breaks_a_rule
+}
+
+fn read_hooks(hooks: Str, letters: [Char]) -> List<Hook> {
+  hooks.words()
+    .list()
+    .map(pair => Hook.between(place_of(Char(pair[0]), letters), place_of(Char(pair[1]), letters)))
+}
+
+fn place_of(letter: Char, letters: [Char]) -> Int {
+  letters.find(letter) else fail BadChart.unknown_letter(letter)
 }
 
 fn tiles(rows: [Text]) -> List<(Cell, Char)> {

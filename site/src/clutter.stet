@@ -73,6 +73,44 @@ spec fn is_chained(hooks: [Hook], members: [Int]) -> Bool {
   }
 }
 
+// Whether no two things share a tile.
+pub fn are_apart(things: [Thing]) -> Bool {
+  every at, thing in things {
+    every other_at, other in things {
+      at == other_at or thing.cells.all(cell => not other.cells.has(cell))
+    }
+  }
+}
+
+pub fn cells_of(things: [Thing], members: [Int]) -> List<Cell> {
+  claim every at, thing in things {
+    if members.has(at) {
+      every cell in thing.cells { result.has(cell) }
+    }
+  }
+
+  var cells = List<Cell>()
+  for at, thing in things {
+    if members.has(at) { cells.extend(thing.cells) }
+  }
+
+  cells
+}
+
+// The same things, once the members have gone a quarter of the way round `pivot`.
+pub fn turn_members(things: [Thing], members: [Int], pivot: Cell, turn: Turn) -> List<Thing> {
+  claim result.size == things.size
+  claim every at, thing in things {
+    result[at] == if members.has(at) { thing.turned(pivot, turn) } else { thing }
+  }
+
+  List.filled_by(things.size, at => if members.has(at) {
+    things[at].turned(pivot, turn)
+  } else {
+    things[at]
+  })
+}
+
 pub fn total_pounds(things: [Thing], members: [Int]) -> Int {
   members.sum(member => things[member].pounds())
 }

@@ -1,64 +1,92 @@
 // The rules of the game. A Market is one position, and `after` is the only way to the next.
-import ./clutter { Build, Thing }
-import ./grid { Cell, Heading }
-
-// The parts of a market that never move. Counters run all the way round it, apart from the steps.
-pub data Floor { width: Int, height: Int, counters: List<Cell>, awnings: List<Cell>, steps: Cell }
-
-pub data Crab { cell: Cell, facing: Heading }
+import ./clutter { Hook, Thing, are_apart, bundle, cells_of, total_pounds, turn_members }
+import ./crab { Crab }
+import ./floor { Floor }
+import ./grid { Cell, Turn }
+import ./sweep { Sweep, arc_hits }
 
 // A positive distance is toward the crab's own right.
-pub type Move = scuttle(distance: Int)
+pub type Move = scuttle(distance: Int) | twist(Turn)
 
-pub type Refusal = already_out | going_nowhere | blocked(List<Cell>) | in_the_open(Cell)
+pub type Refusal =
+  | already_out
+  | going_nowhere
+  | empty_claws
+  | blocked(List<Cell>)
+  | in_the_open(Cell)
 
 pub type Market {
   pub readonly floor: Frozen<Floor>,
   pub readonly crab: Crab,
   pub readonly things: List<Thing>,
+  pub readonly hooks: List<Hook>,
 }
-  // The crab ends every move under cover, and never inside something.
-  claim is_covered(@floor.value, @things, @crab.cell)
-  claim not is_solid(@floor.value, @things, @crab.cell)
+  // The crab ends every move under cover.
+  claim @floor.is_covered(@things, @crab.cell)
+  // Nothing ever ends up inside anything else.
+  claim not @floor.is_solid(@things, @crab.cell)
+  claim @floor.has_room_for(@things)
+  claim are_apart(@things)
 
-// This is none if the crab would start in the open, or inside something.
-pub fn Market.set_up(take floor: Floor, crab: Crab, take things: List<Thing>) -> Market? {
-  if not is_covered(floor, things, crab.cell) or is_solid(floor, things, crab.cell) { return none }
-  Market { floor: Frozen.of(floor), crab, things }
-}
-
-// The steps go down under an arch, so they're cover too.
-pub fn is_covered(floor: Floor, things: [Thing], cell: Cell) -> Bool {
-  floor.awnings.has(cell) or cell == floor.steps or has_build(things, :roof, cell)
-}
-
-pub fn is_solid(floor: Floor, things: [Thing], cell: Cell) -> Bool {
-  floor.counters.has(cell) or has_build(things, :solid, cell)
-}
-
-fn has_build(things: [Thing], build: Build, cell: Cell) -> Bool {
-  things.any(thing => thing.kind.build == build and thing.cells.has(cell))
-}
-
-pub fn Crab.sideways(self, distance: Int) -> Cell {
-  @cell.step(@facing.turned(:clockwise), distance: distance)
-}
-
-// Every cell of a scuttle, with both of its ends.
-fn Crab.lane(self, distance: Int) -> List<Cell> {
-  claim every passed in min(distance, 0)..=max(distance, 0) { result.has(@sideways(passed)) }
-
-  var cells = List<Cell>()
-  for passed in min(distance, 0)..=max(distance, 0) { cells.push(@sideways(passed)) }
-  cells
+// This is none if the position breaks one of the claims above.
+pub fn Market.set_up(
+  take floor: Floor,
+  crab: Crab,
+  take things: List<Thing>,
+  take hooks: List<Hook>,
+) -> Market? {
+  if not floor.is_covered(things, crab.cell) or floor.is_solid(things, crab.cell) { return none }
+  if not floor.has_room_for(things) or not are_apart(things) { return none }
+  Market { floor: Frozen.of(floor), crab, things, hooks }
 }
 
 pub fn Market.is_escaped(self) -> Bool { @crab.cell == @floor.steps }
+
+// What the crab has in its claws. `held` is the thing in front of it, and `members` is that thing's
+// whole bundle.
+pub data Grip { held: Int, members: List<Int>, pounds: Int, is_heavier: Bool }
+
+pub fn Market.grip(self) -> Grip? {
+  claim (result is none) == not @things.any(thing => thing.cells.has(@crab.ahead()))
+  claim if result is some(grip) {
+    @things[grip.held].cells.has(@crab.ahead())
+      and grip.members == bundle(@hooks, grip.held)
+      and grip.pounds == grip.members.sum(member => @things[member].pounds())
+  }
+
+  // The two sides never weigh the same.
+  claim if result is some(grip) {
+    if grip.is_heavier {
+      2 * grip.pounds > @crab.half_pounds()
+    } else {
+      2 * grip.pounds < @crab.half_pounds()
+    }
+  }
+
+  ahead = @crab.ahead()
+  held = try @things.find_where(thing => thing.cells.has(ahead))
+  members = bundle(@hooks, held)
+  pounds = total_pounds(@things, members)
+  Grip { held, members, pounds, is_heavier: 2 * pounds > @crab.half_pounds() }
+}
+
+// The lighter side goes round the heavier.
+pub fn Market.sweep(self, grip: Grip, turn: Turn) -> Sweep {
+  if grip.is_heavier {
+    return Sweep { pivot: @crab.ahead(), turn, cells: [@crab.cell] }
+  }
+
+  Sweep { pivot: @crab.cell, turn, cells: cells_of(@things, grip.members) }
+}
 
 pub fn Market.after(self, move: Move) -> Market fails Refusal {
   if @is_escaped() { fail Refusal.already_out }
   match move {
     :scuttle(distance) => @scuttled(distance)
+    :twist(turn) => {
+      grip = @grip() else fail Refusal.empty_claws
+      if grip.is_heavier { @with_crab_swung(grip, turn) } else { @with_bundle_swung(grip, turn) }
+    }
   }
 }
 
@@ -70,14 +98,64 @@ fn Market.scuttled(self, distance: Int) -> Market fails Refusal {
 
   claim if succeeds {
     every passed in min(distance, 0)..=max(distance, 0) {
-      not is_solid(@floor.value, @things, @crab.sideways(passed))
+      not @floor.is_solid(@things, @crab.sideways(passed))
     }
   }
 
   if distance == 0 { fail Refusal.going_nowhere }
   end = @crab.sideways(distance)
-  blockers = @crab.lane(distance).filter(cell => is_solid(@floor.value, @things, cell))
+  blockers = @crab.lane(distance).filter(cell => @floor.is_solid(@things, cell))
   if not blockers.is_empty() { fail Refusal.blocked(blockers) }
-  if not is_covered(@floor.value, @things, end) { fail Refusal.in_the_open(end) }
+  if not @floor.is_covered(@things, end) { fail Refusal.in_the_open(end) }
   Market { ..self, crab: Crab { ..@crab, cell: end } }
+}
+
+fn Market.with_crab_swung(self, grip: Grip, turn: Turn) -> Market fails Refusal {
+  proved require grip.is_heavier
+  claim if succeeds { result.crab.cell == @crab.cell.turned(@crab.ahead(), turn) }
+  claim if succeeds {
+    result.crab.facing == @crab.facing.turned(turn) and result.things == @things
+  }
+
+  claim if succeeds {
+    every fixed in @floor.counters { not arc_hits(@crab.cell, @crab.ahead(), turn, fixed) }
+  }
+
+  sweep = @sweep(grip, turn)
+  refuse_if_hit(sweep, @floor.solid_cells(@things))
+  prove sweep.cells[0] == @crab.cell
+  end = @crab.cell.turned(@crab.ahead(), turn)
+  if not @floor.is_covered(@things, end) { fail Refusal.in_the_open(end) }
+  Market { ..self, crab: Crab { cell: end, facing: @crab.facing.turned(turn) } }
+}
+
+// The crab is at the pivot, so a tray that it's under goes on covering it.
+fn Market.with_bundle_swung(self, grip: Grip, turn: Turn) -> Market fails Refusal {
+  proved require not grip.is_heavier
+  claim if succeeds { result.crab == @crab }
+  claim if succeeds {
+    result.things == turn_members(@things, grip.members, @crab.cell, turn)
+  }
+
+  claim if succeeds {
+    every at, thing in @things {
+      if grip.members.has(at) {
+        every cell in thing.cells {
+          every fixed in @floor.counters { not arc_hits(cell, @crab.cell, turn, fixed) }
+        }
+      }
+    }
+  }
+
+  refuse_if_hit(@sweep(grip, turn), @floor.cells_around(@things, grip.members))
+  Market { ..self, things: turn_members(@things, grip.members, @crab.cell, turn) }
+}
+
+fn refuse_if_hit(sweep: Sweep, obstacles: [Cell]) fails Refusal {
+  claim succeeds == every obstacle in obstacles {
+    every cell in sweep.cells { not arc_hits(cell, sweep.pivot, sweep.turn, obstacle) }
+  }
+
+  hit = obstacles.filter(cell => sweep.hits(cell))
+  if not hit.is_empty() { fail Refusal.blocked(hit) }
 }

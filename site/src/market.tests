@@ -24,3 +24,80 @@ test "there are no more moves once it's on the steps" {
   expect market.is_escaped()
   expect market.after(:scuttle(-2)) fails Refusal.already_out
 }
+
+const barrel_chart = """
+  # # # # # #
+  # . . . . #
+  # : B . . #
+  # . ^ . . #
+  # # # # = #
+  """
+
+test "the crab swings round something heavier, and still faces it" {
+  market = chart.read(barrel_chart)
+  swung = market.after(:twist(:clockwise))
+  expect swung.crab == Crab { cell: at(1, 2), facing: :right }
+  expect swung.things == market.things
+  expect swung.after(:twist(:counterclockwise)) == market
+}
+
+test "a swing that would leave the crab in the open is refused" {
+  expect chart.read(barrel_chart).after(:twist(:counterclockwise)) fails Refusal.in_the_open(Cell {
+    x: 3,
+    y: 2,
+  })
+}
+
+test "the crab's swing is stopped by what's in the corner, unless it can pass under or over" {
+  for solid in ["#", "p"] {
+    expect chart.read(": B =\n{solid} ^ .").after(:twist(:clockwise)) fails Refusal.blocked([
+      Cell { x: 0, y: 1 },
+    ])
+  }
+
+  for passable in ["s", "h"] {
+    expect chart.read(": B =\n{passable} ^ .").after(:twist(:clockwise)).crab.cell == at(0, 0)
+  }
+}
+
+test "there's no twist without something to pinch, and a counter can't be pinched" {
+  expect chart.read(". # .\n: ^ =").after(:twist(:clockwise)) fails Refusal.empty_claws
+}
+
+const chain_chart = """
+  . . . . . . .
+  . . . s . . .
+  . . . h h . .
+  . . . ^ . . .
+  . . . . . . .
+  . . . . . . =
+  """
+
+test "something lighter swings round the crab, and takes along what's hooked to it" {
+  market = chart.read(chain_chart, hooks: "hs")
+  swung = market.after(:twist(:counterclockwise))
+  expect swung.crab == market.crab
+  expect swung.things.map(thing => thing.cells) == [[at(1, 3)], [at(2, 3), at(2, 2)]]
+}
+
+test "what isn't hooked stays put" {
+  swung = chart.read(chain_chart).after(:twist(:clockwise))
+  expect swung.things.map(thing => thing.cells) == [[at(3, 1)], [at(4, 3), at(4, 4)]]
+}
+
+test "a bundle is stopped by anything in its sweep, though it would land clear" {
+  for obstacle in ["#", "c", "z", "i", "="] {
+    market = chart.read("= . .\n. s {obstacle}\n. ^ .")
+    expect market.after(:twist(:clockwise)) fails Refusal.blocked([Cell { x: 2, y: 1 }])
+  }
+}
+
+test "the weight at the far end of a chain counts" {
+  row = ". . . c .\n. . . h .\n. . : p .\n. . . ^ .\n. . . . =\n"
+  light = chart.read(row, hooks: "ph").grip() else panic("the crab faces the bucket")
+  expect light.pounds == 2 and not light.is_heavier
+
+  heavy = chart.read(row, hooks: "ph hc")
+  expect heavy.grip()?.pounds == 4
+  expect heavy.after(:twist(:clockwise)).crab == Crab { cell: at(2, 2), facing: :right }
+}

@@ -12,6 +12,8 @@ pub fn Sweep.hits(self, target: Cell) -> Bool {
 }
 
 pub fn arc_hits(start: Cell, pivot: Cell, turn: Turn, target: Cell) -> Bool {
+  claim if target == start.turned(pivot, turn) { result }
+
   end = start.turned(pivot, turn)
   if target == start or target == end { return true }
 

@@ -1,0 +1,28 @@
+import ./grid { Cell, Heading }
+
+pub data Crab { cell: Cell, facing: Heading }
+
+// The crab weighs 3½ pounds and all else weighs whole pounds, so there's always a lighter side.
+pub fn Crab.half_pounds(self) -> Int { 7 }
+
+// The cell that its claws reach.
+pub fn Crab.ahead(self) -> Cell { @cell.step(@facing) }
+
+// A positive distance is toward the crab's own right.
+pub fn Crab.sideways(self, distance: Int) -> Cell {
+  claim match @facing {
+    :up | :down => result.y == @cell.y
+    :left | :right => result.x == @cell.x
+  }
+
+  @cell.step(@facing.turned(:clockwise), distance: distance)
+}
+
+// Every cell of a scuttle, with both of its ends.
+pub fn Crab.lane(self, distance: Int) -> List<Cell> {
+  claim every passed in min(distance, 0)..=max(distance, 0) { result.has(@sideways(passed)) }
+
+  var cells = List<Cell>()
+  for passed in min(distance, 0)..=max(distance, 0) { cells.push(@sideways(passed)) }
+  cells
+}

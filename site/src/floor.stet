@@ -1,0 +1,55 @@
+// The parts of a market that never move, and what a tile is like once the clutter is on it.
+import ./clutter { Build, Thing }
+import ./grid { Cell }
+
+// Counters run all the way round a market, apart from the steps.
+pub data Floor { width: Int, height: Int, counters: List<Cell>, awnings: List<Cell>, steps: Cell }
+
+// The steps go down under an arch, so they're cover too.
+pub fn Floor.is_covered(self, things: [Thing], cell: Cell) -> Bool {
+  @awnings.has(cell) or cell == @steps or has_build(things, :roof, cell)
+}
+
+pub fn Floor.is_solid(self, things: [Thing], cell: Cell) -> Bool {
+  @counters.has(cell) or has_build(things, :solid, cell)
+}
+
+fn has_build(things: [Thing], build: Build, cell: Cell) -> Bool {
+  things.any(thing => thing.kind.build == build and thing.cells.has(cell))
+}
+
+// Whether the clutter is all off the counters and the steps.
+pub fn Floor.has_room_for(self, things: [Thing]) -> Bool {
+  things.all(thing => thing.cells.all(cell => not @counters.has(cell) and cell != @steps))
+}
+
+// The cells that stop the crab.
+pub fn Floor.solid_cells(self, things: [Thing]) -> List<Cell> {
+  claim every cell: Cell { result.has(cell) == @is_solid(things, cell) }
+  claim every cell in @counters { result.has(cell) }
+
+  var cells = copy @counters
+  for at, thing in things {
+    invariant every cell: Cell { cells.has(cell) == @is_solid(things[..at], cell) }
+
+    if thing.kind.build == :solid { cells.extend(thing.cells) }
+  }
+
+  cells
+}
+
+// The cells that stop a bundle. Loose things that aren't in it stay put, so they stop it just as a
+// counter does.
+pub fn Floor.cells_around(self, things: [Thing], members: [Int]) -> List<Cell> {
+  claim result.has(@steps) and every cell in @counters { result.has(cell) }
+  claim every at, thing in things {
+    members.has(at) or every cell in thing.cells { result.has(cell) }
+  }
+
+  var cells = @counters + [@steps]
+  for at, thing in things {
+    if not members.has(at) { cells.extend(thing.cells) }
+  }
+
+  cells
+}
