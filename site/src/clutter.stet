@@ -28,6 +28,10 @@ pub fn Thing.turned(self, pivot: Cell, turn: Turn) -> Thing {
   Thing { kind: @kind, cells: @cells.map(cell => cell.turned(pivot, turn)) }
 }
 
+pub fn Thing.touches(self, other: Thing) -> Bool {
+  @cells.any(cell => other.cells.any(near => near.touches(cell)))
+}
+
 // A pair of neighboring cells, one from each thing, where a hook could join the two.
 pub fn Thing.contact(self, other: Thing) -> (Cell, Cell)? {
   for cell in @cells {
@@ -42,6 +46,13 @@ pub fn Thing.contact(self, other: Thing) -> (Cell, Cell)? {
 pub data Hook { low: Int, high: Int }
 
 pub fn Hook.between(a: Int, b: Int) -> Hook { Hook { low: min(a, b), high: max(a, b) } }
+
+// Whether the hook names two different things, which lie side by side.
+pub fn Hook.fits(self, things: [Thing]) -> Bool {
+  0 <= @low < @high < things.size and things[@low].touches(things[@high])
+}
+
+pub fn are_fastened(things: [Thing], hooks: [Hook]) -> Bool { hooks.all(hook => hook.fits(things)) }
 
 // The thing at `first`, and everything that's hooked to it, however long the chain.
 pub fn bundle(hooks: [Hook], first: Int) -> List<Int> {
@@ -109,6 +120,25 @@ pub fn turn_members(things: [Thing], members: [Int], pivot: Cell, turn: Turn) ->
   } else {
     things[at]
   })
+}
+
+// Two things that are turned together still touch.
+pub proof fn stay_in_touch(
+  a: Thing,
+  b: Thing,
+  a_after: Thing,
+  b_after: Thing,
+  pivot: Cell,
+  turn: Turn,
+) {
+  require a_after == a.turned(pivot, turn) and b_after == b.turned(pivot, turn)
+  claim if a.touches(b) { a_after.touches(b_after) }
+
+  prove every i, cell in a.cells {
+    every j, near in b.cells {
+      if near.touches(cell) { b_after.cells[j].touches(a_after.cells[i]) }
+    }
+  }
 }
 
 pub fn total_pounds(things: [Thing], members: [Int]) -> Int {

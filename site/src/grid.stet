@@ -16,7 +16,13 @@ pub fn Cell.step(self, heading: Heading, distance: Int = 1) -> Cell {
 }
 
 // Two cells touch if they share an edge. A shared corner isn't enough.
-pub fn Cell.touches(self, other: Cell) -> Bool { (@x - other.x).abs() + (@y - other.y).abs() == 1 }
+pub fn Cell.touches(self, other: Cell) -> Bool {
+  (@x == other.x and are_consecutive(@y, other.y))
+    or (@y == other.y and are_consecutive(@x, other.x))
+}
+
+// Written so that it can't overflow, which spares every proof about hooks from showing that.
+fn are_consecutive(a: Int, b: Int) -> Bool { (a < b and a + 1 == b) or (b < a and b + 1 == a) }
 
 // Where this cell ends up after a quarter turn around `pivot`.
 pub fn Cell.turned(self, pivot: Cell, turn: Turn) -> Cell {

@@ -1,17 +1,21 @@
 // The rules of the game. A Market is one position, and `after` is the only way to the next.
-import ./clutter { Hook, Thing, are_apart, bundle, cells_of, total_pounds, turn_members }
+import ./clutter {
+  Hook, Thing, are_apart, are_fastened, bundle, cells_of, total_pounds, turn_members,
+}
 import ./crab { Crab }
 import ./floor { Floor }
 import ./grid { Cell, Turn }
 import ./sweep { Sweep, arc_hits }
 
-// A positive distance is toward the crab's own right.
-pub type Move = scuttle(distance: Int) | twist(Turn)
+// A positive distance is toward the crab's own right. `hook` joins the thing in its claws to the
+// other, or parts them if they're joined already.
+pub type Move = scuttle(distance: Int) | twist(Turn) | hook(other: Int)
 
 pub type Refusal =
   | already_out
   | going_nowhere
   | empty_claws
+  | out_of_reach
   | blocked(List<Cell>)
   | in_the_open(Cell)
 
@@ -27,6 +31,8 @@ pub type Market {
   claim not @floor.is_solid(@things, @crab.cell)
   claim @floor.has_room_for(@things)
   claim are_apart(@things)
+  // No twist pulls two hooked things apart.
+  claim are_fastened(@things, @hooks)
 
 // This is none if the position breaks one of the claims above.
 pub fn Market.set_up(
@@ -37,6 +43,7 @@ pub fn Market.set_up(
 ) -> Market? {
   if not floor.is_covered(things, crab.cell) or floor.is_solid(things, crab.cell) { return none }
   if not floor.has_room_for(things) or not are_apart(things) { return none }
+  if not are_fastened(things, hooks) { return none }
   Market { floor: Frozen.of(floor), crab, things, hooks }
 }
 
@@ -79,6 +86,18 @@ pub fn Market.sweep(self, grip: Grip, turn: Turn) -> Sweep {
   Sweep { pivot: @crab.cell, turn, cells: cells_of(@things, grip.members) }
 }
 
+// The things that the one at `held` could be hooked to, or already is.
+pub fn Market.neighbors(self, held: Int) -> List<Int> {
+  claim every other in result { Hook.between(held, other).fits(@things) }
+
+  var found = List<Int>()
+  for other in 0..@things.size {
+    if Hook.between(held, other).fits(@things) { found.push(other) }
+  }
+
+  found
+}
+
 pub fn Market.after(self, move: Move) -> Market fails Refusal {
   if @is_escaped() { fail Refusal.already_out }
   match move {
@@ -86,6 +105,10 @@ pub fn Market.after(self, move: Move) -> Market fails Refusal {
     :twist(turn) => {
       grip = @grip() else fail Refusal.empty_claws
       if grip.is_heavier { @with_crab_swung(grip, turn) } else { @with_bundle_swung(grip, turn) }
+    }
+    :hook(other) => {
+      grip = @grip() else fail Refusal.empty_claws
+      @with_hook_toggled(Hook.between(grip.held, other))
     }
   }
 }
@@ -132,6 +155,7 @@ fn Market.with_crab_swung(self, grip: Grip, turn: Turn) -> Market fails Refusal 
 // The crab is at the pivot, so a tray that it's under goes on covering it.
 fn Market.with_bundle_swung(self, grip: Grip, turn: Turn) -> Market fails Refusal {
   proved require not grip.is_heavier
+  proved require every hook in @hooks { grip.members.has(hook.low) == grip.members.has(hook.high) }
   claim if succeeds { result.crab == @crab }
   claim if succeeds {
     result.things == turn_members(@things, grip.members, @crab.cell, turn)
@@ -148,7 +172,34 @@ fn Market.with_bundle_swung(self, grip: Grip, turn: Turn) -> Market fails Refusa
   }
 
   refuse_if_hit(@sweep(grip, turn), @floor.cells_around(@things, grip.members))
-  Market { ..self, things: turn_members(@things, grip.members, @crab.cell, turn) }
+  things = turn_members(@things, grip.members, @crab.cell, turn)
+  prove every hook in @hooks { hook.fits(things) } by {
+    if grip.members.has(hook.low) {
+      clutter.stay_in_touch(
+        @things[hook.low],
+        @things[hook.high],
+        things[hook.low],
+        things[hook.high],
+        @crab.cell,
+        turn,
+      )
+    }
+  }
+
+  Market { ..self, things }
+}
+
+fn Market.with_hook_toggled(self, hook: Hook) -> Market fails Refusal {
+  claim if succeeds { result.crab == @crab and result.things == @things }
+  claim if succeeds {
+    every other: Hook {
+      result.hooks.has(other) == (@hooks.has(other) != (other == hook))
+    }
+  }
+
+  if not hook.fits(@things) { fail Refusal.out_of_reach }
+  hooks = if @hooks.has(hook) { @hooks.filter(other => other != hook) } else { @hooks + [hook] }
+  Market { ..self, hooks }
 }
 
 fn refuse_if_hit(sweep: Sweep, obstacles: [Cell]) fails Refusal {

@@ -101,3 +101,28 @@ test "the weight at the far end of a chain counts" {
   expect heavy.grip()?.pounds == 4
   expect heavy.after(:twist(:clockwise)).crab == Crab { cell: at(2, 2), facing: :right }
 }
+
+const crates_chart = """
+  . . . . p
+  . : c d .
+  . . ^ . =
+  . . . . .
+  """
+
+test "two light crates make a pivot once they're hooked, and not once they're parted" {
+  apart = chart.read(crates_chart)
+  joined = apart.after(:hook(2))
+  expect joined.hooks == [Hook { low: 1, high: 2 }]
+  expect joined.after(:twist(:clockwise)).crab.cell == at(1, 1)
+  expect joined.after(:hook(2)) == apart
+  expect apart.after(:twist(:counterclockwise)).things[1].cells == [at(1, 2)]
+}
+
+test "the crab can only hook what it holds to something beside that" {
+  market = chart.read(crates_chart)
+  expect market.neighbors(1) == [2]
+  for other in [-1, 0, 1, 3] { expect market.after(:hook(other)) fails Refusal.out_of_reach }
+  expect chart.read("c d\n= v").after(:hook(0)) fails Refusal.empty_claws
+}
+
+expect chart.read(crates_chart, hooks: "pd") fails chart.BadChart.breaks_a_rule
