@@ -1,6 +1,6 @@
 // Reads a market from a chart, which has one letter for each tile and a space between them.
 //
-//     #  a counter    .  open floor    :  an awning    =  the harbor steps
+//     #  a counter    .  open floor    :  an awning    =  the harbor steps    %  a sardine
 //     ^ > v <  the crab, under an awning, and the way that it faces
 //
 // Any other letter is one thing, which covers every tile that has that letter. A hook is written as
@@ -34,13 +34,14 @@ table facing_of(letter: Char) -> Heading? {
 pub fn read(chart: Str, hooks: Str = "") -> Market {
   rows = chart.lines().map(line => line.replace(" ", ""))
   var counters = List<Cell>(), awnings = List<Cell>(), things = Map<Char, Thing>()
-  var crab: Crab? = none, steps: Cell? = none
+  var sardines = List<Cell>(), crab: Crab? = none, steps: Cell? = none
   for (cell, letter) in tiles(rows) {
     match letter {
       '.' => continue
       '#' => counters.push(cell)
       ':' => awnings.push(cell)
       '=' => steps = cell
+      '%' => sardines.push(cell)
       else => if facing_of(letter) is some(facing) {
         crab = Crab { cell, facing }
         awnings.push(cell)
@@ -58,6 +59,7 @@ pub fn read(chart: Str, hooks: Str = "") -> Market {
     crab else fail BadChart.no_crab,
     things.values(),
     read_hooks(hooks, things.keys()),
+    sardines,
   ) else fail BadChart.breaks_a_rule
 }
 

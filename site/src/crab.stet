@@ -1,9 +1,11 @@
 import ./grid { Cell, Heading }
 
-pub data Crab { cell: Cell, facing: Heading }
+pub const sardine_pounds = 2
 
-// The crab weighs 3½ pounds and all else weighs whole pounds, so there's always a lighter side.
-pub fn Crab.half_pounds(self) -> Int { 7 }
+pub data Crab { cell: Cell, facing: Heading, sardines_eaten: Int = 0 }
+
+// The crab starts at 3½ pounds and all else weighs whole pounds, so there's always a lighter side.
+pub fn Crab.half_pounds(self) -> Int { 7 + 2 * sardine_pounds * @sardines_eaten }
 
 // The cell that its claws reach.
 pub fn Crab.ahead(self) -> Cell { @cell.step(@facing) }

@@ -4,7 +4,7 @@ import ./clutter {
 }
 import ./crab { Crab }
 import ./floor { Floor }
-import ./grid { Cell, Turn }
+import ./grid { Cell, Heading, Turn }
 import ./sweep { Sweep, arc_hits }
 
 // A positive distance is toward the crab's own right. `hook` joins the thing in its claws to the
@@ -24,6 +24,7 @@ pub type Market {
   pub readonly crab: Crab,
   pub readonly things: List<Thing>,
   pub readonly hooks: List<Hook>,
+  pub readonly sardines: List<Cell>,
 }
   // The crab ends every move under cover.
   claim @floor.is_covered(@things, @crab.cell)
@@ -40,11 +41,12 @@ pub fn Market.set_up(
   crab: Crab,
   take things: List<Thing>,
   take hooks: List<Hook>,
+  take sardines: List<Cell>,
 ) -> Market? {
   if not floor.is_covered(things, crab.cell) or floor.is_solid(things, crab.cell) { return none }
   if not floor.has_room_for(things) or not are_apart(things) { return none }
   if not are_fastened(things, hooks) { return none }
-  Market { floor: Frozen.of(floor), crab, things, hooks }
+  Market { floor: Frozen.of(floor), crab, things, hooks, sardines }
 }
 
 pub fn Market.is_escaped(self) -> Bool { @crab.cell == @floor.steps }
@@ -127,10 +129,11 @@ fn Market.scuttled(self, distance: Int) -> Market fails Refusal {
 
   if distance == 0 { fail Refusal.going_nowhere }
   end = @crab.sideways(distance)
-  blockers = @crab.lane(distance).filter(cell => @floor.is_solid(@things, cell))
+  lane = @crab.lane(distance)
+  blockers = lane.filter(cell => @floor.is_solid(@things, cell))
   if not blockers.is_empty() { fail Refusal.blocked(blockers) }
   if not @floor.is_covered(@things, end) { fail Refusal.in_the_open(end) }
-  Market { ..self, crab: Crab { ..@crab, cell: end } }
+  @with_crab_moved(end, @crab.facing, @sardines.filter(sardine => not lane.has(sardine)))
 }
 
 fn Market.with_crab_swung(self, grip: Grip, turn: Turn) -> Market fails Refusal {
@@ -149,7 +152,19 @@ fn Market.with_crab_swung(self, grip: Grip, turn: Turn) -> Market fails Refusal 
   prove sweep.cells[0] == @crab.cell
   end = @crab.cell.turned(@crab.ahead(), turn)
   if not @floor.is_covered(@things, end) { fail Refusal.in_the_open(end) }
-  Market { ..self, crab: Crab { cell: end, facing: @crab.facing.turned(turn) } }
+  @with_crab_moved(
+    end,
+    @crab.facing.turned(turn),
+    @sardines.filter(sardine => not sweep.hits(sardine)),
+  )
+}
+
+// The crab eats every sardine that it passes over.
+fn Market.with_crab_moved(self, cell: Cell, facing: Heading, take uneaten: List<Cell>) -> Market {
+  proved require @floor.is_covered(@things, cell) and not @floor.is_solid(@things, cell)
+
+  sardines_eaten = @crab.sardines_eaten + @sardines.size - uneaten.size
+  Market { ..self, crab: Crab { cell, facing, sardines_eaten }, sardines: uneaten }
 }
 
 // The crab is at the pivot, so a tray that it's under goes on covering it.

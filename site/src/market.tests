@@ -126,3 +126,15 @@ test "the crab can only hook what it holds to something beside that" {
 }
 
 expect chart.read(crates_chart, hooks: "pd") fails chart.BadChart.breaks_a_rule
+
+test "a sardine that the crab runs over makes it heavy enough to swing a barrel" {
+  market = chart.read(". . . B . =\n% ^ % : . .")
+  fed = market.after(:scuttle(2))
+  expect fed.sardines == [at(0, 1)] and fed.crab.half_pounds() == 11
+  expect fed.after(:twist(:clockwise)).things[0].cells == [at(4, 1)]
+}
+
+test "the crab eats a sardine on its way round a pivot, and a swung thing leaves one alone" {
+  expect chart.read(": B =\n% ^ %").after(:twist(:clockwise)).sardines == [at(2, 1)]
+  expect chart.read("% c =\n% ^ .").after(:twist(:counterclockwise)).sardines.size == 2
+}
