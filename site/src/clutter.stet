@@ -25,6 +25,9 @@ pub fn Thing.pounds(self) -> Int {
 }
 
 pub fn Thing.turned(self, pivot: Cell, turn: Turn) -> Thing {
+  claim result.kind == @kind and result.cells.size == @cells.size
+  claim every at, cell in @cells { result.cells[at] == cell.turned(pivot, turn) }
+
   Thing { kind: @kind, cells: @cells.map(cell => cell.turned(pivot, turn)) }
 }
 

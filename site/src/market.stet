@@ -100,7 +100,27 @@ pub fn Market.neighbors(self, held: Int) -> List<Int> {
   found
 }
 
+// The claims here say which side turns. Those on the functions below say what can stop it.
 pub fn Market.after(self, move: Move) -> Market fails Refusal {
+  claim if succeeds { identical(result.floor.value, @floor.value) }
+
+  // Only a twist turns the crab or moves the clutter.
+  claim if succeeds and move is not :twist(_) {
+    result.crab.facing == @crab.facing and result.things == @things
+  }
+
+  claim if succeeds and move is :twist(turn) {
+    @grip() is some(grip)
+      and if grip.is_heavier {
+        result.things == @things
+          and result.crab.cell == @crab.cell.turned(@crab.ahead(), turn)
+          and result.crab.facing == @crab.facing.turned(turn)
+      } else {
+        result.crab == @crab
+          and result.things == turn_members(@things, grip.members, @crab.cell, turn)
+      }
+  }
+
   if @is_escaped() { fail Refusal.already_out }
   match move {
     :scuttle(distance) => @scuttled(distance)
