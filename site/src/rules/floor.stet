@@ -5,7 +5,7 @@ import ./grid { Cell }
 // Counters run all the way round a market, apart from the steps.
 pub data Floor { width: Int, height: Int, counters: List<Cell>, awnings: List<Cell>, steps: Cell }
 
-// The steps go down under an arch, so they're cover too.
+// The steps have a canopy of their own, so they're cover too.
 pub fn Floor.is_covered(self, things: [Thing], cell: Cell) -> Bool {
   @awnings.has(cell) or cell == @steps or has_build(things, :roof, cell)
 }
