@@ -1,6 +1,7 @@
 // The two canvases that show the market: a still backdrop, and what moves in front of it.
 import browser
 import ./art/backdrop { draw_backdrop }
+import ./art/scene { draw_scene }
 import ./art/shapes { fresh_pen }
 import ./camera { Camera }
 import ./rules/market { Market }
@@ -14,6 +15,14 @@ pub view Board(market: Market) {
   fn measure(element: HTMLElement) {
     @size = (F64(element.client_width), F64(element.client_height))
     @pixel_ratio = min(window.device_pixel_ratio, 2.0)
+  }
+
+  fn paint_frames(canvas: HTMLCanvasElement) {
+    loop {
+      now = await Window.next_frame()
+      pen = fresh_pen(canvas, @camera, @pixel_ratio) else return
+      draw_scene(pen, market, now / 1000.0)
+    }
   }
 
   task paint_backdrop {
@@ -33,5 +42,11 @@ pub view Board(market: Market) {
     }
   >
     <canvas id="backdrop" aria-hidden="true"></canvas>
+    <canvas
+      id="scene"
+      role="img"
+      aria-label="The market"
+      on.mount={await paint_frames(element)}
+    ></canvas>
   </div>
 }
