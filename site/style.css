@@ -1,21 +1,273 @@
 @import "stet/look";
 
-@palette { color: #e2552f }
+@palette { color: #d9431f; gray: warm }
+
+:root {
+  --paper: #fbf4e4;
+  --ink: #1b2b33;
+  --faint-ink: #5b6468;
+  --rule: #e2d3b2;
+  --harbor: #16303a;
+  --shade: #2f6488;
+  --brass: #e9b949;
+  --shell: #c93c18;
+  --radius: 10px;
+  --font-heading: "Iowan Old Style", "Palatino Linotype", Palatino, Georgia, serif;
+}
+
+body { background: var(--harbor) }
 
 .game {
   display: grid;
+  grid-template:
+    "stage masthead" auto
+    "stage briefing" auto
+    "stage panel" 1fr / minmax(0, 1fr) 22rem;
   height: 100dvh;
+  background: var(--paper);
+  color: var(--ink);
+  outline: none;
 }
 
-.board {
+.game kbd {
+  padding: 0 0.3em;
+  font-size: 0.7rem;
+}
+
+/* The market */
+
+.stage {
+  grid-area: stage;
   position: relative;
   min-height: 0;
   overflow: hidden;
+  background: var(--harbor);
 }
 
+.board,
 .board canvas {
   position: absolute;
   inset: 0;
   width: 100%;
   height: 100%;
 }
+
+.notice {
+  position: absolute;
+  inset: auto 0.5rem 0.6rem;
+  width: fit-content;
+  margin: 0 auto;
+  padding: 0.4rem 1rem;
+  border-radius: 1.2rem;
+  background: #10222ae6;
+  color: #fff8e6;
+  text-align: center;
+  pointer-events: none;
+}
+
+.notice:empty { opacity: 0 }
+
+/* The title, under the edge of an awning */
+
+.masthead {
+  grid-area: masthead;
+  display: flex;
+  align-items: center;
+  padding: 2.4rem 0.75rem 0.75rem 1.25rem;
+  background:
+    radial-gradient(circle at 1rem 0, var(--shell) 0.97rem, transparent 1rem) 0 0.7rem / 4rem 1rem repeat-x,
+    radial-gradient(circle at 3rem 0, #f0dfba 0.97rem, transparent 1rem) 0 0.7rem / 4rem 1rem repeat-x,
+    linear-gradient(90deg, var(--shell) 50%, #f0dfba 50%) 0 0 / 4rem 0.72rem repeat-x;
+}
+
+.masthead h1 {
+  flex: 1;
+  margin: 0;
+  color: var(--shell);
+  font-size: 2rem;
+  font-style: italic;
+  line-height: 1;
+}
+
+.masthead h1 span {
+  display: block;
+  margin-top: 0.3rem;
+  color: var(--ink);
+  font-size: 0.72rem;
+  font-style: normal;
+  letter-spacing: 0.12em;
+  text-transform: uppercase;
+  white-space: nowrap;
+}
+
+/* The level */
+
+.briefing {
+  grid-area: briefing;
+  display: grid;
+  gap: 0.6rem;
+  margin: 0 1.25rem;
+  padding: 1rem 0;
+  border-block: 1px solid var(--rule);
+}
+
+.briefing h2 {
+  display: flex;
+  gap: 0.6rem;
+  align-items: center;
+  margin: 0;
+  font-size: 1.35rem;
+}
+
+.level-number {
+  flex: none;
+  width: 1.9rem;
+  border-radius: 50%;
+  background: var(--ink);
+  color: var(--paper);
+  font: bold 0.9rem / 1.9rem var(--font-sans);
+  text-align: center;
+}
+
+.note {
+  min-height: 3lh;
+  margin: 0;
+}
+
+.tally {
+  order: 1;
+  display: flex;
+  gap: 2rem;
+  margin: 0;
+}
+
+.tally dt {
+  color: var(--faint-ink);
+  font-size: 0.7rem;
+  letter-spacing: 0.08em;
+  text-transform: uppercase;
+}
+
+.tally dd {
+  margin: 0;
+  font-size: 1.6rem;
+  font-weight: bold;
+  line-height: 1.1;
+}
+
+.tally .over dd { color: var(--shell) }
+
+/* The controls */
+
+.panel {
+  grid-area: panel;
+  display: flex;
+  flex-direction: column;
+  gap: 0.6rem;
+  min-height: 0;
+  padding: 1rem 1.25rem;
+  overflow-y: auto;
+}
+
+.scales {
+  --tilt: 0;
+  position: relative;
+  display: grid;
+  grid-template-columns: 1fr 1fr;
+  gap: 0 2rem;
+  padding-top: 0.6rem;
+  text-align: center;
+}
+
+.scales.heavier { --tilt: 1 }
+.scales.lighter { --tilt: -1 }
+.scales p { margin: 0 }
+
+.scales::before {
+  content: "";
+  position: absolute;
+  inset: 0.5rem calc(50% - 0.9rem) 2rem;
+  background: #b98a22;
+  clip-path: polygon(44% 0, 56% 0, 60% 88%, 100% 100%, 0 100%, 40% 88%);
+}
+
+.beam {
+  grid-column: 1 / -1;
+  height: 5px;
+  margin: 0 21%;
+  border-radius: 3px;
+  background: #b98a22;
+  rotate: calc(var(--tilt) * 6deg);
+  transition: rotate 0.5s;
+}
+
+.pan {
+  height: 4.6rem;
+  translate: 0 calc(var(--tilt) * var(--side) * 0.55rem);
+  transition: translate 0.5s;
+}
+
+.pan.own { --side: -1; color: var(--shell) }
+.pan.load { --side: 1 }
+
+.pan b {
+  display: block;
+  width: 5.6rem;
+  margin: 0 auto;
+  padding-top: 0.8rem;
+  border-bottom: 6px solid #b98a22;
+  border-radius: 0 0 1.2rem 1.2rem;
+  background: linear-gradient(#b98a22 0 0) top / 2px 0.8rem no-repeat;
+  font-size: 1.2rem;
+}
+
+.pan small {
+  display: block;
+  color: var(--faint-ink);
+  font-size: 0.75rem;
+  line-height: 1.15;
+}
+
+.scales .verdict {
+  grid-column: 1 / -1;
+  margin-top: 0.5rem;
+  font-weight: 600;
+}
+
+.moves {
+  display: grid;
+  grid-template-columns: repeat(4, 1fr);
+  gap: 0.4rem;
+}
+
+.moves button {
+  flex-direction: column;
+  gap: 0.15rem;
+  height: 3.6rem;
+  padding: 0;
+  color: var(--shade);
+}
+
+.moves .twist { color: var(--shell) }
+.moves svg { width: 1.4rem; height: 1.4rem }
+.moves small { color: var(--ink); font-size: 0.75rem }
+
+.hooks {
+  display: flex;
+  flex-wrap: wrap;
+  gap: 0.4rem;
+}
+
+.hooks button {
+  flex: 1 0 auto;
+  border-color: #b98a22;
+  background: #fdeab4;
+}
+
+.tools {
+  display: flex;
+  justify-content: space-between;
+  margin: auto -0.5rem 0;
+}
+
+.tools button { gap: 0.3rem; padding-inline: 0.5rem }

@@ -1,19 +1,61 @@
-import test_tabs { css, open_tab, wait }
+import test_tabs { css, wait }
+import ./player { move_count, notice, open_game, paint_at, press_all, shows_crab_at, whereabouts }
 
 with test_tabs
 
 test "the backdrop shows sun on open floor, and shade under an awning" {
-  tab = open_tab("/")
-  tab.resize(800, 355)
-  wait(100ms)
-  expect tab.color_at(css("#backdrop"), 325.0, 125.0).r > 220
-  expect tab.color_at(css("#backdrop"), 325.0, 175.0).r < 140
+  tab = open_game()
+  expect paint_at(tab, 3.1, 3.0, canvas: "#backdrop").0 > 220
+  expect paint_at(tab, 2.1, 3.0, canvas: "#backdrop").0 < 140
 }
 
-test "the crab is drawn where it starts" {
-  tab = open_tab("/")
-  tab.resize(800, 355)
-  wait(100ms)
-  expect tab.color_at(css("#scene"), 275.0, 175.0).r > 220
-  expect tab.color_at(css("#scene"), 325.0, 175.0).a == 0
+test "the keys take the crab round the barrel, and a dash with stops in it is one move" {
+  tab = open_game()
+  expect shows_crab_at(tab, 1.0, 3.0)
+  press_all(tab, "right right right")
+  expect whereabouts(tab) == "The crab is at column 5, row 3, facing up."
+  expect move_count(tab) == "1"
+  tab.press("q")
+  expect whereabouts(tab) == "The crab is at column 6, row 2, facing left."
+  expect move_count(tab) == "2"
+  wait(1s)
+  expect shows_crab_at(tab, 6.0, 2.0) and not shows_crab_at(tab, 1.0, 3.0)
+}
+
+test "each refusal is explained, and costs nothing" {
+  tab = open_game()
+  tab.press("up")
+  expect notice(tab).starts_with("A crab only walks sideways.")
+  tab.press("left")
+  expect notice(tab) == "No room: that would hit the counter."
+  tab.press("e")
+  expect notice(tab) == "There’s nothing in front of you to pinch."
+  expect move_count(tab) == "0" and tab.is_disabled("Undo")
+
+  press_all(tab, "right right right")
+  expect notice(tab) == ""
+  tab.click("Twist clockwise")
+  expect notice(tab) == "There’s no cover there. The gulls would have you!"
+  expect whereabouts(tab) == "The crab is at column 5, row 3, facing up."
+}
+
+test "the scales weigh the crab against what it faces" {
+  tab = open_game()
+  expect tab.texts(css(".pan b")) == ["3½ lb", "–"] and tab.is_disabled("Twist clockwise")
+  for _ in 0..3 { tab.click("Scuttle right") }
+  expect tab.texts(css(".pan b")) == ["3½ lb", "5 lb"]
+  expect tab.is_visible("It’s heavier, so you swing round it.")
+}
+
+test "Undo and Redo step through the moves, and Undo also takes back Start over" {
+  tab = open_game()
+  press_all(tab, "right right right q z")
+  expect move_count(tab) == "1"
+  tab.click("Redo")
+  tab.click("Start over")
+  expect move_count(tab) == "0" and whereabouts(tab) == "The crab is at column 1, row 3, facing up."
+  tab.press("r")
+  tab.click("Undo")
+  expect move_count(tab) == "2"
+    and whereabouts(tab) == "The crab is at column 6, row 2, facing left."
 }

@@ -4,34 +4,35 @@ import ./art/backdrop { draw_backdrop }
 import ./art/scene { draw_scene }
 import ./art/shapes { fresh_pen }
 import ./camera { Camera }
-import ./rules/market { Market }
+import ./game
+import ./words
 
-pub view Board(market: Market) {
-  var size = (0.0, 0.0)
-  var pixel_ratio = 1.0
-  live camera = Camera.fit(market.floor.value, @size.0, @size.1)
-  live floor = market.floor
+var size = (0.0, 0.0)
+var pixel_ratio = 1.0
 
-  fn measure(element: HTMLElement) {
-    @size = (F64(element.client_width), F64(element.client_height))
-    @pixel_ratio = min(window.device_pixel_ratio, 2.0)
+live floor = game.position.floor
+live view_of_market = Camera.fit(@floor.value, @size.0, @size.1)
+
+fn measure(element: HTMLElement) {
+  @size = (F64(element.client_width), F64(element.client_height))
+  @pixel_ratio = min(window.device_pixel_ratio, 2.0)
+}
+
+fn paint_frames(canvas: HTMLCanvasElement) {
+  loop {
+    now = await Window.next_frame()
+    pen = fresh_pen(canvas, @view_of_market, @pixel_ratio) else return
+    draw_scene(pen, game.position, now / 1000.0)
   }
+}
 
-  fn paint_frames(canvas: HTMLCanvasElement) {
-    loop {
-      now = await Window.next_frame()
-      pen = fresh_pen(canvas, @camera, @pixel_ratio) else return
-      draw_scene(pen, market, now / 1000.0)
-    }
-  }
-
+pub view Board() {
   task paint_backdrop {
-    restart on @camera, @floor, @pixel_ratio
+    restart on @view_of_market, @floor, @pixel_ratio
 
     await next_draw()
-    canvas = document.element("canvas#backdrop")
-    pen = fresh_pen(canvas, @camera, @pixel_ratio) else return
-    draw_backdrop(pen, @floor.value, @camera)
+    pen = fresh_pen(document.element("canvas#backdrop"), @view_of_market, @pixel_ratio) else return
+    draw_backdrop(pen, @floor.value, @view_of_market)
   }
 
   <div
@@ -45,7 +46,7 @@ pub view Board(market: Market) {
     <canvas
       id="scene"
       role="img"
-      aria-label="The market"
+      aria-label={words.position(game.position)}
       on.mount={await paint_frames(element)}
     ></canvas>
   </div>

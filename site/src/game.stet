@@ -1,0 +1,60 @@
+// The game that's being played, and everything that the player can do to it.
+import extra/undo
+import ./controls
+import ./rules/attempt { Attempt }
+import ./rules/grid { Heading }
+import ./rules/levels
+import ./rules/market { Move }
+import ./words
+
+pub var level_index = 0
+var current = Attempt(levels.all[0].start())
+var history = undo.History<Attempt>.new()
+
+// What the page has to say about the last thing that the player did.
+pub var notice = ""
+
+pub live level = levels.all[@level_index]
+pub live position = @current.market
+pub live move_count = @current.moves().size
+pub live can_undo = @history.can_undo()
+pub live can_redo = @history.can_redo()
+
+pub fn play(move: Move) {
+  if @position.is_escaped() { return }
+  before = copy @current
+  @current.play(move) catch reason {
+    @notice = words.refusal(before.market, reason)
+    return
+  }
+
+  @history.record(before)
+  settle()
+}
+
+pub fn scuttle(heading: Heading) {
+  if @position.is_escaped() { return }
+  if controls.scuttle_toward(@position, heading) is some(move) {
+    play(move)
+  } else {
+    @notice = words.only_sideways
+  }
+}
+
+pub fn take_back() {
+  if @history.undo(edit @current) { settle() }
+}
+
+pub fn put_back() {
+  if @history.redo(edit @current) { settle() }
+}
+
+// Starting over is a step like any other, so Undo brings the attempt back.
+pub fn start_over() {
+  if @move_count == 0 { return }
+  @history.record(replace(edit @current, Attempt(@level.start())))
+  settle()
+}
+
+// Clears whatever was about the position before this one.
+fn settle() { @notice = "" }

@@ -1,0 +1,107 @@
+// The words and buttons beside the market.
+import icons { Icon }
+import ./controls
+import ./game
+import ./rules/grid { Heading, Turn }
+import ./rules/market { Market }
+import ./words
+
+pub view Briefing() {
+  <section class="briefing">
+    <h2><span class="level-number">"{game.level_index + 1}"</span>{game.level.name}</h2>
+    <dl class="tally">
+      <div class.over={game.move_count > game.level.par}>
+        <dt>"Moves"</dt><dd>"{game.move_count}"</dd>
+      </div>
+      <div><dt>"Par"</dt><dd>"{game.level.par}"</dd></div>
+    </dl>
+    <p class="note">{game.level.note}</p>
+  </section>
+}
+
+pub view Panel() {
+  <section class="panel" aria-label="Controls">
+    <Scales market={game.position}/>
+    <Moves market={game.position}/>
+    <div class="tools">
+      <button class="ghost" disabled={not game.can_undo} on.click={game.take_back()}>
+        <Icon name={icons.undo_2}/>"Undo"
+      </button>
+      <button class="ghost" disabled={not game.can_redo} on.click={game.put_back()}>
+        <Icon name={icons.redo_2}/>"Redo"
+      </button>
+      <button class="ghost" disabled={game.move_count == 0} on.click={game.start_over()}>
+        <Icon name={icons.refresh_cw}/>"Start over"
+      </button>
+    </div>
+  </section>
+}
+
+// A fishmonger's balance, with the crab in one pan and whatever it holds in the other.
+view Scales(market: Market) {
+  live grip = market.grip()
+
+  <div
+    class="scales"
+    class.heavier={@grip?.is_heavier == true}
+    class.lighter={@grip?.is_heavier == false}
+  >
+    <div class="beam"></div>
+    <p class="pan own"><b>{words.crab_weight(market)}</b><small>"you"</small></p>
+    <p class="pan load">
+      if @grip is some(grip) {
+        <b>"{grip.pounds} lb"</b><small>{words.bundle_name(market, grip)}</small>
+      } else {
+        <b>"–"</b><small>"nothing"</small>
+      }
+    </p>
+    <p class="verdict">{words.verdict(@grip)}</p>
+  </div>
+}
+
+view Moves(market: Market) {
+  live is_over = market.is_escaped()
+
+  <div class="moves">
+    for i, heading in controls.sideways_headings(market) key i {
+      <button
+        aria-label="Scuttle {heading.name}"
+        disabled={@is_over}
+        on.click={game.scuttle(heading)}
+      >
+        <Icon
+          name={match heading {
+            :left => icons.arrow_left
+            :right => icons.arrow_right
+            :up => icons.arrow_up
+            :down => icons.arrow_down
+          }}
+        />
+        <small>"Scuttle"</small>
+      </button>
+    }
+    for turn in Turn.all {
+      <button
+        class="twist"
+        aria-label="Twist {turn.name}"
+        disabled={@is_over or market.grip() is none}
+        on.click={game.play(:twist(turn))}
+      >
+        <Icon name={if turn == :clockwise { icons.rotate_cw } else { icons.rotate_ccw }}/>
+        <small>
+          "Twist "
+          <kbd>
+            if turn == :clockwise { "E" } else { "Q" }
+          </kbd>
+        </small>
+      </button>
+    }
+  </div>
+  <div class="hooks">
+    for i, move in controls.hook_moves(market) key i {
+      <button aria-label={words.instruction(market, move)} on.click={game.play(move)}>
+        <Icon name={icons.link_2}/>{words.instruction(market, move)}<kbd>"{i + 1}"</kbd>
+      </button>
+    }
+  </div>
+}

@@ -1,0 +1,41 @@
+// What the page tests share: ways to read the page, and to find a tile on its canvas.
+import test_tabs { BrowserTab, css, open_tab, role, wait }
+import ./camera { Camera }
+import ./rules/levels
+
+pub fn open_game() -> BrowserTab {
+  tab = open_tab("/")
+  tab.set_frame_rate(10)
+  wait(200ms)
+  tab
+}
+
+pub fn press_all(tab: BrowserTab, keys: Str) {
+  for key in keys.words() { tab.press(key) }
+}
+
+pub fn whereabouts(tab: BrowserTab) -> Text { tab.attribute(css("#scene"), "aria-label") else "" }
+
+pub fn move_count(tab: BrowserTab) -> Text { tab.texts(css(".tally dd"))[0] }
+
+pub fn notice(tab: BrowserTab) -> Text { tab.texts(css(".notice")).join("") }
+
+// Where a place in the market is on the canvas, in pixels.
+pub fn pixel(tab: BrowserTab, x: F64, y: F64) -> (F64, F64) {
+  number = tab.texts(css(".level-number"))[0].to_int() else panic("no level is shown")
+  box = tab.bounding_box(css("#scene"))
+  camera = Camera.fit(levels.all[number - 1].start().floor.value, box.width, box.height)
+  (camera.origin.x + x * camera.tile, camera.origin.y + y * camera.tile)
+}
+
+// The strength of the red, green and blue that are painted at a place, and how opaque they are.
+pub fn paint_at(tab: BrowserTab, x: F64, y: F64, canvas: Str = "#scene") -> (Int, Int, Int, Int) {
+  (across, down) = pixel(tab, x, y)
+  color = tab.color_at(css(canvas), across, down)
+  (Int(color.r), Int(color.g), Int(color.b), Int(color.a))
+}
+
+pub fn shows_crab_at(tab: BrowserTab, x: F64, y: F64) -> Bool {
+  (red, green, blue, opacity) = paint_at(tab, x, y)
+  opacity == 255 and red > 200 and green < 140 and blue < 125
+}

@@ -1,0 +1,78 @@
+// Everything that the page says about a position or a move.
+import ./rules/clutter { Hook }
+import ./rules/grid { Cell, Heading }
+import ./rules/market { Grip, Market, Move, Refusal }
+
+pub fn crab_weight(market: Market) -> Text { "{market.crab.half_pounds() / 2}½ lb" }
+
+pub fn bundle_name(market: Market, grip: Grip) -> Text {
+  grip.members.map(member => market.things[member].kind.name).join(" + ")
+}
+
+pub fn verdict(grip: Grip?) -> Str {
+  match grip {
+    none => "Face something to pinch it."
+    some(held) if held.is_heavier => "It’s heavier, so you swing round it."
+    some(_) => "It’s lighter, so it swings round you."
+  }
+}
+
+// For someone who can't see the canvas. Columns and rows are counted from the first floor tile.
+pub fn position(market: Market) -> Text {
+  if market.is_escaped() { return "The crab has reached the harbor." }
+  crab = market.crab
+  "The crab is at column {crab.cell.x}, row {crab.cell.y}, facing {crab.facing.name}."
+}
+
+pub fn refusal(market: Market, reason: Refusal) -> Text {
+  match reason {
+    :already_out => "You’re already home."
+    :going_nowhere => "You’re there already."
+    :empty_claws => "There’s nothing in front of you to pinch."
+    :out_of_reach => "Only things that lie side by side can be hooked."
+    :in_the_open(_) => "There’s no cover there. The gulls would have you!"
+    :blocked(cells) => "No room: that would hit the {obstacle(market, cells)}."
+  }
+}
+
+fn obstacle(market: Market, cells: [Cell]) -> Text {
+  thing = market.things.first_where(thing => thing.cells.any(cell => cells.has(cell)))
+  if thing is some(found) { return found.kind.name }
+  if cells.all(cell => cell.y == market.floor.height - 1) { "harbor wall" } else { "counter" }
+}
+
+pub const only_sideways = "A crab only walks sideways. To turn, twist round something heavy."
+
+// What to do, as an order such as "Scuttle right 3 tiles".
+pub fn instruction(market: Market, move: Move) -> Text {
+  match move {
+    :scuttle(distance) => {
+      heading = market.crab.facing.turned(if distance > 0 { :clockwise } else { :counterclockwise })
+      "Scuttle {heading.name} {distance.abs().with_noun("tile", "tiles")}"
+    }
+    :twist(turn) => "Twist {turn.name}"
+    :hook(other) => {
+      held = market.grip()?.held else other
+      verb = if market.hooks.has(Hook.between(held, other)) { "Unhook" } else { "Hook" }
+      "{verb} the {name_among_neighbors(market, held, other)}"
+    }
+  }
+}
+
+// Two neighbors of one kind are told apart by where they lie.
+fn name_among_neighbors(market: Market, held: Int, other: Int) -> Text {
+  kind = market.things[other].kind
+  twin = market.neighbors(held)
+      .first_where(near => near != other and market.things[near].kind == kind)
+    else return kind.name
+  (own, twins) = (market.things[other].cells[0], market.things[twin].cells[0])
+  side = if own.y != twins.y {
+    if own.y < twins.y { "upper" } else { "lower" }
+  } else if own.x < twins.x {
+    "left"
+  } else {
+    "right"
+  }
+
+  "{side} {kind.name}"
+}
