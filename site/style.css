@@ -52,6 +52,9 @@ body { background: var(--harbor) }
   height: 100%;
 }
 
+#scene { touch-action: none }
+#scene.aiming { cursor: pointer }
+
 .notice {
   position: absolute;
   inset: auto 0.5rem 0.6rem;

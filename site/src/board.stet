@@ -1,9 +1,10 @@
 // The two canvases that show the market: a still backdrop, and what moves in front of it.
 import browser
 import ./art/backdrop { draw_backdrop }
-import ./art/scene { draw_scene }
+import ./art/scene { Scene, draw_scene }
 import ./art/shapes { fresh_pen }
-import ./camera { Camera }
+import ./camera { Camera, Point }
+import ./controls
 import ./game
 import ./words
 
@@ -12,6 +13,42 @@ var pixel_ratio = 1.0
 
 live floor = game.position.floor
 live view_of_market = Camera.fit(@floor.value, @size.0, @size.1)
+
+// A move is shown while the pointer is over it, and made when the pointer is let go. So a finger
+// can look before it leaps, and the crab can be dragged to where it should go.
+var pointer: Point? = none
+var pressing_id: Int? = none
+
+live handles = controls.handles(game.position)
+
+live aim = if @pointer is some(point) {
+  controls.move_at(game.position, point)
+} else {
+  game.considered
+}
+
+fn follow(event: PointerEvent) {
+  if @pressing_id is none or @pressing_id == event.id {
+    @pointer = @view_of_market.point_at(event.x, event.y)
+  }
+}
+
+fn press(event: PointerEvent) {
+  if event.button != 0 { return }
+  @pressing_id = event.id
+  follow(event)
+}
+
+fn release(event: PointerEvent) {
+  if @pressing_id != event.id { return }
+  game.press_at(@view_of_market.point_at(event.x, event.y))
+  let_go()
+}
+
+fn let_go() {
+  @pressing_id = none
+  @pointer = none
+}
 
 fn measure(element: HTMLElement) {
   @size = (F64(element.client_width), F64(element.client_height))
@@ -22,7 +59,12 @@ fn paint_frames(canvas: HTMLCanvasElement) {
   loop {
     now = await Window.next_frame()
     pen = fresh_pen(canvas, @view_of_market, @pixel_ratio) else return
-    draw_scene(pen, game.position, now / 1000.0)
+    draw_scene(pen, Scene {
+      market: game.position,
+      handles: @handles,
+      aim: @aim,
+      seconds: now / 1000.0,
+    })
   }
 }
 
@@ -47,6 +89,12 @@ pub view Board() {
       id="scene"
       role="img"
       aria-label={words.position(game.position)}
+      class.aiming={@aim is not none}
+      on.pointerdown={press(event)}
+      on.pointermove={follow(event)}
+      on.pointerup={release(event)}
+      on.pointercancel={let_go()}
+      on.pointerleave={if @pressing_id is none { let_go() }}
       on.mount={await paint_frames(element)}
     ></canvas>
   </div>

@@ -1,5 +1,6 @@
 // The game that's being played, and everything that the player can do to it.
 import extra/undo
+import ./camera { Point }
 import ./controls
 import ./rules/attempt { Attempt }
 import ./rules/grid { Heading }
@@ -13,6 +14,9 @@ var history = undo.History<Attempt>.new()
 
 // What the page has to say about the last thing that the player did.
 pub var notice = ""
+
+// The move whose button the pointer is resting on.
+pub var considered: Move? = none
 
 pub live level = levels.all[@level_index]
 pub live position = @current.market
@@ -41,6 +45,17 @@ pub fn scuttle(heading: Heading) {
   }
 }
 
+pub fn press_at(point: Point) {
+  if @position.is_escaped() or not controls.is_inside(@position, point) { return }
+  if controls.move_at(@position, point) is some(move) { return play(move) }
+  if point.cell() == @position.crab.cell { return }
+  is_on_load =
+    @position.grip() is some(grip) and @position.things[grip.held].cells.has(point.cell())
+  @notice = if is_on_load { words.how_to_twist } else { words.only_sideways }
+}
+
+pub fn consider(move: Move?) { @considered = move }
+
 pub fn take_back() {
   if @history.undo(edit @current) { settle() }
 }
@@ -57,4 +72,7 @@ pub fn start_over() {
 }
 
 // Clears whatever was about the position before this one.
-fn settle() { @notice = "" }
+fn settle() {
+  @notice = ""
+  @considered = none
+}

@@ -3,7 +3,7 @@ import icons { Icon }
 import ./controls
 import ./game
 import ./rules/grid { Heading, Turn }
-import ./rules/market { Market }
+import ./rules/market { Market, Move }
 import ./words
 
 pub view Briefing() {
@@ -86,6 +86,8 @@ view Moves(market: Market) {
         aria-label="Twist {turn.name}"
         disabled={@is_over or market.grip() is none}
         on.click={game.play(:twist(turn))}
+        on.pointerenter={game.consider(Move.twist(turn))}
+        on.pointerleave={game.consider(none)}
       >
         <Icon name={if turn == :clockwise { icons.rotate_cw } else { icons.rotate_ccw }}/>
         <small>
@@ -99,7 +101,12 @@ view Moves(market: Market) {
   </div>
   <div class="hooks">
     for i, move in controls.hook_moves(market) key i {
-      <button aria-label={words.instruction(market, move)} on.click={game.play(move)}>
+      <button
+        aria-label={words.instruction(market, move)}
+        on.click={game.play(move)}
+        on.pointerenter={game.consider(move)}
+        on.pointerleave={game.consider(none)}
+      >
         <Icon name={icons.link_2}/>{words.instruction(market, move)}<kbd>"{i + 1}"</kbd>
       </button>
     }

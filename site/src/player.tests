@@ -39,3 +39,14 @@ pub fn shows_crab_at(tab: BrowserTab, x: F64, y: F64) -> Bool {
   (red, green, blue, opacity) = paint_at(tab, x, y)
   opacity == 255 and red > 200 and green < 140 and blue < 125
 }
+
+pub fn point_to(tab: BrowserTab, x: F64, y: F64) {
+  (across, down) = pixel(tab, x, y)
+  tab.point_at(css("#scene"), across, down)
+}
+
+pub fn click_at(tab: BrowserTab, x: F64, y: F64) {
+  point_to(tab, x, y)
+  tab.pointer_down()
+  tab.pointer_up()
+}
