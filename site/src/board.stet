@@ -56,14 +56,26 @@ fn measure(element: HTMLElement) {
 }
 
 fn paint_frames(canvas: HTMLCanvasElement) {
+  var last_frame = await Window.next_frame()
   loop {
     now = await Window.next_frame()
+    game.pass_time((now - last_frame) / 1000.0)
+    last_frame = now
+
+    // The moves are still shown, but the waves and the gulls hold still for those who ask.
+    seconds = if Window.matches_media("(prefers-reduced-motion: reduce)") {
+      0.0
+    } else {
+      now / 1000.0
+    }
+
     pen = fresh_pen(canvas, @view_of_market, @pixel_ratio) else return
     draw_scene(pen, Scene {
       market: game.position,
+      last_motion: game.last_motion,
       handles: @handles,
       aim: @aim,
-      seconds: now / 1000.0,
+      seconds,
     })
   }
 }

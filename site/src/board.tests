@@ -1,7 +1,10 @@
-import test_tabs { css, wait }
+import test_tabs { BrowserTab, css, wait }
 import ./player { click_at, move_count, notice, open_game, paint_at, pixel, point_to, whereabouts }
 
 with test_tabs
+
+// The tint is orange. A gull's shadow may pass over any tile, but it's dark.
+fn is_tinted(tab: BrowserTab, x: F64, y: F64) -> Bool { paint_at(tab, x, y).0 > 200 }
 
 test "clicks on the market scuttle and twist, and any other click gets advice" {
   tab = open_game()
@@ -36,11 +39,11 @@ test "pointing at a twist tints just the tiles that it would sweep" {
   tab = open_game()
   click_at(tab, 5.0, 3.0)
   wait(1s)
-  expect paint_at(tab, 6.3, 3.35).3 == 0
+  expect not is_tinted(tab, 6.3, 3.35)
   point_to(tab, 6.0, 2.0)
   wait(200ms)
-  expect paint_at(tab, 6.3, 3.35).3 > 0
-  expect paint_at(tab, 4.3, 3.35).3 == 0 and paint_at(tab, 6.3, 1.35).3 == 0
+  expect is_tinted(tab, 6.3, 3.35)
+  expect not is_tinted(tab, 4.3, 3.35) and not is_tinted(tab, 6.3, 1.35)
   expect move_count(tab) == "1"
 }
 

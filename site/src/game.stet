@@ -2,6 +2,7 @@
 import extra/undo
 import ./camera { Point }
 import ./controls
+import ./motion { Motion }
 import ./rules/attempt { Attempt }
 import ./rules/grid { Heading }
 import ./rules/levels
@@ -14,6 +15,8 @@ var history = undo.History<Attempt>.new()
 
 // What the page has to say about the last thing that the player did.
 pub var notice = ""
+
+pub var last_motion: Motion? = none
 
 // The move whose button the pointer is resting on.
 pub var considered: Move? = none
@@ -29,11 +32,13 @@ pub fn play(move: Move) {
   before = copy @current
   @current.play(move) catch reason {
     @notice = words.refusal(before.market, reason)
+    @last_motion = Motion { from: before.market, move, refusal: reason }
     return
   }
 
-  @history.record(before)
   settle()
+  @last_motion = Motion { from: before.market, move }
+  @history.record(before)
 }
 
 pub fn scuttle(heading: Heading) {
@@ -75,4 +80,9 @@ pub fn start_over() {
 fn settle() {
   @notice = ""
   @considered = none
+  @last_motion = none
+}
+
+pub fn pass_time(seconds: F64) {
+  if edit @last_motion is some(last) { last.seconds += seconds }
 }

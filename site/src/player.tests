@@ -5,6 +5,7 @@ import ./rules/levels
 
 pub fn open_game() -> BrowserTab {
   tab = open_tab("/")
+  tab.resize(960, 600)
   tab.set_frame_rate(10)
   wait(200ms)
   tab

@@ -1,6 +1,7 @@
 // Everything that stays still, which is painted only when the level or the canvas's size changes.
 import browser
 import ../camera { Camera, Point, center_of }
+import ../motion { angle_of }
 import ../rules/floor { Floor }
 import ../rules/grid { Cell, Heading }
 import ./shapes { Pen, disc, line, noise, placed, slab }
@@ -64,8 +65,6 @@ fn draw_fringe(pen: Pen) {
   for i in 0..5 { disc(pen, F64(i - 2) * 0.2, -0.46, 0.1, "#3f7194") }
   line(pen, [(-0.45, -0.45), (0.45, -0.45)], 0.022, "#e6f1f4")
 }
-
-pub fn angle_of(heading: Heading) -> F64 { (90.0 * F64(Int(heading))).to_radians() }
 
 fn draw_counters(pen: Pen, cells: [Cell]) {
   placed(

@@ -12,7 +12,7 @@ import ./shapes { Pen, disc, line, placed, polygon, ring, slab, stroke }
 const chalk = "#fffdf5"
 const ink = "#1b2b33"
 const alarm = "#d6202b"
-const highlight = "#ff9d2e77"
+const highlight = "#ffb84d"
 
 pub fn draw_handle(pen: Pen, market: Market, handle: Handle, is_aimed_at: Bool) {
   placed(pen, handle.at, 0.0, () => {
@@ -47,8 +47,9 @@ fn draw_round_arrow(pen: Pen, turn: Turn, color: Str) {
   polygon(pen, [(0.14, -0.2), (0.185, -0.02), (0.005, -0.055)], color)
 }
 
-pub fn tint(pen: Pen, cell: Cell, color: Str) {
-  slab(pen, F64(cell.x), F64(cell.y), 0.94, 0.94, 0.1, color)
+fn tint(pen: Pen, cell: Cell, color: Str) {
+  slab(pen, F64(cell.x), F64(cell.y), 0.9, 0.9, 0.1, "{color}44")
+  stroke(pen, 0.05, color)
 }
 
 // Lights up every tile that a move passes over.
@@ -78,7 +79,7 @@ pub fn draw_objection(pen: Pen, reason: Refusal) {
   }
 
   for cell in cells {
-    tint(pen, cell, "#d6202b66")
+    tint(pen, cell, alarm)
     placed(pen, center_of(cell), 0.0, () => {
       for (width, color) in [(0.14, chalk), (0.08, alarm)] {
         for side in [-0.25, 0.25] { line(pen, [(-0.25, -side), (0.25, side)], width, color) }
