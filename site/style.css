@@ -274,3 +274,94 @@ body { background: var(--harbor) }
 }
 
 .tools button { gap: 0.3rem; padding-inline: 0.5rem }
+
+/* Pearls, the card after an escape, and the list of markets */
+
+.pearls {
+  display: inline-flex;
+  gap: 0.25em;
+}
+
+.pearls i {
+  width: 1em;
+  height: 1em;
+  border-radius: 50%;
+  background: #1b2b3314;
+  box-shadow: inset 0 0.06em 0.12em #1b2b3333;
+}
+
+.pearls .won {
+  background: radial-gradient(circle at 33% 28%, #fff 12%, #f3dcec 42%, #a793c9);
+  box-shadow: 0 0 0 1px #6f5a99, 0 0.1em 0.16em #1b2b3355;
+}
+
+.escape {
+  position: absolute;
+  inset: 18% 1rem auto;
+  display: grid;
+  gap: 0.6rem;
+  justify-items: center;
+  max-width: 22rem;
+  margin: 0 auto;
+  padding: 1.5rem;
+  border-radius: 18px;
+  background: var(--paper);
+  box-shadow: 0 0.8rem 2.5rem #08181f99;
+  text-align: center;
+  animation: surface 0.35s 0.6s backwards;
+}
+
+.escape .pearls { font-size: 2.2rem }
+.escape h2 { margin: 0; font-size: 1.6rem }
+.escape p { margin: 0 0 0.4rem }
+
+@keyframes surface {
+  from { opacity: 0; translate: 0 1rem }
+}
+
+.game dialog {
+  width: min(44rem, 100vw - 1.5rem);
+  max-width: none;
+  background: var(--paper);
+  color: var(--ink);
+}
+
+.dialog-top {
+  display: flex;
+  gap: 0.75rem;
+  align-items: center;
+}
+
+.dialog-top h2 { flex: 1; margin: 0; font-size: 1.5rem }
+.dialog-top p { margin: 0; color: var(--faint-ink) }
+
+.game dialog h3 {
+  margin: 1rem 0 0.4rem;
+  color: var(--shell);
+  font-size: 0.75rem;
+  letter-spacing: 0.1em;
+  text-transform: uppercase;
+}
+
+.chapter {
+  display: grid;
+  grid-template-columns: repeat(auto-fill, minmax(7rem, 1fr));
+  gap: 0.45rem;
+  margin: 0;
+}
+
+.chapter button {
+  display: grid;
+  gap: 0.2rem;
+  justify-items: center;
+  padding: 0.55rem 0.25rem 0.7rem;
+  border: 1px solid var(--rule);
+  border-radius: var(--radius);
+  background: #fffdf6;
+  font-size: 0.8rem;
+  text-align: center;
+}
+
+.chapter b { font-size: 1.1rem }
+.chapter button:hover { background: #fdeab4 }
+.chapter [aria-current="true"] { border-color: var(--shell) }

@@ -7,10 +7,11 @@ import ./rules/attempt { Attempt }
 import ./rules/grid { Heading }
 import ./rules/levels
 import ./rules/market { Move }
+import ./saved
 import ./words
 
-pub var level_index = 0
-var current = Attempt(levels.all[0].start())
+pub var level_index = saved.last_level_index()
+var current = Attempt(levels.all[@level_index].start())
 var history = undo.History<Attempt>.new()
 
 // What the page has to say about the last thing that the player did.
@@ -39,6 +40,7 @@ pub fn play(move: Move) {
   settle()
   @last_motion = Motion { from: before.market, move }
   @history.record(before)
+  if @position.is_escaped() { saved.record_escape(@level.name, @move_count) }
 }
 
 pub fn scuttle(heading: Heading) {
@@ -74,6 +76,14 @@ pub fn start_over() {
   if @move_count == 0 { return }
   @history.record(replace(edit @current, Attempt(@level.start())))
   settle()
+}
+
+pub fn open_level(index: Int) {
+  @level_index = index
+  @current = Attempt(@level.start())
+  @history.clear()
+  settle()
+  saved.remember_level(@level.name)
 }
 
 // Clears whatever was about the position before this one.

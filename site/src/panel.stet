@@ -4,16 +4,28 @@ import ./controls
 import ./game
 import ./rules/grid { Heading, Turn }
 import ./rules/market { Market, Move }
+import ./saved
 import ./words
 
 pub view Briefing() {
+  live best = saved.best.fewest_moves.get(game.level.name)
+
   <section class="briefing">
-    <h2><span class="level-number">"{game.level_index + 1}"</span>{game.level.name}</h2>
+    <h2>
+      <span class="level-number">"{game.level_index + 1}"</span>
+      <span class="title">{game.level.name}</span>
+    </h2>
     <dl class="tally">
       <div class.over={game.move_count > game.level.par}>
         <dt>"Moves"</dt><dd>"{game.move_count}"</dd>
       </div>
       <div><dt>"Par"</dt><dd>"{game.level.par}"</dd></div>
+      <div>
+        <dt>"Your best"</dt>
+        <dd>
+          if @best is some(best) { "{best}" } else { "–" }
+        </dd>
+      </div>
     </dl>
     <p class="note">{game.level.note}</p>
   </section>

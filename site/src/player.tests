@@ -51,3 +51,8 @@ pub fn click_at(tab: BrowserTab, x: F64, y: F64) {
   tab.pointer_down()
   tab.pointer_up()
 }
+
+pub fn choose_level(tab: BrowserTab, name: Str) {
+  tab.click("Markets")
+  tab.click(css(".chapter .name", text: name))
+}

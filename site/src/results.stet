@@ -1,0 +1,81 @@
+// The card that's shown after an escape, and the list of levels with their pearls.
+import icons { Icon }
+import widgets/dialog
+import ./game
+import ./rules/attempt { pearls_for }
+import ./rules/levels
+import ./saved
+
+view Pearls(count: Int) {
+  <span class="pearls" role="img" aria-label="{count} of 3 pearls">
+    for pearl in 0..3 { <i class.won={pearl < count}></i> }
+  </span>
+}
+
+pub view EscapeCard(on.browse) {
+  live spare = game.move_count - game.level.par
+  live is_last = game.level_index == levels.all.size - 1
+
+  <section class="escape" aria-label="Escaped">
+    <Pearls count={pearls_for(game.move_count, game.level.par)}/>
+    <h2>
+      if @is_last {
+        "Out to sea at last!"
+      } else if @spare == 0 {
+        "A perfect escape!"
+      } else {
+        "Safe in the harbor!"
+      }
+    </h2>
+    <p>
+      if @spare == 0 {
+        "{game.move_count} moves, and it can’t be done in fewer."
+      } else {
+        "{game.move_count} moves. There’s a way to do it in {game.level.par}."
+      }
+    </p>
+    <div class="row">
+      <button on.click={game.start_over()}>"Play again"</button>
+      if @is_last {
+        <button class="primary" autofocus on.click={on.browse()}>"See your pearls"</button>
+      } else {
+        <button class="primary" autofocus on.click={game.open_level(game.level_index + 1)}>
+          "Next market"
+        </button>
+      }
+    </div>
+  </section>
+}
+
+pub view LevelList(on.close) {
+  <dialog.Dialog class="level-list" aria-label="Markets" on.close={on.close()}>
+    <header class="dialog-top">
+      <h2>"Markets"</h2>
+      <p class="total">"{saved.total_pearls} of {3 * levels.all.size} pearls"</p>
+      <button class="ghost icon" aria-label="Close" on.click={on.close()}>
+        <Icon name={icons.x}/>
+      </button>
+    </header>
+    for chapter in levels.chapters key chapter.name {
+      <h3>{chapter.name}</h3>
+      <div class="chapter">
+        for level in chapter.levels key level.name {
+          index = levels.all.find(level) else continue
+          <button
+            class="plain"
+            aria-current={if index == game.level_index { "true" } else { "false" }}
+            autofocus={index == game.level_index}
+            on.click={
+              if index != game.level_index or game.position.is_escaped() { game.open_level(index) }
+              on.close()
+            }
+          >
+            <b>"{index + 1}"</b>
+            <span class="name">{level.name}</span>
+            <Pearls count={saved.best.pearls(level)}/>
+          </button>
+        }
+      </div>
+    }
+  </dialog.Dialog>
+}

@@ -1,0 +1,70 @@
+import test_tabs { css }
+import ./player { choose_level, move_count, open_game, press_all, whereabouts }
+
+with test_tabs
+
+const perfect_escape = "right right right q down"
+
+// Two needless twists make it five moves.
+const slow_escape = "right right right q e q down"
+
+test "an escape in par earns three pearls, and Enter goes on to the next market" {
+  tab = open_game()
+  press_all(tab, perfect_escape)
+  expect tab.is_visible("3 moves, and it can’t be done in fewer.")
+  expect tab.count(css(".escape .won")) == 3
+
+  press_all(tab, "up e")
+  expect whereabouts(tab) == "The crab has reached the harbor." and move_count(tab) == "3"
+  tab.press("enter")
+  expect tab.texts(css(".briefing .title")) == ["The Long Way Round"]
+  expect tab.texts(css(".tally dd")) == ["0", "7", "–"] and tab.is_disabled("Undo")
+}
+
+test "the best score is kept through a worse one, and through a reload" {
+  tab = open_game()
+  press_all(tab, slow_escape)
+  expect tab.is_visible("5 moves. There’s a way to do it in 3.")
+  expect tab.count(css(".escape .won")) == 2
+  expect tab.texts(css(".tally dd")) == ["5", "3", "5"]
+  tab.click("Play again")
+  press_all(tab, "{perfect_escape} r {slow_escape}")
+  tab.reload()
+  expect tab.texts(css(".tally dd")) == ["0", "3", "3"]
+  tab.click("Markets")
+  expect tab.is_visible("3 of 60 pearls") and tab.count(css(".chapter .won")) == 3
+}
+
+test "the page comes back to the market that was chosen" {
+  tab = open_game()
+  choose_level(tab, "Two Crates")
+  tab.reload()
+  expect tab.texts(css(".level-number")) == ["6"]
+}
+
+test "looking at the list doesn't disturb the game" {
+  tab = open_game()
+  tab.press("right")
+  tab.click("Markets")
+  press_all(tab, "right escape")
+  choose_level(tab, "Out of the Basket")
+  expect whereabouts(tab) == "The crab is at column 2, row 3, facing up."
+}
+
+test "another tab's score is added to this one's, and doesn't move its crab" {
+  tab = open_game()
+  other = open_game()
+  choose_level(other, "Two Crates")
+  press_all(other, "right right 1 q down")
+  press_all(tab, slow_escape)
+  tab.click("Markets")
+  expect tab.is_visible("5 of 60 pearls")
+}
+
+test "saved text that can't be read gives a fresh start" {
+  tab = open_game()
+  tab.store(:local, "sideways.scores", "[1,")
+  tab.store(:local, "sideways.level", "\"No Such Market\"")
+  tab.reload()
+  expect tab.texts(css(".level-number")) == ["1"] and tab.texts(css(".tally dd")) == ["0", "3", "–"]
+}

@@ -1,0 +1,19 @@
+// What the browser remembers between visits.
+import storage
+import ./rules/levels
+import ./rules/scores { Scores }
+
+live scores_slot = storage.slot("sideways.scores", Scores {})
+live level_slot = storage.slot("sideways.level", Text(""))
+
+pub live best = @scores_slot.value
+pub live total_pearls = levels.all.sum(level => @best.pearls(level))
+
+pub fn record_escape(level: Str, moves: Int) { @scores_slot.change(it => it.record(level, moves)) }
+
+pub fn last_level_index() -> Int {
+  name = @level_slot.value
+  levels.all.find_where(level => level.name == name) else 0
+}
+
+pub fn remember_level(name: Str) { @level_slot.set(name) }
