@@ -75,6 +75,7 @@ fn paint_frames(canvas: HTMLCanvasElement) {
       last_motion: game.last_motion,
       handles: @handles,
       aim: @aim,
+      hint: game.hint,
       seconds,
     })
   }

@@ -4,7 +4,7 @@ import ./controls
 import ./game
 import ./rules/grid { Heading, Turn }
 
-pub type Order = scuttle(Heading) | twist(Turn) | hook(place: Int) | undo | redo | start_over
+pub type Order = scuttle(Heading) | twist(Turn) | hook(place: Int) | undo | redo | start_over | hint
 
 pub const listed: List<Command<Order>> = [
   Command { id: :scuttle(:left), label: "Scuttle left", keys: "left" },
@@ -17,6 +17,7 @@ pub const listed: List<Command<Order>> = [
   Command { id: :undo, label: "Undo", keys: "z" },
   Command { id: :redo, label: "Redo", keys: "y" },
   Command { id: :start_over, label: "Start over", keys: "r" },
+  Command { id: :hint, label: "Hint", keys: "h" },
 ]
 
 const unlisted: List<Command<Order>> = [
@@ -46,5 +47,6 @@ pub fn press(event: KeyEvent) {
     :undo => game.take_back()
     :redo => game.put_back()
     :start_over => game.start_over()
+    :hint => game.ask_for_hint()
   }
 }

@@ -7,6 +7,7 @@ import ./rules/attempt { Attempt }
 import ./rules/grid { Heading }
 import ./rules/levels
 import ./rules/market { Move }
+import ./rules/solver { Search }
 import ./saved
 import ./words
 
@@ -18,6 +19,7 @@ var history = undo.History<Attempt>.new()
 pub var notice = ""
 
 pub var last_motion: Motion? = none
+pub var hint: Move? = none
 
 // The move whose button the pointer is resting on.
 pub var considered: Move? = none
@@ -86,11 +88,37 @@ pub fn open_level(index: Int) {
   saved.remember_level(@level.name)
 }
 
+// This many positions take a few milliseconds, so the page stays smooth while it thinks.
+const positions_per_slice = 60
+
+pub action ask_for_hint() {
+  skip if running
+
+  if @position.is_escaped() { return }
+  var search = Search(@position)
+  loop {
+    match search.advance(positions_per_slice) {
+      none => await sleep(1ms)
+      some(:trapped) => {
+        @notice = words.trapped
+        return
+      }
+      some(:escape(route)) => {
+        @hint = route[0]
+        @notice = "Hint: {words.instruction(@position, route[0])}."
+        return
+      }
+    }
+  }
+}
+
 // Clears whatever was about the position before this one.
 fn settle() {
   @notice = ""
   @considered = none
   @last_motion = none
+  @hint = none
+  ask_for_hint.stop()
 }
 
 pub fn pass_time(seconds: F64) {

@@ -45,6 +45,14 @@ pub view Panel() {
       <button class="ghost" disabled={game.move_count == 0} on.click={game.start_over()}>
         <Icon name={icons.refresh_cw}/>"Start over"
       </button>
+      <button
+        class="ghost"
+        disabled={game.position.is_escaped()}
+        aria-busy={game.ask_for_hint.running}
+        on.click={game.ask_for_hint()}
+      >
+        <Icon name={icons.lightbulb}/>"Hint"
+      </button>
     </div>
   </section>
 }

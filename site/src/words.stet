@@ -42,6 +42,7 @@ fn obstacle(market: Market, cells: [Cell]) -> Text {
 }
 
 pub const only_sideways = "A crab only walks sideways. To turn, twist round something heavy."
+pub const trapped = "There’s no way out from here. Undo a move, or start over."
 pub const how_to_twist = "You’ve got hold of it. Press one of the round arrows to twist."
 
 // What to do, as an order such as "Scuttle right 3 tiles".

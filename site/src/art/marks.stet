@@ -39,6 +39,13 @@ pub fn draw_handle(pen: Pen, market: Market, handle: Handle, is_aimed_at: Bool) 
   })
 }
 
+// Rings the handle that a hint points to.
+pub fn draw_beacon(pen: Pen, handle: Handle, seconds: F64) {
+  radius = handle.radius + 0.13 + 0.03 * (seconds * 6.0).sin()
+  disc(pen, handle.at.x, handle.at.y, radius, "#19c37d")
+  stroke(pen, 0.04, chalk)
+}
+
 fn draw_round_arrow(pen: Pen, turn: Turn, color: Str) {
   pen.scale(F64(turn.sign), 1)
   pen.begin_path()

@@ -6,7 +6,7 @@ import ../motion { Motion, Pose, at_rest }
 import ../rules/market { Market, Move }
 import ./harbor { draw_circling_gulls, draw_diving_gull, draw_ripples, draw_water }
 import ./hero { Posture, draw_crab }
-import ./marks { draw_handle, draw_objection, draw_path }
+import ./marks { draw_beacon, draw_handle, draw_objection, draw_path }
 import ./shapes { Pen, faded, placed }
 import ./things { draw_hook, draw_sardine, draw_shadow, draw_tag, draw_thing }
 
@@ -16,6 +16,7 @@ pub data Scene {
   last_motion: Motion?,
   handles: List<Handle>,
   aim: Move?,
+  hint: Move?,
   seconds: F64,
 }
 
@@ -42,6 +43,8 @@ pub fn draw_scene(pen: Pen, scene: Scene) {
 
   if moving is none {
     for handle in scene.handles {
+      if scene.hint == handle.move { draw_beacon(pen, handle, scene.seconds) }
+
       // A handle gives way to the ghost of the move that it makes.
       is_replaced = aim == handle.move and handle.is_allowed and handle.move is not :hook(_)
       if not is_replaced { draw_handle(pen, market, handle, aim == handle.move) }

@@ -251,15 +251,14 @@ const sardine_quay: List<Level> = [
   Level {
     name: "Temptation",
     note: "You eat any sardine that you cross, and gain two pounds. After that, a barrel is no pivot.",
-    par: 7,
+    par: 5,
     chart: """
       # # # # # # # # #
-      # . B : : A . # #
-      # : v . . : : : #
-      # : : . : C % . #
-      # . . . : . . . #
-      # . . . : . . . #
-      # # # = # # # # #
+      # : : . . . : . #
+      # . A : # # B : #
+      # : ^ . % . : . #
+      # : . . . . . . #
+      # # # # # # # = #
       """,
   },
   Level {

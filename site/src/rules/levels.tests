@@ -25,3 +25,10 @@ test "every level is walled in, with its steps on the side of the harbor" {
 }
 
 expect Set.of(all.map(level => level.name)).size == all.size
+
+test "wherever there's a sardine, it changes the way out" {
+  for level in all.filter(level => level.chart.has('%')) {
+    without = Level { ..level, chart: level.chart.replace("%", ".") }
+    expect solver.solve(without.start()) != solver.solve(level.start())
+  }
+}

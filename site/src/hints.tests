@@ -1,0 +1,72 @@
+import test_tabs { BrowserTab, becomes_true, css, wait }
+import ./player {
+  choose_level, move_count, notice, open_game, paint_at, press_all, click_at, whereabouts,
+}
+
+with test_tabs
+
+fn hint(tab: BrowserTab) -> Text {
+  tab.press("h")
+  expect becomes_true(5s, () => notice(tab) != "")
+  notice(tab)
+}
+
+test "a hint names the next move and rings its handle, until a move is made" {
+  tab = open_game()
+  expect hint(tab) == "Hint: Scuttle right 4 tiles."
+  wait(200ms)
+  expect paint_at(tab, 5.0, 2.77) == (25, 195, 125, 255)
+  expect move_count(tab) == "0"
+
+  tab.press("right")
+  wait(1s)
+  expect notice(tab) == "" and paint_at(tab, 5.0, 2.77).3 < 255
+  expect hint(tab) == "Hint: Scuttle right 3 tiles."
+}
+
+test "a crab that has eaten itself into a corner is told so" {
+  tab = open_game()
+  choose_level(tab, "Temptation")
+  press_all(tab, "right")
+  expect tab.texts(css(".pan b")) == ["5½ lb", "5 lb"]
+  expect hint(tab) == "There’s no way out from here. Undo a move, or start over."
+}
+
+test "a hint that's still being worked out is dropped when the crab moves" {
+  tab = open_game()
+  choose_level(tab, "The Last Tide")
+  press_all(tab, "h right")
+  wait(2s)
+  expect notice(tab) == ""
+}
+
+test "following the hints through the last market escapes in par" {
+  set_time_limit(3m)
+  tab = open_game()
+  choose_level(tab, "The Last Tide")
+  for _ in 0..24 {
+    obey(tab, (hint(tab).strip_prefix("Hint: ") else "").replace(".", ""))
+  }
+
+  expect tab.is_visible("24 moves, and it can’t be done in fewer.")
+  tab.click("See your pearls")
+  expect tab.is_visible("3 of 60 pearls")
+}
+
+// Any hint but a scuttle is the label of a button.
+fn obey(tab: BrowserTab, order: Str) {
+  ["Scuttle", heading, tiles, _] = order.words().list() else return tab.click(order)
+  (x, y) = crab_cell(tab)
+  distance = F64(tiles.to_int() else panic("a scuttle has a distance"))
+  match heading {
+    "left" => click_at(tab, x - distance, y)
+    "right" => click_at(tab, x + distance, y)
+    "up" => click_at(tab, x, y - distance)
+    else => click_at(tab, x, y + distance)
+  }
+}
+
+fn crab_cell(tab: BrowserTab) -> (F64, F64) {
+  numbers = whereabouts(tab).replace(",", "").words().list().filter_map(word => word.to_float())
+  (numbers[0], numbers[1])
+}
