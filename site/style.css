@@ -365,3 +365,12 @@ body { background: var(--harbor) }
 .chapter b { font-size: 1.1rem }
 .chapter button:hover { background: #fdeab4 }
 .chapter [aria-current="true"] { border-color: var(--shell) }
+
+.help {
+  display: grid;
+  grid-template-columns: repeat(auto-fit, minmax(16rem, 1fr));
+  gap: 0 2rem;
+  margin: 0;
+}
+
+.help p { margin: 0 }

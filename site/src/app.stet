@@ -1,34 +1,62 @@
+// A puzzle in which a crab, which can only walk sideways, twists its way out of a fish market.
 import icons { Icon }
 import widgets/tooltips
 import ./board { Board }
 import ./commands
 import ./game
+import ./help { Help }
 import ./panel { Briefing, Panel }
 import ./results { EscapeCard, LevelList }
+import ./saved
+
+type Popup = level_list | help
+
+var popup: Popup? = none
 
 view Page() {
-  var is_browsing = false
-
   <main class="game light" on.keydown={commands.press(event)}>
-    <header class="masthead">
-      <h1>"Sideways " <span>"Through the Market"</span></h1>
-      <button
-        class="ghost icon"
-        aria-label="Markets"
-        data-tip="Choose a market"
-        on.click={@is_browsing = true}
-      >
-        <Icon name={icons.layout_grid}/>
-      </button>
-    </header>
+    <Masthead/>
     <Briefing/>
     <div class="stage">
       <Board/>
       <p class="notice" role="status">{game.notice}</p>
-      if game.position.is_escaped() { <EscapeCard on.browse={@is_browsing = true}/> }
+      if game.position.is_escaped() { <EscapeCard on.browse={@popup = :level_list}/> }
     </div>
     <Panel/>
-    if @is_browsing { <LevelList on.close={@is_browsing = false}/> }
+    if @popup == :level_list { <LevelList on.close={@popup = none}/> }
+    if @popup == :help { <Help on.close={@popup = none}/> }
     <tooltips.Tooltips/>
   </main>
+}
+
+view Masthead() {
+  live sound_label = if saved.is_muted { "Turn sound on" } else { "Turn sound off" }
+
+  <header class="masthead">
+    <h1>"Sideways " <span>"Through the Market"</span></h1>
+    <button
+      class="ghost icon"
+      aria-label={@sound_label}
+      data-tip={@sound_label}
+      on.click={saved.toggle_sound()}
+    >
+      <Icon name={if saved.is_muted { icons.volume_x } else { icons.volume_2 }}/>
+    </button>
+    <button
+      class="ghost icon"
+      aria-label="How to play"
+      data-tip="How to play"
+      on.click={@popup = :help}
+    >
+      <Icon name={icons.circle_question_mark}/>
+    </button>
+    <button
+      class="ghost icon"
+      aria-label="Markets"
+      data-tip="Choose a market"
+      on.click={@popup = :level_list}
+    >
+      <Icon name={icons.layout_grid}/>
+    </button>
+  </header>
 }

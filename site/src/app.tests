@@ -59,3 +59,20 @@ test "Undo and Redo step through the moves, and Undo also takes back Start over"
   expect move_count(tab) == "2"
     and whereabouts(tab) == "The crab is at column 6, row 2, facing left."
 }
+
+test "sound stays off after a reload" {
+  tab = open_game()
+  tab.click("Turn sound off")
+  tab.reload()
+  expect tab.is_visible("Turn sound on")
+}
+
+test "the keys do nothing while the help is open, and work again once it's closed" {
+  tab = open_game()
+  tab.click("How to play")
+  expect tab.is_visible("Hook or unhook (2, 3… for the others)")
+  press_all(tab, "right escape")
+  expect move_count(tab) == "0"
+  tab.press("right")
+  expect move_count(tab) == "1"
+}

@@ -9,6 +9,7 @@ import ./rules/levels
 import ./rules/market { Move }
 import ./rules/solver { Search }
 import ./saved
+import ./sound
 import ./words
 
 pub var level_index = saved.last_level_index()
@@ -36,11 +37,13 @@ pub fn play(move: Move) {
   @current.play(move) catch reason {
     @notice = words.refusal(before.market, reason)
     @last_motion = Motion { from: before.market, move, refusal: reason }
+    sound.refused(reason)
     return
   }
 
   settle()
   @last_motion = Motion { from: before.market, move }
+  sound.moved(before.market, move, @position)
   @history.record(before)
   if @position.is_escaped() { saved.record_escape(@level.name, @move_count) }
 }

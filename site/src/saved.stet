@@ -5,7 +5,9 @@ import ./rules/scores { Scores }
 
 live scores_slot = storage.slot("sideways.scores", Scores {})
 live level_slot = storage.slot("sideways.level", Text(""))
+live muted_slot = storage.slot("sideways.muted", false)
 
+pub live is_muted = @muted_slot.value
 pub live best = @scores_slot.value
 pub live total_pearls = levels.all.sum(level => @best.pearls(level))
 
@@ -17,3 +19,5 @@ pub fn last_level_index() -> Int {
 }
 
 pub fn remember_level(name: Str) { @level_slot.set(name) }
+
+pub fn toggle_sound() { @muted_slot.set(not @is_muted) }
