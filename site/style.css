@@ -374,3 +374,69 @@ body { background: var(--harbor) }
 }
 
 .help p { margin: 0 }
+
+/* On a phone, the market goes between the level's title and the controls. */
+
+@media (max-width: 56rem) and (orientation: portrait) {
+  .game {
+    grid-template:
+      "masthead" auto
+      "briefing" auto
+      "stage" minmax(17rem, 1fr)
+      "panel" auto / minmax(0, 1fr);
+    min-height: min-content;
+  }
+
+  .masthead { padding: 1.1rem 0.4rem 0.3rem 0.75rem; background-position-y: 0, 0, -1rem; }
+  .masthead h1 { font-size: 1.35rem }
+  .masthead h1 span { display: inline; font-size: 0.58rem; letter-spacing: 0.06em }
+
+  .briefing {
+    grid-template-columns: 1fr auto;
+    gap: 0.25rem 0.5rem;
+    margin: 0 0.75rem;
+    padding: 0.4rem 0;
+    border-bottom: none;
+  }
+
+  .briefing h2 { gap: 0.4rem; font-size: 1.05rem; line-height: 1.1 }
+  .note { grid-column: 1 / -1; min-height: 2lh; font-size: 0.8rem; line-height: 1.3 }
+  .tally { order: 0; gap: 0.7rem; text-align: center }
+  .tally dt { font-size: 0.58rem; letter-spacing: 0.02em }
+  .tally dd { font-size: 1.1rem }
+  .notice { font-size: 0.8rem }
+
+  .panel { gap: 0.4rem; padding: 0.5rem 0.75rem 0.25rem }
+  .moves button { height: 3rem }
+
+  /* The row keeps its height when it's empty, so that the market doesn't jump about. */
+  .hooks { flex-wrap: nowrap; height: 2.5rem; overflow-x: auto }
+  .hooks button { height: 100%; min-height: 0 }
+  .tools { margin-top: 0 }
+}
+
+/* Where height is short, the scales are just their two figures and the verdict. */
+
+@media (max-width: 56rem) and (orientation: portrait), (max-height: 36rem) {
+  .scales { grid-template-columns: auto auto 1fr; gap: 0.5rem; align-items: center; padding: 0 }
+  .scales::before, .beam { display: none }
+  .pan { height: auto; translate: none }
+  .pan b { width: 3.8rem; padding: 0; border-bottom-width: 3px; border-radius: 0 0 0.6rem 0.6rem; background: none; font-size: 0.95rem }
+  .pan small { width: 3.8rem; overflow: hidden; text-overflow: ellipsis; white-space: nowrap }
+  .scales .verdict { grid-column: auto; margin: 0; font-size: 0.8rem; line-height: 1.2; text-align: right }
+}
+
+/* A phone on its side has to scroll for the controls, so the market stays in view. */
+
+@media (max-height: 30rem) and (orientation: landscape) {
+  .game { grid-template-columns: minmax(0, 1fr) 20rem; height: auto; min-height: 100dvh }
+  .stage { position: sticky; top: 0; height: 100dvh }
+  .masthead h1 { font-size: 1.4rem }
+  .briefing { gap: 0.3rem; padding: 0.5rem 0 }
+  .note { min-height: 0; font-size: 0.8rem }
+  .panel { padding-inline: 0.75rem }
+}
+
+@media (hover: none) and (pointer: coarse) {
+  .panel kbd { display: none }
+}

@@ -1,5 +1,7 @@
 import test_tabs { css, wait }
-import ./player { move_count, notice, open_game, paint_at, press_all, shows_crab_at, whereabouts }
+import ./player {
+  choose_level, move_count, notice, open_game, paint_at, press_all, shows_crab_at, whereabouts,
+}
 
 with test_tabs
 
@@ -75,4 +77,16 @@ test "the keys do nothing while the help is open, and work again once it's close
   expect move_count(tab) == "0"
   tab.press("right")
   expect move_count(tab) == "1"
+}
+
+test "on a phone everything fits, and the market holds still when a hook's button appears" {
+  tab = open_game()
+  tab.resize(360, 700)
+  choose_level(tab, "Two Crates")
+  before = tab.bounding_box(css("#scene"))
+  press_all(tab, "right right")
+  expect tab.is_visible("Hook the crate") and tab.bounding_box(css("#scene")) == before
+  expect not tab.overflows_horizontally(css("html"))
+  tools = tab.bounding_box(css(".tools"))
+  expect before.height > 300.0 and tools.y + tools.height <= 700.0
 }
