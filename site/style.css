@@ -9,7 +9,7 @@
   --rule: #e2d3b2;
   --harbor: #16303a;
   --shade: #2f6488;
-  --brass: #e9b949;
+  --brass: #b98a22;
   --shell: #c93c18;
   --radius: 10px;
   --font-heading: "Iowan Old Style", "Palatino Linotype", Palatino, Georgia, serif;
@@ -83,6 +83,9 @@ body { background: var(--harbor) }
     linear-gradient(90deg, var(--shell) 50%, #f0dfba 50%) 0 0 / 4rem 0.72rem repeat-x;
 }
 
+.masthead button { color: var(--ink) }
+.masthead button svg { width: 1.2rem; height: 1.2rem }
+
 .masthead h1 {
   flex: 1;
   margin: 0;
@@ -135,6 +138,7 @@ body { background: var(--harbor) }
 .note {
   min-height: 3lh;
   margin: 0;
+  font-size: 0.92rem;
 }
 
 .tally {
@@ -190,7 +194,7 @@ body { background: var(--harbor) }
   content: "";
   position: absolute;
   inset: 0.5rem calc(50% - 0.9rem) 2rem;
-  background: #b98a22;
+  background: var(--brass);
   clip-path: polygon(44% 0, 56% 0, 60% 88%, 100% 100%, 0 100%, 40% 88%);
 }
 
@@ -199,7 +203,7 @@ body { background: var(--harbor) }
   height: 5px;
   margin: 0 21%;
   border-radius: 3px;
-  background: #b98a22;
+  background: var(--brass);
   rotate: calc(var(--tilt) * 6deg);
   transition: rotate 0.5s;
 }
@@ -218,9 +222,9 @@ body { background: var(--harbor) }
   width: 5.6rem;
   margin: 0 auto;
   padding-top: 0.8rem;
-  border-bottom: 6px solid #b98a22;
+  border-bottom: 6px solid var(--brass);
   border-radius: 0 0 1.2rem 1.2rem;
-  background: linear-gradient(#b98a22 0 0) top / 2px 0.8rem no-repeat;
+  background: linear-gradient(var(--brass) 0 0) top / 2px 0.8rem no-repeat;
   font-size: 1.2rem;
 }
 
@@ -248,9 +252,12 @@ body { background: var(--harbor) }
   gap: 0.15rem;
   height: 3.6rem;
   padding: 0;
+  background: #fffdf6;
+  box-shadow: 0 0 0 1px var(--rule), 0 2px 0 1px var(--rule);
   color: var(--shade);
 }
 
+.moves button:enabled:hover { background: #fdeab4 }
 .moves .twist { color: var(--shell) }
 .moves svg { width: 1.4rem; height: 1.4rem }
 .moves small { color: var(--ink); font-size: 0.75rem }
@@ -263,14 +270,54 @@ body { background: var(--harbor) }
 
 .hooks button {
   flex: 1 0 auto;
-  border-color: #b98a22;
+  gap: 0.3rem;
+  padding-inline: 0.4rem;
+  font-size: 0.8rem;
   background: #fdeab4;
 }
+
+.legend {
+  display: grid;
+  gap: 0.3rem;
+  margin: auto 0 0;
+  padding: 0 0 0.75rem;
+  border-bottom: 1px solid var(--rule);
+  color: var(--faint-ink);
+  font-size: 0.8rem;
+}
+
+.legend li {
+  display: flex;
+  gap: 0.6rem;
+  align-items: center;
+  margin: 0;
+}
+
+.legend i {
+  display: grid;
+  place-items: center;
+  width: 1.3rem;
+  height: 1.3rem;
+  border-radius: 50%;
+  background: #fffdf5;
+  box-shadow: 0 1px 2px #10222a88;
+}
+
+.legend svg { stroke-width: 3 }
+.legend .cover { border-radius: 3px; background: repeating-linear-gradient(90deg, #7fa9bd 0 20%, #5f91ad 0 40%) }
+.legend .stop { color: var(--shade) }
+.legend .turn { color: var(--shell) }
+.legend .join { background: #ffd45e; color: var(--ink) }
 
 .tools {
   display: flex;
   justify-content: space-between;
-  margin: auto -0.5rem 0;
+  margin: 0 -0.5rem;
+}
+
+@media (max-height: 48rem) {
+  .legend { display: none }
+  .tools { margin-top: auto }
 }
 
 .tools button { gap: 0.3rem; padding-inline: 0.5rem }
@@ -412,6 +459,7 @@ body { background: var(--harbor) }
   /* The row keeps its height when it's empty, so that the market doesn't jump about. */
   .hooks { flex-wrap: nowrap; height: 2.5rem; overflow-x: auto }
   .hooks button { height: 100%; min-height: 0 }
+  .legend { display: none }
   .tools { margin-top: 0 }
 }
 

@@ -37,7 +37,7 @@ pub fn press(event: KeyEvent) {
   order = @listener.press(event, listed + unlisted + other_hooks) else return
 
   // A key that's held down would otherwise spin the crab round, at a move for each quarter.
-  if event.repeat and order is :twist(_) | :hook(_) { return }
+  if event.repeat and order != :undo and order != :redo { return }
   match order {
     :scuttle(heading) => game.scuttle(heading)
     :twist(turn) => game.play(:twist(turn))

@@ -29,10 +29,12 @@ pub view Help(on.close) {
         </p>
         <h3>"Hook"</h3>
         <p>
-          "For one move, you can hook what you hold to anything beside it, or unhook it. Things "
+          "It takes a move to hook what you hold to anything beside it, or to unhook it. Things "
           "that are hooked together are weighed together, and swing together. Each one’s tag gives "
           "its weight in pounds."
         </p>
+        <h3>"Sardines"</h3>
+        <p>"You eat each one that you cross, and it adds two pounds."</p>
         <h3>"Pearls"</h3>
         <p>"Par is the fewest moves possible, and earns three. Undo is free."</p>
       </div>

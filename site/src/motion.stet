@@ -24,7 +24,7 @@ const twist_seconds = 0.42
 const lunge_seconds = 0.34
 
 // A crab that has escaped goes on down the steps, and floats here.
-const out_to_sea = Point { x: 0.0, y: 1.2 }
+const out_to_sea = Point { x: 0.0, y: 1.05 }
 
 pub fn angle_of(heading: Heading) -> F64 { F64(Int(heading)) * pi / 2.0 }
 

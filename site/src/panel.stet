@@ -35,6 +35,7 @@ pub view Panel() {
   <section class="panel" aria-label="Controls">
     <Scales market={game.position}/>
     <Moves market={game.position}/>
+    <Legend/>
     <div class="tools">
       <button class="ghost" disabled={not game.can_undo} on.click={game.take_back()}>
         <Icon name={icons.undo_2}/>"Undo"
@@ -75,7 +76,7 @@ view Scales(market: Market) {
         <b>"–"</b><small>"nothing"</small>
       }
     </p>
-    <p class="verdict">{words.verdict(@grip)}</p>
+    <p class="verdict">{words.verdict(market)}</p>
   </div>
 }
 
@@ -131,4 +132,16 @@ view Moves(market: Market) {
       </button>
     }
   </div>
+}
+
+// A key to the marks on the floor.
+view Legend() {
+  <ul class="legend" aria-label="Key to the market">
+    <li><i class="cover"></i>"Blue shade is cover. Only stop there."</li>
+    <li>
+      <i class="stop"><Icon name={icons.chevron_right}/></i>"Press to scuttle there, in one move."
+    </li>
+    <li><i class="turn"><Icon name={icons.rotate_cw}/></i>"Press to twist a quarter turn."</li>
+    <li><i class="join"><Icon name={icons.plus}/></i>"Press to hook two things together."</li>
+  </ul>
 }

@@ -17,7 +17,7 @@ test "an escape in par earns three pearls, and Enter goes on to the next market"
   press_all(tab, "up e")
   expect whereabouts(tab) == "The crab has reached the harbor." and move_count(tab) == "3"
   tab.press("enter")
-  expect tab.texts(css(".briefing .title")) == ["The Long Way Round"]
+  expect tab.texts(css(".briefing .title")) == ["Roundabout"]
   expect tab.texts(css(".tally dd")) == ["0", "7", "–"] and tab.is_disabled("Undo")
 }
 

@@ -9,8 +9,9 @@ pub fn bundle_name(market: Market, grip: Grip) -> Text {
   grip.members.map(member => market.things[member].kind.name).join(" + ")
 }
 
-pub fn verdict(grip: Grip?) -> Str {
-  match grip {
+pub fn verdict(market: Market) -> Str {
+  match market.grip() {
+    _ if market.is_escaped() => "Nobody’s weighing you today."
     none => "Face something to pinch it."
     some(held) if held.is_heavier => "It’s heavier, so you swing round it."
     some(_) => "It’s lighter, so it swings round you."
@@ -36,8 +37,10 @@ pub fn refusal(market: Market, reason: Refusal) -> Text {
 }
 
 fn obstacle(market: Market, cells: [Cell]) -> Text {
-  thing = market.things.first_where(thing => thing.cells.any(cell => cells.has(cell)))
-  if thing is some(found) { return found.kind.name }
+  for thing in market.things {
+    if thing.cells.any(cell => cells.has(cell)) { return thing.kind.name }
+  }
+
   if cells.all(cell => cell.y == market.floor.height - 1) { "harbor wall" } else { "counter" }
 }
 

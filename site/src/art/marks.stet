@@ -17,6 +17,9 @@ const highlight = "#ffb84d"
 pub fn draw_handle(pen: Pen, market: Market, handle: Handle, is_aimed_at: Bool) {
   placed(pen, handle.at, 0.0, () => {
     if is_aimed_at { pen.scale(1.18, 1.18) }
+
+    // A refused twist is often on top of what's in its way, and mustn't hide it.
+    if not handle.is_allowed { pen.scale(0.6, 0.6) }
     disc(pen, 0.0, 0.025, handle.radius + 0.025, "#10222a77")
     match handle.move {
       :scuttle(_) => {

@@ -71,7 +71,13 @@ fn draw_clutter(pen: Pen, pose: Pose) {
     for at, thing in market.things { swung(pen, pose, at, () => draw_shadow(pen, thing)) }
   })
 
-  for at, thing in market.things { swung(pen, pose, at, () => draw_thing(pen, thing)) }
+  for at, thing in market.things {
+    // A parasol turns see-through as the crab goes under it.
+    clearance = center_of(thing.cells[0]).distance_to(pose.crab)
+    opacity = if thing.kind == :parasol { max(clearance, 0.3) } else { 1.0 }
+    faded(pen, opacity, () => swung(pen, pose, at, () => draw_thing(pen, thing)))
+  }
+
   for hook in market.hooks {
     (from, to) = hook_ends(market, hook)
     draw_hook(pen, pose.place(hook.low, from), pose.place(hook.high, to))
@@ -80,7 +86,7 @@ fn draw_clutter(pen: Pen, pose: Pose) {
 
 // The crab has to be seen, so it's painted over the clutter. This puts it back under the roofs.
 fn draw_roofs_again(pen: Pen, pose: Pose) {
-  faded(pen, 0.25, () => {
+  faded(pen, 0.14, () => {
     for at, thing in pose.market.things {
       if thing.kind.build == :roof { swung(pen, pose, at, () => draw_thing(pen, thing)) }
     }

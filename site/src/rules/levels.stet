@@ -23,7 +23,7 @@ pub const all: List<Level> = chapters.flat_map(chapter => chapter.levels)
 const shellfish_row: List<Level> = [
   Level {
     name: "Out of the Basket",
-    note: "Scuttle to the barrel. It’s heavier than you, so a twist swings you round it, and then the steps are to your side.",
+    note: "Get to the harbor steps. You only walk sideways, so scuttle over to the barrel, and twist round it to turn.",
     par: 3,
     chart: """
       # # # # # # # #
@@ -35,7 +35,7 @@ const shellfish_row: List<Level> = [
       """,
   },
   Level {
-    name: "The Long Way Round",
+    name: "Roundabout",
     note: "The gulls are watching. You can dash across the sun, but every move has to end in the shade.",
     par: 7,
     chart: """
