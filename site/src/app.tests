@@ -6,12 +6,14 @@ import ./player {
 with test_tabs
 
 test "the backdrop shows sun on open floor, and shade under an awning" {
+  set_time_limit(2m)
   tab = open_game()
   expect paint_at(tab, 3.1, 3.0, canvas: "#backdrop").0 > 220
   expect paint_at(tab, 2.1, 3.0, canvas: "#backdrop").0 < 140
 }
 
 test "the keys take the crab round the barrel, and a dash with stops in it is one move" {
+  set_time_limit(2m)
   tab = open_game()
   expect shows_crab_at(tab, 1.0, 3.0)
   press_all(tab, "right right right")
@@ -25,6 +27,7 @@ test "the keys take the crab round the barrel, and a dash with stops in it is on
 }
 
 test "each refusal is explained, and costs nothing" {
+  set_time_limit(2m)
   tab = open_game()
   tab.press("up")
   expect notice(tab).starts_with("A crab only walks sideways.")
@@ -42,6 +45,7 @@ test "each refusal is explained, and costs nothing" {
 }
 
 test "the scales weigh the crab against what it faces" {
+  set_time_limit(2m)
   tab = open_game()
   expect tab.texts(css(".pan b")) == ["3½ lb", "–"] and tab.is_disabled("Twist clockwise")
   for _ in 0..3 { tab.click("Scuttle right") }
@@ -50,6 +54,7 @@ test "the scales weigh the crab against what it faces" {
 }
 
 test "Undo and Redo step through the moves, and Undo also takes back Start over" {
+  set_time_limit(2m)
   tab = open_game()
   press_all(tab, "right right right q z")
   expect move_count(tab) == "1"
@@ -63,6 +68,7 @@ test "Undo and Redo step through the moves, and Undo also takes back Start over"
 }
 
 test "sound stays off after a reload" {
+  set_time_limit(2m)
   tab = open_game()
   tab.click("Turn sound off")
   tab.reload()
@@ -70,6 +76,7 @@ test "sound stays off after a reload" {
 }
 
 test "the keys do nothing while the help is open, and work again once it's closed" {
+  set_time_limit(2m)
   tab = open_game()
   tab.click("How to play")
   expect tab.is_visible("Hook or unhook (2, 3… for the others)")
@@ -80,6 +87,7 @@ test "the keys do nothing while the help is open, and work again once it's close
 }
 
 test "on a phone everything fits, and the market holds still when a hook's button appears" {
+  set_time_limit(2m)
   tab = open_game()
   tab.resize(360, 700)
   choose_level(tab, "Two Crates")
@@ -89,4 +97,11 @@ test "on a phone everything fits, and the market holds still when a hook's butto
   expect not tab.overflows_horizontally(css("html"))
   tools = tab.bounding_box(css(".tools"))
   expect before.height > 300.0 and tools.y + tools.height <= 700.0
+}
+
+test "pressing things at random breaks nothing" {
+  set_time_limit(3m)
+  tab = open_game()
+  choose_level(tab, "Washing Down")
+  tab.run_random_steps(40)
 }

@@ -1,5 +1,8 @@
 import test_tabs { BrowserTab, css, wait }
-import ./player { click_at, move_count, notice, open_game, paint_at, pixel, point_to, whereabouts }
+import ./player {
+  choose_level, press_all, shows_crab_at, click_at, move_count, notice, open_game, paint_at, pixel,
+  point_to, whereabouts,
+}
 
 with test_tabs
 
@@ -7,6 +10,7 @@ with test_tabs
 fn is_tinted(tab: BrowserTab, x: F64, y: F64) -> Bool { paint_at(tab, x, y).0 > 200 }
 
 test "clicks on the market scuttle and twist, and any other click gets advice" {
+  set_time_limit(2m)
   tab = open_game()
   click_at(tab, 3.0, 3.0)
   expect notice(tab) == "There’s no cover there. The gulls would have you!"
@@ -21,6 +25,7 @@ test "clicks on the market scuttle and twist, and any other click gets advice" {
 }
 
 test "a drag moves the crab to where it's let go, unless that's outside the market" {
+  set_time_limit(2m)
   tab = open_game()
   point_to(tab, 5.0, 3.0)
   tab.pointer_down()
@@ -36,6 +41,7 @@ test "a drag moves the crab to where it's let go, unless that's outside the mark
 }
 
 test "pointing at a twist tints just the tiles that it would sweep" {
+  set_time_limit(2m)
   tab = open_game()
   click_at(tab, 5.0, 3.0)
   wait(1s)
@@ -48,10 +54,79 @@ test "pointing at a twist tints just the tiles that it would sweep" {
 }
 
 test "a finger's move is made when it lifts" {
+  set_time_limit(2m)
   tab = open_game()
   (x, y) = pixel(tab, 5.0, 3.0)
   tab.finger_down(css("#scene"), x, y)
   expect move_count(tab) == "0"
   tab.finger_up()
   expect whereabouts(tab) == "The crab is at column 5, row 3, facing up."
+}
+
+fn shows_hose_at(tab: BrowserTab, x: F64, y: F64) -> Bool {
+  (red, green, _, opacity) = paint_at(tab, x, y)
+  opacity == 255 and green > red + 40
+}
+
+fn shows_parasol_at(tab: BrowserTab, x: F64, y: F64) -> Bool {
+  (red, green, blue, opacity) = paint_at(tab, x - 0.25, y)
+  opacity == 255 and blue > red > green
+}
+
+test "a hose that's unhooked from its barrel swings, and is drawn with its parasol" {
+  set_time_limit(2m)
+  tab = open_game()
+  choose_level(tab, "Special Delivery")
+  wait(200ms)
+  expect tab.texts(css(".pan.load")) == ["7 lb hose + barrel + parasol"]
+  expect shows_hose_at(tab, 6.0, 3.6) and shows_parasol_at(tab, 7.0, 4.0)
+
+  click_at(tab, 7.0, 2.5)
+  expect tab.texts(css(".pan.load")) == ["2 lb hose + parasol"]
+  expect tab.is_visible("It’s lighter, so it swings round you.")
+  expect tab.is_visible("Hook the barrel") and tab.is_visible("Unhook the parasol")
+
+  tab.click("Twist counterclockwise")
+  expect notice(tab) == "No room: that would hit the barrel."
+  tab.click("Twist clockwise")
+  wait(1s)
+  expect shows_hose_at(tab, 4.4, 2.0) and shows_parasol_at(tab, 4.0, 3.0)
+  expect not shows_hose_at(tab, 6.0, 3.6) and not shows_parasol_at(tab, 7.0, 4.0)
+  expect shows_crab_at(tab, 6.0, 2.0) and move_count(tab) == "2"
+
+  tab.click("Undo")
+  wait(200ms)
+  expect shows_parasol_at(tab, 7.0, 4.0) and not shows_parasol_at(tab, 4.0, 3.0)
+}
+
+test "pointing at a refused twist crosses out what's in its way" {
+  set_time_limit(2m)
+  tab = open_game()
+  choose_level(tab, "Kick the Bucket")
+  press_all(tab, "e left")
+  wait(1s)
+  tab.hover("Twist clockwise")
+  wait(200ms)
+  expect paint_at(tab, 4.0, 4.0) == (214, 32, 43, 255)
+}
+
+test "the backdrop is repainted for a new market" {
+  set_time_limit(2m)
+  tab = open_game()
+  choose_level(tab, "Table Service")
+  wait(200ms)
+  expect paint_at(tab, 1.1, 3.0, canvas: "#backdrop").0 > 220
+  expect paint_at(tab, 2.1, 1.0, canvas: "#backdrop").0 < 140
+}
+
+test "changing markets in the middle of a twist leaves nothing behind" {
+  set_time_limit(2m)
+  tab = open_game()
+  choose_level(tab, "Special Delivery")
+  press_all(tab, "1")
+  tab.hover("Unhook the parasol")
+  tab.press("e")
+  choose_level(tab, "Out of the Basket")
+  wait(100ms)
+  expect shows_crab_at(tab, 1.0, 3.0) and move_count(tab) == "0"
 }

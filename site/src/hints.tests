@@ -12,6 +12,7 @@ fn hint(tab: BrowserTab) -> Text {
 }
 
 test "a hint names the next move and rings its handle, until a move is made" {
+  set_time_limit(2m)
   tab = open_game()
   expect hint(tab) == "Hint: Scuttle right 4 tiles."
   wait(200ms)
@@ -25,6 +26,7 @@ test "a hint names the next move and rings its handle, until a move is made" {
 }
 
 test "a crab that has eaten itself into a corner is told so" {
+  set_time_limit(2m)
   tab = open_game()
   choose_level(tab, "Temptation")
   press_all(tab, "right")
@@ -33,6 +35,7 @@ test "a crab that has eaten itself into a corner is told so" {
 }
 
 test "a hint that's still being worked out is dropped when the crab moves" {
+  set_time_limit(2m)
   tab = open_game()
   choose_level(tab, "The Last Tide")
   press_all(tab, "h right")

@@ -1,12 +1,13 @@
 // What the page tests share: ways to read the page, and to find a tile on its canvas.
-import test_tabs { BrowserTab, css, open_tab, role, wait }
+import test_tabs { BrowserTab, css, open_blank_tab, wait }
 import ./camera { Camera }
 import ./rules/levels
 
 pub fn open_game() -> BrowserTab {
-  tab = open_tab("/")
+  tab = open_blank_tab()
   tab.resize(960, 600)
   tab.set_frame_rate(10)
+  tab.visit("/")
   wait(200ms)
   tab
 }

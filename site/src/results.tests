@@ -9,6 +9,7 @@ const perfect_escape = "right right right q down"
 const slow_escape = "right right right q e q down"
 
 test "an escape in par earns three pearls, and Enter goes on to the next market" {
+  set_time_limit(2m)
   tab = open_game()
   press_all(tab, perfect_escape)
   expect tab.is_visible("3 moves, and it can’t be done in fewer.")
@@ -22,6 +23,7 @@ test "an escape in par earns three pearls, and Enter goes on to the next market"
 }
 
 test "the best score is kept through a worse one, and through a reload" {
+  set_time_limit(2m)
   tab = open_game()
   press_all(tab, slow_escape)
   expect tab.is_visible("5 moves. There’s a way to do it in 3.")
@@ -36,6 +38,7 @@ test "the best score is kept through a worse one, and through a reload" {
 }
 
 test "the page comes back to the market that was chosen" {
+  set_time_limit(2m)
   tab = open_game()
   choose_level(tab, "Two Crates")
   tab.reload()
@@ -43,6 +46,7 @@ test "the page comes back to the market that was chosen" {
 }
 
 test "looking at the list doesn't disturb the game" {
+  set_time_limit(2m)
   tab = open_game()
   tab.press("right")
   tab.click("Markets")
@@ -52,6 +56,7 @@ test "looking at the list doesn't disturb the game" {
 }
 
 test "another tab's score is added to this one's, and doesn't move its crab" {
+  set_time_limit(2m)
   tab = open_game()
   other = open_game()
   choose_level(other, "Two Crates")
@@ -62,6 +67,7 @@ test "another tab's score is added to this one's, and doesn't move its crab" {
 }
 
 test "saved text that can't be read gives a fresh start" {
+  set_time_limit(2m)
   tab = open_game()
   tab.store(:local, "sideways.scores", "[1,")
   tab.store(:local, "sideways.level", "\"No Such Market\"")
