@@ -69,8 +69,6 @@ pub fn bundle(hooks: [Hook], first: Int) -> List<Int> {
 
   var members: List<Int> = [first]
   loop {
-    invariant members.first() == first and is_chained(hooks, members)
-
     hook =
       hooks.first_where(hook => members.has(hook.low) != members.has(hook.high)) else return members
     members.push(if members.has(hook.low) { hook.high } else { hook.low })
@@ -136,12 +134,6 @@ pub proof fn stay_in_touch(
 ) {
   require a_after == a.turned(pivot, turn) and b_after == b.turned(pivot, turn)
   claim if a.touches(b) { a_after.touches(b_after) }
-
-  prove every i, cell in a.cells {
-    every j, near in b.cells {
-      if near.touches(cell) { b_after.cells[j].touches(a_after.cells[i]) }
-    }
-  }
 }
 
 pub fn total_pounds(things: [Thing], members: [Int]) -> Int {

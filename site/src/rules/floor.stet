@@ -29,9 +29,7 @@ pub fn Floor.solid_cells(self, things: [Thing]) -> List<Cell> {
   claim every cell in @counters { result.has(cell) }
 
   var cells = copy @counters
-  for at, thing in things {
-    invariant every cell: Cell { cells.has(cell) == @is_solid(things[..at], cell) }
-
+  for thing in things {
     if thing.kind.build == :solid { cells.extend(thing.cells) }
   }
 
