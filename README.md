@@ -44,7 +44,7 @@ would if a coordinate overflowed.
 - A scuttle goes straight to the side, and never through anything solid.
 - The crab never ends up inside anything solid, clutter never ends up on a counter, the steps or other
   clutter, and things that are hooked together still touch.
-- Working a hook changes that hook and no other.
+- Working a hook changes just one hook.
 - Recording a score never loses an earlier one, or makes it worse.
 
 These are only tested:
@@ -57,7 +57,8 @@ These are only tested:
 - The count of moves, and the pearls.
 - That each animation ends where the rules put things.
 - The page: keys, clicks, drags, touch, Undo, hints, saving, two tabs and a phone's layout. The tests
-  read back its figures, and sample the canvas for the crab, a swung load, shade and the previews.
+  read back its figures, and sample the canvas for the crab, a swung load, hooks, sardines, shade
+  and the previews.
 
 Nothing checks how the sound sounds, or the numbers that are painted on the weight tags. A screen
 reader is told where the crab is and what it holds, but not the layout of the market.

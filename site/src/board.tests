@@ -89,6 +89,8 @@ test "a hose that's unhooked from its barrel swings, and is drawn with its paras
   tab.click("Twist counterclockwise")
   expect notice(tab) == "No room: that would hit the barrel."
   tab.click("Twist clockwise")
+  wait(200ms)
+  expect shows_parasol_at(tab, 5.55, 4.15)
   wait(1s)
   expect shows_hose_at(tab, 4.4, 2.0) and shows_parasol_at(tab, 4.0, 3.0)
   expect not shows_hose_at(tab, 6.0, 3.6) and not shows_parasol_at(tab, 7.0, 4.0)
@@ -129,4 +131,23 @@ test "changing markets in the middle of a twist leaves nothing behind" {
   choose_level(tab, "Out of the Basket")
   wait(100ms)
   expect shows_crab_at(tab, 1.0, 3.0) and move_count(tab) == "0"
+}
+
+test "a sardine is drawn until it's eaten, and a hook while it's done up" {
+  set_time_limit(2m)
+  tab = open_game()
+  choose_level(tab, "Temptation")
+  wait(200ms)
+  expect paint_at(tab, 4.0, 3.0).3 == 255
+  tab.press("right")
+  wait(1s)
+  expect paint_at(tab, 4.0, 3.0).3 < 100
+
+  // The crab steps away, so that the hook's handle isn't on top of it.
+  choose_level(tab, "Two Crates")
+  wait(200ms)
+  expect paint_at(tab, 3.5, 2.06).3 < 100
+  press_all(tab, "right right 1 left")
+  wait(1s)
+  expect paint_at(tab, 3.5, 2.06).3 == 255
 }
