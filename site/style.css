@@ -458,7 +458,8 @@ body { background: var(--harbor) }
 
   /* The row keeps its height when it's empty, so that the market doesn't jump about. */
   .hooks { flex-wrap: nowrap; height: 2.5rem; overflow-x: auto }
-  .hooks button { height: 100%; min-height: 0 }
+  .hooks button { flex: 1; height: 100%; min-height: 0; padding-block: 0; line-height: 1.1; white-space: normal }
+  .hooks svg { display: none }
   .legend { display: none }
   .tools { margin-top: 0 }
 }
