@@ -27,7 +27,8 @@ It's written in Stet, whose pages are experimental, and it has only been tried i
   Counters can't be pinched or hooked.
 - **Cover** is an awning, a tray, a parasol or the steps.
 - **A move** is a scuttle of any length, a twist, or doing up or undoing one hook on the thing that's
-  held. Scuttles in a row count as one wherever one would have done the same.
+  held. Scuttles in a row count as one wherever one would have done the same, and as none if they
+  change nothing.
 
 ## The rules, and how they're checked
 

@@ -24,6 +24,18 @@ test "clicks on the market scuttle and twist, and any other click gets advice" {
   expect move_count(tab) == "2"
 }
 
+test "a dash over sardines is one move, even with a step back on the way" {
+  set_time_limit(2m)
+  tab = open_game()
+  choose_level(tab, "The Last Tide")
+  click_at(tab, 5.0, 4.0)
+  click_at(tab, 2.0, 4.0)
+  expect move_count(tab) == "2"
+  click_at(tab, 8.0, 4.0)
+  expect whereabouts(tab) == "The crab is at column 8, row 4, facing up."
+  expect move_count(tab) == "1"
+}
+
 test "a drag moves the crab to where it's let go, unless that's outside the market" {
   set_time_limit(2m)
   tab = open_game()

@@ -90,8 +90,7 @@ pub fn move_at(market: Market, point: Point) -> Move? {
     .sorted_by(handle => handle.at.distance_to(point) - handle.radius)
   if nearest.first() is some(handle) { return handle.move }
 
-  offset = point.cell().minus(market.crab.cell)
-  distance = offset.dot(market.crab.sideways(1).minus(market.crab.cell))
+  distance = market.crab.distance_along(point.cell())
   is_sideways = distance != 0 and market.crab.sideways(distance) == point.cell()
   if is_sideways and is_inside(market, point) { Move.scuttle(distance) } else { none }
 }

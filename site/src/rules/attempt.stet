@@ -13,29 +13,30 @@ pub fn Attempt.play(edit self, move: Move) fails Refusal {
   claim if fails { identical(self, old self) }
 
   next = @market.after(move)
-  if @trail.last() is some(last) and as_one_dash(last, move, next) is some(distance) {
-    from = copy last.from
-    @trail.pop()
-    if distance != 0 { @trail.push(Step { from, move: :scuttle(distance) }) }
-  } else {
-    @trail.push(Step { from: @market, move })
-  }
-
+  @trail.push(Step { from: @market, move })
+  join_scuttles(edit @trail, next)
   @market = next
 }
 
 // The arrow keys stop at every patch of shade, and shouldn't cost more than one click on the last.
-// So two scuttles count as one, if a single scuttle would have had just the same effect.
-fn as_one_dash(last: Step, move: Move, end: Market) -> Int? {
-  (:scuttle(first), :scuttle(second)) = (last.move, move) else return none
-  distance = first + second
-  direct = if distance == 0 {
-    last.from
-  } else {
-    last.from.after(:scuttle(distance)) catch _ { return none }
+// So the scuttles that end the trail count as one, from as far back as a single scuttle would have
+// led to just the same `end`, and as none if they changed nothing.
+fn join_scuttles(edit trail: List<Step>, end: Market) {
+  other_move = trail.find_last_where(step => step.move is not :scuttle(_)) else -1
+  for at in other_move + 1..trail.size {
+    from = copy trail[at].from
+    if from == end { return trail.truncate(at) }
+    if dash_between(from, end) is some(move) {
+      trail.truncate(at)
+      return trail.push(Step { from, move })
+    }
   }
+}
 
-  if direct == end { distance } else { none }
+fn dash_between(from: Market, end: Market) -> Move? {
+  move = Move.scuttle(from.crab.distance_along(end.crab.cell))
+  direct = from.after(move) catch _ { return none }
+  if direct == end { move } else { none }
 }
 
 pub type Pearls = Int where 1 <= it <= 3

@@ -20,6 +20,11 @@ pub fn Crab.sideways(self, distance: Int) -> Cell {
   @cell.step(@facing.turned(:clockwise), distance: distance)
 }
 
+// How far to the crab's own right a cell lies, however far ahead or behind it is.
+pub fn Crab.distance_along(self, cell: Cell) -> Int {
+  cell.minus(@cell).dot(@sideways(1).minus(@cell))
+}
+
 // Every cell of a scuttle, with both of its ends.
 pub fn Crab.lane(self, distance: Int) -> List<Cell> {
   claim every passed in min(distance, 0)..=max(distance, 0) { result.has(@sideways(passed)) }
