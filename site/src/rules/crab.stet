@@ -1,4 +1,5 @@
 import ./grid { Cell, Heading }
+import ./rulebook { is_in_lane, steps_right }
 
 pub const sardine_pounds = 2
 
@@ -13,8 +14,10 @@ pub fn Crab.ahead(self) -> Cell { @cell.step(@facing) }
 // A positive distance is toward the crab's own right.
 pub fn Crab.sideways(self, distance: Int) -> Cell {
   claim match @facing {
-    :up | :down => result.y == @cell.y
-    :left | :right => result.x == @cell.x
+    :up => result.x == @cell.x + distance and result.y == @cell.y
+    :right => result.x == @cell.x and result.y == @cell.y + distance
+    :down => result.x == @cell.x - distance and result.y == @cell.y
+    :left => result.x == @cell.x and result.y == @cell.y - distance
   }
 
   @cell.step(@facing.turned(:clockwise), distance: distance)
@@ -28,8 +31,18 @@ pub fn Crab.distance_along(self, cell: Cell) -> Int {
 // Every cell of a scuttle, with both of its ends.
 pub fn Crab.lane(self, distance: Int) -> List<Cell> {
   claim every passed in min(distance, 0)..=max(distance, 0) { result.has(@sideways(passed)) }
+  claim every tile: Cell { result.has(tile) == is_in_lane(self, distance, tile) }
 
   var cells = List<Cell>()
-  for passed in min(distance, 0)..=max(distance, 0) { cells.push(@sideways(passed)) }
+  for passed in min(distance, 0)..=max(distance, 0) {
+    invariant every tile in cells { is_in_lane(self, distance, tile) }
+
+    invariant every tile: Cell {
+      if is_in_lane(self, distance, tile) and steps_right(self, tile) < passed { cells.has(tile) }
+    }
+
+    cells.push(@sideways(passed))
+  }
+
   cells
 }

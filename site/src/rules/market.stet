@@ -5,7 +5,8 @@ import ./clutter {
 import ./crab { Crab }
 import ./floor { Floor }
 import ./grid { Cell, Heading, Turn }
-import ./sweep { Sweep, arc_hits }
+import ./rulebook { crab_crosses, is_in_the_way, is_on_arc, load_crosses }
+import ./sweep { Sweep }
 
 // A positive distance is toward the crab's own right. `hook` joins the thing in its claws to the
 // other, or parts them if they're joined already.
@@ -100,7 +101,6 @@ pub fn Market.neighbors(self, held: Int) -> List<Int> {
   found
 }
 
-// The claims here say which side turns. Those on the functions below say what can stop it.
 pub fn Market.after(self, move: Move) -> Market fails Refusal {
   claim if succeeds { identical(result.floor.value, @floor.value) }
 
@@ -119,6 +119,37 @@ pub fn Market.after(self, move: Move) -> Market fails Refusal {
         result.crab == @crab
           and result.things == turn_members(@things, grip.members, @crab.cell, turn)
       }
+  }
+
+  claim if succeeds and move is :scuttle(distance) { result.crab.cell == @crab.sideways(distance) }
+
+  // Working a hook changes that one hook, and nothing else does anything to any hook.
+  claim if succeeds and move is not :hook(_) { result.hooks == @hooks }
+  claim if succeeds and move is :hook(other) {
+    result.crab == @crab and @grip() is some(grip) and every hook: Hook {
+      result.hooks.has(hook) == (@hooks.has(hook) != (hook == Hook.between(grip.held, other)))
+    }
+  }
+
+  // The crab eats just the sardines that it crosses, and gains two pounds for each.
+  claim if succeeds {
+    result.sardines == @sardines.filter(sardine => not crab_crosses(self, move, sardine))
+  }
+
+  claim if succeeds {
+    result.crab.half_pounds()
+      == @crab.half_pounds() + 4 * @sardines.count(sardine => crab_crosses(self, move, sardine))
+  }
+
+  // Nothing that moves passes through anything that should stop it, and least of all a counter.
+  claim if succeeds {
+    every tile: Cell { not is_in_the_way(self, move, tile) }
+  }
+
+  claim if succeeds {
+    every fixed in @floor.counters {
+      not crab_crosses(self, move, fixed) and not load_crosses(self, move, fixed)
+    }
   }
 
   if @is_escaped() { fail Refusal.already_out }
@@ -164,7 +195,14 @@ fn Market.with_crab_swung(self, grip: Grip, turn: Turn) -> Market fails Refusal 
   }
 
   claim if succeeds {
-    every fixed in @floor.counters { not arc_hits(@crab.cell, @crab.ahead(), turn, fixed) }
+    result.sardines
+      == @sardines.filter(sardine => not is_on_arc(@crab.cell, @crab.ahead(), turn, sardine))
+  }
+
+  claim if succeeds {
+    every tile: Cell {
+      not (@floor.is_solid(@things, tile) and is_on_arc(@crab.cell, @crab.ahead(), turn, tile))
+    }
   }
 
   sweep = @sweep(grip, turn)
@@ -200,7 +238,7 @@ fn Market.with_bundle_swung(self, grip: Grip, turn: Turn) -> Market fails Refusa
     every at, thing in @things {
       if grip.members.has(at) {
         every cell in thing.cells {
-          every fixed in @floor.counters { not arc_hits(cell, @crab.cell, turn, fixed) }
+          every fixed in @floor.counters { not is_on_arc(cell, @crab.cell, turn, fixed) }
         }
       }
     }
@@ -239,7 +277,7 @@ fn Market.with_hook_toggled(self, hook: Hook) -> Market fails Refusal {
 
 fn refuse_if_hit(sweep: Sweep, obstacles: [Cell]) fails Refusal {
   claim succeeds == every obstacle in obstacles {
-    every cell in sweep.cells { not arc_hits(cell, sweep.pivot, sweep.turn, obstacle) }
+    every cell in sweep.cells { not is_on_arc(cell, sweep.pivot, sweep.turn, obstacle) }
   }
 
   hit = obstacles.filter(cell => sweep.hits(cell))

@@ -3,15 +3,19 @@
 // Whatever is on a tile counts as a disc one tile wide, so two things collide when their centers
 // come closer than one tile. That can be decided exactly, in whole numbers.
 import ./grid { Cell, Turn }
+import ./rulebook { is_on_arc }
 
 pub data Sweep { pivot: Cell, turn: Turn, cells: List<Cell> }
 
 // Whether any of the turning cells passes over `target`, or comes to rest on it.
 pub fn Sweep.hits(self, target: Cell) -> Bool {
+  claim result == any cell in @cells { is_on_arc(cell, @pivot, @turn, target) }
+
   @cells.any(cell => arc_hits(cell, @pivot, @turn, target))
 }
 
 pub fn arc_hits(start: Cell, pivot: Cell, turn: Turn, target: Cell) -> Bool {
+  claim result == is_on_arc(start, pivot, turn, target)
   claim if target == start.turned(pivot, turn) { result }
 
   end = start.turned(pivot, turn)
