@@ -28,6 +28,8 @@ pub fn Thing.turned(self, pivot: Cell, turn: Turn) -> Thing {
   claim result.kind == @kind and result.cells.size == @cells.size
   claim every at, cell in @cells { result.cells[at] == cell.turned(pivot, turn) }
 
+  claim result.cells.has(pivot) == @cells.has(pivot)
+
   Thing { kind: @kind, cells: @cells.map(cell => cell.turned(pivot, turn)) }
 }
 
@@ -101,6 +103,10 @@ pub fn cells_of(things: [Thing], members: [Int]) -> List<Cell> {
     }
   }
 
+  claim every cell in result {
+    any at, thing in things { members.has(at) and thing.cells.has(cell) }
+  }
+
   var cells = List<Cell>()
   for at, thing in things {
     if members.has(at) { cells.extend(thing.cells) }
@@ -114,6 +120,17 @@ pub fn turn_members(things: [Thing], members: [Int], pivot: Cell, turn: Turn) ->
   claim result.size == things.size
   claim every at, thing in things {
     result[at] == if members.has(at) { thing.turned(pivot, turn) } else { thing }
+  }
+
+  // Things that are turned together don't run into each other.
+  claim if are_apart(things) {
+    every at, thing in result {
+      every other_at, other in result {
+        if at != other_at and members.has(at) == members.has(other_at) {
+          every cell in thing.cells { not other.cells.has(cell) }
+        }
+      }
+    }
   }
 
   List.filled_by(things.size, at => if members.has(at) {

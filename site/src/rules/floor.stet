@@ -44,6 +44,12 @@ pub fn Floor.cells_around(self, things: [Thing], members: [Int]) -> List<Cell> {
     members.has(at) or every cell in thing.cells { result.has(cell) }
   }
 
+  claim every cell in result {
+    @counters.has(cell)
+      or cell == @steps
+      or any at, thing in things { not members.has(at) and thing.cells.has(cell) }
+  }
+
   var cells = @counters + [@steps]
   for at, thing in things {
     if not members.has(at) { cells.extend(thing.cells) }

@@ -5,7 +5,7 @@ import ./clutter {
 import ./crab { Crab }
 import ./floor { Floor }
 import ./grid { Cell, Heading, Turn }
-import ./rulebook { crab_crosses, is_in_the_way, is_on_arc, load_crosses }
+import ./rulebook { crab_crosses, is_in_the_way, is_legal, is_on_arc, is_true_reason, load_crosses }
 import ./sweep { Sweep }
 
 // A positive distance is toward the crab's own right. `hook` joins the thing in its claws to the
@@ -152,12 +152,18 @@ pub fn Market.after(self, move: Move) -> Market fails Refusal {
     }
   }
 
+  // A move is made whenever the rules allow it, and a refusal has the reason that it gives.
+  claim succeeds == is_legal(self, move)
+  claim if fails reason { is_true_reason(self, move, reason) }
+
   if @is_escaped() { fail Refusal.already_out }
   match move {
     :scuttle(distance) => @scuttled(distance)
     :twist(turn) => {
       grip = @grip() else fail Refusal.empty_claws
-      if grip.is_heavier { @with_crab_swung(grip, turn) } else { @with_bundle_swung(grip, turn) }
+      if grip.is_heavier { return @with_crab_swung(grip, turn) }
+      @refuse_if_load_is_hit(grip, turn)
+      @with_bundle_swung(grip, turn)
     }
     :hook(other) => {
       grip = @grip() else fail Refusal.empty_claws
@@ -225,27 +231,58 @@ fn Market.with_crab_moved(self, cell: Cell, facing: Heading, take uneaten: List<
   Market { ..self, crab: Crab { cell, facing, sardines_eaten }, sardines: uneaten }
 }
 
-// The crab is at the pivot, so a tray that it's under goes on covering it.
-fn Market.with_bundle_swung(self, grip: Grip, turn: Turn) -> Market fails Refusal {
-  proved require not grip.is_heavier
-  proved require every hook in @hooks { grip.members.has(hook.low) == grip.members.has(hook.high) }
-  claim if succeeds { result.crab == @crab }
+fn Market.refuse_if_load_is_hit(self, grip: Grip, turn: Turn) fails Refusal {
+  proved require @grip() == grip and not grip.is_heavier
   claim if succeeds {
-    result.things == turn_members(@things, grip.members, @crab.cell, turn)
+    every tile: Cell { not is_in_the_way(self, :twist(turn), tile) }
   }
 
-  claim if succeeds {
-    every at, thing in @things {
-      if grip.members.has(at) {
-        every cell in thing.cells {
-          every fixed in @floor.counters { not is_on_arc(cell, @crab.cell, turn, fixed) }
-        }
+  claim if fails reason {
+    reason is :blocked(_) and is_true_reason(self, :twist(turn), reason)
+  }
+
+  sweep = @sweep(grip, turn)
+  obstacles = @floor.cells_around(@things, grip.members)
+  prove every tile: Cell {
+    load_crosses(self, :twist(turn), tile)
+      == any cell in sweep.cells { is_on_arc(cell, sweep.pivot, sweep.turn, tile) }
+  }
+
+  prove every tile: Cell {
+    is_in_the_way(self, :twist(turn), tile)
+      == (obstacles.has(tile) and load_crosses(self, :twist(turn), tile))
+  }
+
+  refuse_if_hit(sweep, obstacles)
+}
+
+// The crab is at the pivot, so a tray that it's under goes on covering it.
+fn Market.with_bundle_swung(self, grip: Grip, turn: Turn) -> Market {
+  proved require @grip() == grip and not grip.is_heavier
+  proved require every tile: Cell { not is_in_the_way(self, :twist(turn), tile) }
+  claim result.crab == @crab and result.hooks == @hooks and result.sardines == @sardines
+  claim identical(result.floor.value, @floor.value)
+  claim result.things == turn_members(@things, grip.members, @crab.cell, turn)
+
+  things = turn_members(@things, grip.members, @crab.cell, turn)
+  prove every at, thing in @things {
+    if grip.members.has(at) {
+      every i, cell in thing.cells {
+        is_on_arc(cell, @crab.cell, turn, things[at].cells[i])
+          and load_crosses(self, :twist(turn), things[at].cells[i])
+          and not is_in_the_way(self, :twist(turn), things[at].cells[i])
       }
     }
   }
 
-  refuse_if_hit(@sweep(grip, turn), @floor.cells_around(@things, grip.members))
-  things = turn_members(@things, grip.members, @crab.cell, turn)
+  prove every at, thing in things {
+    every other_at, other in things {
+      if grip.members.has(at) and not grip.members.has(other_at) {
+        every cell in thing.cells { not other.cells.has(cell) }
+      }
+    }
+  }
+
   prove every hook in @hooks { hook.fits(things) } by {
     if grip.members.has(hook.low) {
       clutter.stay_in_touch(
@@ -278,6 +315,14 @@ fn Market.with_hook_toggled(self, hook: Hook) -> Market fails Refusal {
 fn refuse_if_hit(sweep: Sweep, obstacles: [Cell]) fails Refusal {
   claim succeeds == every obstacle in obstacles {
     every cell in sweep.cells { not is_on_arc(cell, sweep.pivot, sweep.turn, obstacle) }
+  }
+
+  claim if fails reason {
+    reason is :blocked(tiles) and not tiles.is_empty() and every tile: Cell {
+      tiles.has(tile)
+        == (obstacles.has(tile)
+          and any cell in sweep.cells { is_on_arc(cell, sweep.pivot, sweep.turn, tile) })
+    }
   }
 
   hit = obstacles.filter(cell => sweep.hits(cell))

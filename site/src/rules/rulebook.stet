@@ -1,8 +1,53 @@
 // The words that the claims about a move are written in. They follow SPEC.md and README.md, and ask
 // about one tile at a time. None of this is built into the page, and the rules mustn't call it.
+import ./clutter { Hook }
 import ./crab { Crab }
 import ./grid { Cell, Turn }
-import ./market { Market, Move }
+import ./market { Market, Move, Refusal }
+
+pub spec fn is_legal(market: Market, move: Move) -> Bool {
+  market.crab.cell != market.floor.steps
+    and match move {
+      :scuttle(distance) => distance != 0
+      :twist(_) => is_holding(market)
+      :hook(other) => is_in_reach(market, other)
+    }
+    and (every tile: Cell { not is_in_the_way(market, move, tile) })
+    and market.floor.is_covered(market.things, landing(market, move))
+}
+
+// A `blocked` lists every tile that's in the way and no other, since the page crosses them out.
+pub spec fn is_true_reason(market: Market, move: Move, reason: Refusal) -> Bool {
+  match reason {
+    :already_out => market.crab.cell == market.floor.steps
+    :going_nowhere => move == :scuttle(0)
+    :empty_claws => move is not :scuttle(_) and not is_holding(market)
+    :out_of_reach => move is :hook(other) and is_holding(market) and not is_in_reach(market, other)
+    :blocked(tiles) => not tiles.is_empty()
+      and every tile: Cell { tiles.has(tile) == is_in_the_way(market, move, tile) }
+    :in_the_open(tile) =>
+      tile == landing(market, move) and not market.floor.is_covered(market.things, tile)
+  }
+}
+
+spec fn is_holding(market: Market) -> Bool {
+  any thing in market.things { thing.cells.has(market.crab.ahead()) }
+}
+
+// Whether `other` is a second thing, which lies beside the one that's held.
+spec fn is_in_reach(market: Market, other: Int) -> Bool {
+  market.grip() is some(grip) and Hook.between(grip.held, other).fits(market.things)
+}
+
+// Where the crab would be after this move.
+spec fn landing(market: Market, move: Move) -> Cell {
+  crab = market.crab
+  match move {
+    :scuttle(distance) => crab.sideways(distance)
+    :twist(turn) if market.grip()?.is_heavier == true => crab.cell.turned(crab.ahead(), turn)
+    else => crab.cell
+  }
+}
 
 // Whether the crab passes over a tile in this move, or starts or ends on it.
 pub spec fn crab_crosses(market: Market, move: Move, tile: Cell) -> Bool {
@@ -60,6 +105,12 @@ pub spec fn steps_right(crab: Crab, tile: Cell) -> Int {
 // disc's.
 pub spec fn is_on_arc(start: Cell, pivot: Cell, turn: Turn, tile: Cell) -> Bool {
   opaque
+
+  claim if tile.x - pivot.x == turn.sign * (pivot.y - start.y)
+      and tile.y - pivot.y == turn.sign * (start.x - pivot.x) {
+    result
+  }
+
   (x, y) = (start.x - pivot.x, start.y - pivot.y)
   (end_x, end_y) = if turn == :clockwise { (-y, x) } else { (y, -x) }
   (tile_x, tile_y) = (tile.x - pivot.x, tile.y - pivot.y)
