@@ -9,7 +9,16 @@ pub data Crab { cell: Cell, facing: Heading, sardines_eaten: Int = 0 }
 pub fn Crab.half_pounds(self) -> Int { 7 + 2 * sardine_pounds * @sardines_eaten }
 
 // The cell that its claws reach.
-pub fn Crab.ahead(self) -> Cell { @cell.step(@facing) }
+pub fn Crab.ahead(self) -> Cell {
+  claim match @facing {
+    :up => result.x == @cell.x and result.y == @cell.y - 1
+    :right => result.x == @cell.x + 1 and result.y == @cell.y
+    :down => result.x == @cell.x and result.y == @cell.y + 1
+    :left => result.x == @cell.x - 1 and result.y == @cell.y
+  }
+
+  @cell.step(@facing)
+}
 
 // A positive distance is toward the crab's own right.
 pub fn Crab.sideways(self, distance: Int) -> Cell {

@@ -7,10 +7,20 @@ pub data Floor { width: Int, height: Int, counters: List<Cell>, awnings: List<Ce
 
 // The steps have a canopy of their own, so they're cover too.
 pub fn Floor.is_covered(self, things: [Thing], cell: Cell) -> Bool {
+  claim result
+    == (@awnings.has(cell)
+      or cell == @steps
+      or any thing in things { thing.kind is :tray | :parasol and thing.cells.has(cell) })
+
   @awnings.has(cell) or cell == @steps or has_build(things, :roof, cell)
 }
 
 pub fn Floor.is_solid(self, things: [Thing], cell: Cell) -> Bool {
+  claim result
+    == (@counters.has(cell) or any thing in things {
+      thing.kind is :bucket | :crate | :barrel and thing.cells.has(cell)
+    })
+
   @counters.has(cell) or has_build(things, :solid, cell)
 }
 

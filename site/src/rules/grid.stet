@@ -17,6 +17,8 @@ pub fn Cell.step(self, heading: Heading, distance: Int = 1) -> Cell {
 
 // Two cells touch if they share an edge. A shared corner isn't enough.
 pub fn Cell.touches(self, other: Cell) -> Bool {
+  claim result == (max(@x - other.x, other.x - @x) + max(@y - other.y, other.y - @y) == 1)
+
   (@x == other.x and are_consecutive(@y, other.y))
     or (@y == other.y and are_consecutive(@x, other.x))
 }

@@ -44,6 +44,14 @@ pub fn Market.set_up(
   take hooks: List<Hook>,
   take sardines: List<Cell>,
 ) -> Market? {
+  claim if result is some(market) {
+    market.floor.value == floor
+      and market.crab == crab
+      and market.things == things
+      and market.hooks == hooks
+      and market.sardines == sardines
+  }
+
   if not floor.is_covered(things, crab.cell) or floor.is_solid(things, crab.cell) { return none }
   if not floor.has_room_for(things) or not are_apart(things) { return none }
   if not are_fastened(things, hooks) { return none }
@@ -91,10 +99,14 @@ pub fn Market.sweep(self, grip: Grip, turn: Turn) -> Sweep {
 
 // The things that the one at `held` could be hooked to, or already is.
 pub fn Market.neighbors(self, held: Int) -> List<Int> {
-  claim every other in result { Hook.between(held, other).fits(@things) }
+  claim every other: Int { result.has(other) == Hook.between(held, other).fits(@things) }
 
   var found = List<Int>()
   for other in 0..@things.size {
+    invariant every near: Int {
+      found.has(near) == (near < other and Hook.between(held, near).fits(@things))
+    }
+
     if Hook.between(held, other).fits(@things) { found.push(other) }
   }
 

@@ -4,21 +4,44 @@ import ./clutter { Hook, Thing }
 import ./crab { Crab }
 import ./grid { Cell, Turn }
 import ./market { Market, Move }
+import ./rulebook { is_legal }
 
 // The moves that are worth offering, of which the rules may still refuse some.
 pub fn candidate_moves(market: Market) -> List<Move> {
+  // A move that's missing here would have no handle, and could make a par too high.
+  claim every move: Move {
+    if is_legal(market, move) and is_no_longer_than_the_market(market, move) { result.has(move) }
+  }
+
   reach = max(market.floor.width, market.floor.height)
   var moves = List<Move>()
   for distance in -reach..=reach {
+    invariant every tried in -reach..distance {
+      if is_legal(market, :scuttle(tried)) { moves.has(:scuttle(tried)) }
+    }
+
     if market.floor.is_covered(market.things, market.crab.sideways(distance)) and distance != 0 {
       moves.push(:scuttle(distance))
     }
   }
 
   grip = market.grip() else return moves
-  for turn in Turn.all { moves.push(:twist(turn)) }
-  for other in market.neighbors(grip.held) { moves.push(:hook(other)) }
-  moves
+  twists = Turn.all.map(turn => Move.twist(turn))
+  hooks = market.neighbors(grip.held).map(other => Move.hook(other))
+  prove twists[0] == :twist(:counterclockwise) and twists[1] == :twist(:clockwise)
+  prove every other: Int {
+    if is_legal(market, :hook(other)) { hooks.has(:hook(other)) }
+  }
+
+  moves + twists + hooks
+}
+
+spec fn is_no_longer_than_the_market(market: Market, move: Move) -> Bool {
+  if move is :scuttle(distance) {
+    max(distance, -distance) <= max(market.floor.width, market.floor.height)
+  } else {
+    true
+  }
 }
 
 pub type Answer = escape(List<Move>) | trapped

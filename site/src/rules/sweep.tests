@@ -1,4 +1,5 @@
 import math { pi }
+import ./levels
 
 const origin = Cell { x: 0, y: 0 }
 
@@ -37,16 +38,25 @@ fn collides_on_the_way(start: Cell, turn: Turn, target: Cell) -> Bool {
   false
 }
 
-test "a sweep hits just what a moving disc would" {
+// No tile of any market is further than this from another, across or down.
+const widest = 9
+
+expect levels.all.all(
+  level => max(level.start().floor.width, level.start().floor.height) <= widest + 1
+)
+
+test "a sweep hits just what a moving disc would, for every arc that fits in a market" {
   turn = each(Turn.clockwise, Turn.counterclockwise)
-  x = each(-6..=6)
+  x = each(-widest..=widest)
   pivot = Cell { x: 3, y: -2 }
-  for y in -6..=6 {
+  for y in -widest..=widest {
     start = Cell { x, y }
-    for index in 0..19 * 19 {
-      target = Cell { x: index % 19 - 9, y: index / 19 - 9 }
-      is_hit = arc_hits(start.plus(pivot), pivot, turn, target.plus(pivot))
-      expect is_hit == collides_on_the_way(start, turn, target)
+    for across in -widest..=widest {
+      for down in -widest..=widest {
+        target = Cell { x: across, y: down }
+        is_hit = arc_hits(start.plus(pivot), pivot, turn, target.plus(pivot))
+        expect is_hit == collides_on_the_way(start, turn, target)
+      }
     }
   }
 }
