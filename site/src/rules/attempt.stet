@@ -2,15 +2,44 @@
 import ./market { Market, Move, Refusal }
 
 pub type Attempt { pub readonly market: Market, trail: List<Step> = [] }
+  // The charged moves are legal, and lead to where the crab is, so none is left off the score.
+  claim is_route(@trail, @market)
+  // No scuttles in a row are charged where one, or none, would have done the same.
+  claim is_fully_joined(@trail, @market)
 
 type Step { from: Market, move: Move }
 
-pub fn Attempt.new(take start: Market) -> Attempt { Attempt { market: start } }
+pub fn Attempt.new(take start: Market) -> Attempt {
+  claim result.market == start and result.trail.is_empty()
 
-pub fn Attempt.moves(self) -> List<Move> { @trail.map(step => step.move) }
+  Attempt { market: start }
+}
+
+pub fn Attempt.moves(self) -> List<Move> {
+  claim result.size == @trail.size and every at, step in @trail { result[at] == step.move }
+
+  @trail.map(step => step.move)
+}
 
 pub fn Attempt.play(edit self, move: Move) fails Refusal {
+  spec before = old self
+  claim if before.market.after(move) fails reason { fails reason }
+  claim if before.market.after(move) returns next { succeeds and @market == next }
   claim if fails { identical(self, old self) }
+
+  // The route still begins where the attempt did.
+  claim position_after(@trail, @market, 0) == position_after(before.trail, before.market, 0)
+
+  // A twist or a hook costs one move. A scuttle costs one at most, and only ever takes the place of
+  // the scuttles just before it.
+  claim if succeeds and move is not :scuttle(_) {
+    @trail == before.trail + [Step { from: before.market, move }]
+  }
+
+  claim @trail.size <= before.trail.size + 1
+  claim every at, step in before.trail {
+    are_scuttles(before.trail, at, before.trail.size) or (at < @trail.size and @trail[at] == step)
+  }
 
   next = @market.after(move)
   @trail.push(Step { from: @market, move })
@@ -24,6 +53,10 @@ pub fn Attempt.play(edit self, move: Move) fails Refusal {
 fn join_scuttles(edit trail: List<Step>, end: Market) {
   other_move = trail.find_last_where(step => step.move is not :scuttle(_)) else -1
   for at in other_move + 1..trail.size {
+    invariant every tried in other_move + 1..at {
+      trail[tried].from != end and not is_one_dash_apart(trail[tried].from, end)
+    }
+
     from = copy trail[at].from
     if from == end { return trail.truncate(at) }
     if dash_between(from, end) is some(move) {
@@ -34,9 +67,56 @@ fn join_scuttles(edit trail: List<Step>, end: Market) {
 }
 
 fn dash_between(from: Market, end: Market) -> Move? {
+  claim (result is not none) == is_one_dash_apart(from, end)
+  claim if result is some(move) { move is :scuttle(_) and leads_to(from, move, end) }
+
   move = Move.scuttle(from.crab.distance_along(end.crab.cell))
   direct = from.after(move) catch _ { return none }
   if direct == end { move } else { none }
+}
+
+// The position after `count` steps of a trail that finishes at `end`.
+spec fn position_after(trail: [Step], end: Market, count: Int) -> Market {
+  if 0 <= count < trail.size { trail[count].from } else { end }
+}
+
+spec fn leads_to(from: Market, move: Move, end: Market) -> Bool {
+  from.after(move) returns next and next == end
+}
+
+spec fn is_route(trail: [Step], end: Market) -> Bool {
+  every at, step in trail {
+    leads_to(step.from, step.move, position_after(trail, end, at + 1))
+  }
+}
+
+spec fn are_scuttles(trail: [Step], first: Int, last: Int) -> Bool {
+  every at, step in trail {
+    if first <= at <= last { step.move is :scuttle(_) }
+  }
+}
+
+spec fn is_one_dash_apart(from: Market, end: Market) -> Bool {
+  leads_to(from, :scuttle(from.crab.distance_along(end.crab.cell)), end)
+}
+
+// That's the only distance that needs trying.
+pub proof fn only_one_dash_leads_there(from: Market, distance: Int) {
+  claim if from.after(:scuttle(distance)) returns end {
+    distance == from.crab.distance_along(end.crab.cell)
+  }
+}
+
+spec fn is_fully_joined(trail: [Step], end: Market) -> Bool {
+  every first, step in trail {
+    every last in first..trail.size {
+      if are_scuttles(trail, first, last) {
+        step.from != position_after(trail, end, last + 1)
+          and (first == last
+            or not is_one_dash_apart(step.from, position_after(trail, end, last + 1)))
+      }
+    }
+  }
 }
 
 pub type Pearls = Int where 1 <= it <= 3

@@ -34,6 +34,8 @@ pub fn Crab.sideways(self, distance: Int) -> Cell {
 
 // How far to the crab's own right a cell lies, however far ahead or behind it is.
 pub fn Crab.distance_along(self, cell: Cell) -> Int {
+  claim result == steps_right(self, cell)
+
   cell.minus(@cell).dot(@sideways(1).minus(@cell))
 }
 
