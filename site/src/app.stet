@@ -7,7 +7,11 @@ import ./game
 import ./help { Help }
 import ./panel { Briefing, Panel }
 import ./results { EscapeCard, LevelList }
+import ./rules/scores { Scores }
 import ./saved
+
+// No handler has another way to record a score, so each is of an attempt that reached the steps.
+claim never uses Scores.record except [saved.record_escape]
 
 type Popup = level_list | help
 

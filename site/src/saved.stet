@@ -1,5 +1,6 @@
 // What the browser remembers between visits.
 import storage
+import ./rules/attempt { Attempt }
 import ./rules/levels
 import ./rules/scores { Scores }
 
@@ -11,7 +12,12 @@ pub live is_muted = @muted_slot.value
 pub live best = @scores_slot.value
 pub live total_pearls = levels.all.sum(level => @best.pearls(level))
 
-pub fn record_escape(level: Str, moves: Int) { @scores_slot.change(it => it.record(level, moves)) }
+pub fn record_escape(level: Str, escape: Attempt) {
+  proved require escape.market.crab.cell == escape.market.floor.steps
+
+  moves = escape.moves().size
+  @scores_slot.change(it => it.record(level, moves))
+}
 
 pub fn last_level_index() -> Int {
   name = @level_slot.value

@@ -121,7 +121,10 @@ spec fn is_fully_joined(trail: [Step], end: Market) -> Bool {
 
 pub type Pearls = Int where 1 <= it <= 3
 
-// Par earns three pearls, and half as many moves again earns two.
+// Par earns three pearls, and half as many moves again, rounded up, earns two.
 pub fn pearls_for(moves: Int, par: Int) -> Pearls {
+  claim (result == 3) == (moves <= par)
+  claim if par >= 0 { (result >= 2) == (2 * moves <= 3 * par + 1) }
+
   if moves <= par { 3 } else if moves <= par + par.ceil_div(2) { 2 } else { 1 }
 }

@@ -14,10 +14,20 @@ pub fn Scores.record(edit self, level: Str, moves: Int) {
     @fewest_moves.get(name) is some(now) and now <= best
   }
 
+  // Nor does one level's escape give a score to another.
+  claim every name, best in @fewest_moves { name == level or (old @fewest_moves).get(name) == best }
+
   @fewest_moves[level] = min(moves, @fewest_moves.get(level) else moves)
 }
 
 pub fn Scores.pearls(self, level: Level) -> Int {
+  claim result
+    == if @fewest_moves.get(level.name) is some(best) {
+      Int(pearls_for(best, level.par))
+    } else {
+      0
+    }
+
   moves = @fewest_moves.get(level.name) else return 0
   pearls_for(moves, level.par)
 }
