@@ -37,9 +37,7 @@ pub fn draw_scene(pen: Pen, scene: Scene) {
   if market.is_escaped() and moving is none { draw_ripples(pen, pose.crab, scene.seconds) }
   draw_posed_crab(pen, pose, scene.seconds)
   draw_roofs_again(pen, pose)
-  for at, thing in pose.market.things {
-    draw_tag(pen, pose.place(at, center_of(thing.cells[0])), thing.pounds())
-  }
+  draw_tags(pen, pose)
 
   if moving is none {
     for handle in scene.handles {
@@ -91,6 +89,16 @@ fn draw_roofs_again(pen: Pen, pose: Pose) {
       if thing.kind.build == :roof { swung(pen, pose, at, () => draw_thing(pen, thing)) }
     }
   })
+}
+
+fn draw_tags(pen: Pen, pose: Pose) {
+  // Each thing gets one tag, with the same weight that the rules give it.
+  claim draw_tag.calls.size == pose.market.things.size
+  claim before draw_tag(_, _, pounds) { pounds == pose.market.things[draw_tag.calls.size].pounds() }
+
+  for at, thing in pose.market.things {
+    draw_tag(pen, pose.place(at, center_of(thing.cells[0])), thing.pounds())
+  }
 }
 
 // Draws with the pen turned round the crab, if this thing is one that's being swung.

@@ -163,6 +163,8 @@ pub fn draw_tag(pen: Pen, tile: Point, pounds: Int) {
 }
 
 pub fn draw_sardine(pen: Pen, at: Point, seconds: F64) {
+  claim before label(_, text, _, _, _) { text == "+2" }
+
   oval(pen, at.x, at.y, 0.4, 0.32, "#8fd8e866")
   placed(
     pen,
