@@ -11,3 +11,20 @@ test "a hook's name says whether it's done up, and which of two crates it leads 
   expect instruction(market, :hook(1)) == "Hook the left crate"
   expect instruction(market, :hook(3)) == "Unhook the right crate"
 }
+
+fn excuse(market: Market, move: Move) -> Text {
+  _ = market.after(move) catch reason { return refusal(market, reason) }
+  "allowed"
+}
+
+test "a refusal names what's in the way, and not what the crab would pass under" {
+  lane = chart.read("# . . . . . . #\n# : ^ s h p : #\n# # # # = # # #")
+  expect excuse(lane, :scuttle(4)) == "No room: that would hit the bucket."
+  expect excuse(lane, :scuttle(-2)) == "No room: that would hit the counter."
+  expect excuse(chart.read("> .\n. .\n# ="), :scuttle(2))
+    == "No room: that would hit the harbor wall."
+
+  // A load can't pass under anything, and is never blamed for being in its own way.
+  load = chart.read(". c s\n. ^ .\n= . .")
+  expect excuse(load, :twist(:clockwise)) == "No room: that would hit the parasol."
+}
