@@ -45,15 +45,6 @@ pub fn Crab.lane(self, distance: Int) -> List<Cell> {
   claim every tile: Cell { result.has(tile) == is_in_lane(self, distance, tile) }
 
   var cells = List<Cell>()
-  for passed in min(distance, 0)..=max(distance, 0) {
-    invariant every tile in cells { is_in_lane(self, distance, tile) }
-
-    invariant every tile: Cell {
-      if is_in_lane(self, distance, tile) and steps_right(self, tile) < passed { cells.has(tile) }
-    }
-
-    cells.push(@sideways(passed))
-  }
-
+  for passed in min(distance, 0)..=max(distance, 0) { cells.push(@sideways(passed)) }
   cells
 }

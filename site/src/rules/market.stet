@@ -113,6 +113,7 @@ pub fn Market.neighbors(self, held: Int) -> List<Int> {
   found
 }
 
+// The claims here are all the rules of a move, and rulebook.stet defines their words.
 pub fn Market.after(self, move: Move) -> Market fails Refusal {
   claim if succeeds { identical(result.floor.value, @floor.value) }
 
@@ -277,6 +278,8 @@ fn Market.with_bundle_swung(self, grip: Grip, turn: Turn) -> Market {
   claim result.things == turn_members(@things, grip.members, @crab.cell, turn)
 
   things = turn_members(@things, grip.members, @crab.cell, turn)
+
+  // The load lands on tiles that it sweeps, and those are clear.
   prove every at, thing in @things {
     if grip.members.has(at) {
       every i, cell in thing.cells {
@@ -287,6 +290,7 @@ fn Market.with_bundle_swung(self, grip: Grip, turn: Turn) -> Market {
     }
   }
 
+  // So it shares none with a thing that stayed put.
   prove every at, thing in things {
     every other_at, other in things {
       if grip.members.has(at) and not grip.members.has(other_at) {

@@ -1,5 +1,5 @@
 // The words that the claims about a move are written in. They follow SPEC.md and README.md, and ask
-// about one tile at a time. None of this is built into the page, and the rules mustn't call it.
+// about one tile at a time. Keep them apart from the code, so that one slip can't change both.
 import ./clutter { Hook }
 import ./crab { Crab }
 import ./grid { Cell, Turn }
@@ -106,6 +106,7 @@ pub spec fn steps_right(crab: Crab, tile: Cell) -> Int {
 pub spec fn is_on_arc(start: Cell, pivot: Cell, turn: Turn, tile: Cell) -> Bool {
   opaque
 
+  // The arc includes the tile that it ends on.
   claim if tile.x - pivot.x == turn.sign * (pivot.y - start.y)
       and tile.y - pivot.y == turn.sign * (start.x - pivot.x) {
     result
