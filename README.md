@@ -32,43 +32,75 @@ It's written in Stet, whose pages are experimental, and it has only been tried i
 
 ## The rules, and how they're checked
 
-These are proved for every market and every move. They say nothing about a call that panics, as one
-would if a coordinate overflowed.
+### Proved
+
+These hold for every market and every move. They're claims on `Market` and on `Market.after`, which is
+the only way to make a move, in the words of rules/rulebook.stet.
 
 - The crab is under cover at the start, and after every move.
 - A twist turns the lighter side by exactly a quarter, and the heavier side stays put. The two sides
   never weigh the same. No other move turns the crab or shifts the clutter.
 - The weight that counts is that of the pinched thing and of everything that's hooked to it, however
   long the chain, with each counted once and nothing else.
-- No twist is made if its sweep hits a counter. Which tiles an arc passes over is only tested, against
-  a disc that's moved round in small steps, though it's proved that they include the one it ends on.
-- A scuttle goes straight to the side, and never through anything solid.
+- No twist is made if its sweep hits a counter. A swinging crab also misses every bucket, crate and
+  barrel, and a swinging load misses the steps and every thing that isn't part of it.
+- A scuttle goes straight to the side, as far as was asked, and never through anything solid.
 - The crab never ends up inside anything solid, clutter never ends up on a counter, the steps or other
   clutter, and things that are hooked together still touch.
-- Working a hook changes just one hook.
-- Recording a score never loses an earlier one, or makes it worse.
+- Working a hook changes just that hook, and a scuttle or a twist changes none.
+- The crab eats just the sardines that it crosses, and gains 2 lb for each. Nothing else changes its
+  weight.
+- A move that the rules allow is never refused, and a refusal's reason is true. If it's that there's
+  no room, it lists all the tiles that are in the way, and no others.
 
-These are only tested:
+These are about the score and the page:
 
-- That a legal move is never refused, that loose things block a sweep partway round, what each thing
-  weighs and whether it gives cover, and eating sardines. A second, plain version of the rules has
-  to agree on every move along each best route, and on random rambles from it.
+- The moves that are charged for are a legal route from the start to where the crab is. A twist or a
+  hook costs one, a scuttle costs one at most, and a refusal costs nothing. No scuttles in a row are
+  charged where one, or none, would have done the same.
+- Three pearls are for par, and two are for up to half as many moves again, rounded up.
+- A score is only recorded for an attempt that has reached the steps. Recording it never loses an
+  earlier one, makes it worse, or changes another market's.
+- The moves that the search tries include every legal one, apart from a scuttle that's longer than
+  the market.
+- The code that draws the tags asks for one for each thing, with the weight that the rules give it.
+  A sardine's label is "+2".
+
+### Where the proofs stop
+
+- They say nothing about a call that panics, as one would if a coordinate overflowed.
+- A sweep is proved to follow a formula in whole numbers, which includes the tile that it ends on. That
+  the formula is what a moving disc would hit is only tested, for every arc that fits in a market.
+- They take each kind of thing's weight, the crab's 3½ lb, and which things are near enough to hook
+  from the code itself, so those are only tested.
+- They end at the rules' answer. That the page asks for the move that you meant, and shows and saves
+  the right figures under the right market, is only tested. The claims about saving and drawing also
+  rest on Stet's experimental model of a page.
+
+A market's starting position is checked when its chart is read, and the page panics if it breaks a rule.
+
+### Tested
+
+- A second, plain version of the rules has to agree on every move along each best route, and on
+  random rambles from it. A plain version of the count has to agree on random rambles, and on every
+  run of up to five scuttles along two rows of sardines.
 - That every market is walled in and can be escaped, and that its par is the fewest moves possible.
   The search that shows this also gives the hints.
-- The count of moves, and the pearls.
-- That each animation ends where the rules put things.
+- That each animation ends where the rules put things, and that a refusal's words name the obstacle.
 - The page: keys, clicks, drags, touch, Undo, hints, saving, two tabs and a phone's layout. The tests
   read back its figures, and sample the canvas for the crab, a swung load, hooks, sardines, shade
   and the previews.
+- The digits on the tags, which are read off the canvas for each kind of thing, and after a swing.
+  That test knows the bold digits of DejaVu Sans and Liberation Sans, and may misread another font.
 
-Nothing checks how the sound sounds, or the numbers that are painted on the weight tags. A screen
-reader is told where the crab is and what it holds, but not the layout of the market.
+Nothing checks how the sound sounds. A screen reader is told where the crab is and what it holds, but
+not the layout of the market.
 
 ## The code
 
 | In site/src | |
 |-|-|
-| rules/ | The game, with no page in it. Start at market.stet. levels.stet has the markets, as text charts |
+| rules/ | The game, with no page in it. Start at market.stet. rulebook.stet has the words for its claims, and levels.stet has the markets, as text charts |
 | game.stet, saved.stet | The state, and what's kept between visits |
 | controls.stet, commands.stet | What a press or a key means |
 | motion.stet, camera.stet, art/ | Where things are partway through a move, and how they're painted |
