@@ -61,8 +61,8 @@ These are about the score and the page:
 - Three pearls are for par, and two are for up to half as many moves again, rounded up.
 - A score is only recorded for an attempt that has reached the steps. Recording it never loses an
   earlier one, makes it worse, or changes another market's.
-- The moves that the search tries include every legal one, apart from a scuttle that's longer than
-  the market.
+- The list of moves that the search is given has every legal one, apart from a scuttle that's longer
+  than the market. The search itself is only tested.
 - The code that draws the tags asks for one for each thing, with the weight that the rules give it.
   A sardine's label is "+2".
 
