@@ -1,5 +1,5 @@
-import test_tabs { css }
-import ./player { choose_level, move_count, open_game, press_all, whereabouts }
+import test_tabs { css, wait }
+import ./player { choose_level, move_count, open_game, pixel, press_all, whereabouts }
 
 with test_tabs
 
@@ -20,6 +20,20 @@ test "an escape in par earns three pearls, and Enter goes on to the next market"
   tab.press("enter")
   expect tab.texts(css(".briefing .title")) == ["Roundabout"]
   expect tab.texts(css(".tally dd")) == ["0", "7", "–"] and tab.is_disabled("Undo")
+}
+
+test "on a small phone, a tap on the steps shows the card, and doesn't press its button" {
+  set_time_limit(2m)
+  tab = open_game()
+  tab.resize(375, 553)
+  choose_level(tab, "Two Crates")
+  press_all(tab, "right right 1 q")
+  (x, y) = pixel(tab, 5.0, 5.0)
+  tab.finger_down(css("#scene"), x, y)
+  tab.finger_up()
+  wait(1s)
+  expect tab.texts(css(".briefing .title")) == ["Two Crates"]
+  expect tab.is_visible("4 moves, and it can’t be done in fewer.")
 }
 
 test "the best score is kept through a worse one, and through a reload" {
