@@ -1,7 +1,5 @@
-import test_tabs { BrowserTab, becomes_true, css, wait }
-import ./player {
-  choose_level, move_count, notice, open_game, paint_at, press_all, click_at, whereabouts,
-}
+import test_tabs { BrowserTab, becomes_true, wait }
+import ./player { choose_level, move_count, notice, obey, open_game, paint_at, press_all }
 
 with test_tabs
 
@@ -54,22 +52,4 @@ test "following the hints through the last market escapes in par" {
   expect tab.is_visible("24 moves, and it can’t be done in fewer.")
   tab.click("See your pearls")
   expect tab.is_visible("3 of 60 pearls")
-}
-
-// Any hint but a scuttle is the label of a button.
-fn obey(tab: BrowserTab, order: Str) {
-  ["Scuttle", heading, tiles, _] = order.words().list() else return tab.click(order)
-  (x, y) = crab_cell(tab)
-  distance = F64(tiles.to_int() else panic("a scuttle has a distance"))
-  match heading {
-    "left" => click_at(tab, x - distance, y)
-    "right" => click_at(tab, x + distance, y)
-    "up" => click_at(tab, x, y - distance)
-    else => click_at(tab, x, y + distance)
-  }
-}
-
-fn crab_cell(tab: BrowserTab) -> (F64, F64) {
-  numbers = whereabouts(tab).replace(",", "").words().list().filter_map(word => word.to_float())
-  (numbers[0], numbers[1])
 }

@@ -2,6 +2,8 @@
 import test_tabs { BrowserTab, css, open_blank_tab, wait }
 import ./camera { Camera }
 import ./rules/levels
+import ./rules/market { Market, Move }
+import ./words
 
 pub fn open_game() -> BrowserTab {
   tab = open_blank_tab()
@@ -56,4 +58,31 @@ pub fn click_at(tab: BrowserTab, x: F64, y: F64) {
 pub fn choose_level(tab: BrowserTab, name: Str) {
   tab.click("Markets")
   tab.click(css(".chapter .name", text: name))
+}
+
+// Makes these moves on the page, which has to be at `start`.
+pub fn follow(tab: BrowserTab, start: Market, route: [Move]) {
+  var market = copy start
+  for move in route {
+    obey(tab, words.instruction(market, move))
+    market = market.after(move)
+  }
+}
+
+// Any order but a scuttle is the label of a button.
+pub fn obey(tab: BrowserTab, order: Str) {
+  ["Scuttle", heading, tiles, _] = order.words().list() else return tab.click(order)
+  (x, y) = crab_cell(tab)
+  distance = F64(tiles.to_int() else panic("a scuttle has a distance"))
+  match heading {
+    "left" => click_at(tab, x - distance, y)
+    "right" => click_at(tab, x + distance, y)
+    "up" => click_at(tab, x, y - distance)
+    else => click_at(tab, x, y + distance)
+  }
+}
+
+fn crab_cell(tab: BrowserTab) -> (F64, F64) {
+  numbers = whereabouts(tab).replace(",", "").words().list().filter_map(word => word.to_float())
+  (numbers[0], numbers[1])
 }

@@ -1,5 +1,7 @@
 import test_tabs { css, wait }
-import ./player { choose_level, move_count, open_game, pixel, press_all, whereabouts }
+import ./player { choose_level, follow, move_count, open_game, pixel, press_all, whereabouts }
+import ./rules/levels
+import ./rules/solver
 
 with test_tabs
 
@@ -34,6 +36,37 @@ test "on a small phone, a tap on the steps shows the card, and doesn't press its
   wait(1s)
   expect tab.texts(css(".briefing .title")) == ["Two Crates"]
   expect tab.is_visible("4 moves, and it can’t be done in fewer.")
+}
+
+// On these, the card that follows an escape lies over the steps.
+const small_screens: List<(Int, Int)> = [(320, 568), (375, 553), (667, 300)]
+
+test "in every market, tapping the steps once or twice does nothing but escape" {
+  set_time_limit(3m)
+  level = levels.all[each(0..levels.all.size)]
+  start = level.start()
+  :escape(route) = solver.solve(start) else panic("the level has no way out")
+  tab = open_game()
+  choose_level(tab, level.name)
+  follow(tab, start, route[..route.size - 1])
+
+  for (width, height) in small_screens {
+    for is_reduced in [false, true] {
+      tab.resize(width, height)
+      tab.set_reduced_motion(is_reduced)
+      wait(100ms)
+      (x, y) = pixel(tab, F64(start.floor.steps.x), F64(start.floor.steps.y))
+      for _ in 0..2 {
+        tab.finger_down(css(".stage"), x, y)
+        tab.finger_up()
+        wait(200ms)
+        expect tab.texts(css(".briefing .title")) == [level.name]
+        expect whereabouts(tab) == "The crab has reached the harbor."
+      }
+
+      tab.press("z")
+    }
+  }
 }
 
 test "the best score is kept through a worse one, and through a reload" {
