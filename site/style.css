@@ -358,6 +358,7 @@ body { background: var(--harbor) }
   animation: surface 0.35s 0.6s backwards;
 }
 
+.escape.arriving { pointer-events: none }
 .escape .pearls { font-size: 2.2rem }
 .escape h2 { margin: 0; font-size: 1.6rem }
 .escape p { margin: 0 0 0.4rem }

@@ -1,4 +1,4 @@
-import test_tabs { BrowserTab, becomes_true, wait }
+import test_tabs { BrowserTab, becomes_true, css, wait }
 import ./player { choose_level, move_count, notice, obey, open_game, paint_at, press_all }
 
 with test_tabs
@@ -50,6 +50,7 @@ test "following the hints through the last market escapes in par" {
   }
 
   expect tab.is_visible("24 moves, and it can’t be done in fewer.")
+  wait(1s)
   tab.click("See your pearls")
   expect tab.is_visible("3 of 60 pearls")
 }

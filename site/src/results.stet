@@ -12,11 +12,21 @@ view Pearls(count: Int) {
   </span>
 }
 
+// The card can appear under the finger that made the last move, and the browser sends that finger's
+// click to whatever is there. So presses pass through it until the player has had time to see it.
+const time_to_arrive = 700ms
+
 pub view EscapeCard(on.browse) {
+  var is_arriving = true
   live spare = game.move_count - game.level.par
   live is_last = game.level_index == levels.all.size - 1
 
-  <section class="escape" aria-label="Escaped">
+  task arrive {
+    await sleep(time_to_arrive)
+    @is_arriving = false
+  }
+
+  <section class="escape" class.arriving={@is_arriving} aria-label="Escaped">
     <Pearls count={pearls_for(game.move_count, game.level.par)}/>
     <h2>
       if @is_last {

@@ -41,9 +41,11 @@ test "on a small phone, a tap on the steps shows the card, and doesn't press its
 // On these, the card that follows an escape lies over the steps.
 const small_screens: List<(Int, Int)> = [(320, 568), (375, 553), (667, 300)]
 
-test "in every market, tapping the steps once or twice does nothing but escape" {
+test "tapping the steps once or twice does nothing but escape" {
   set_time_limit(3m)
-  level = levels.all[each(0..levels.all.size)]
+
+  // These have their steps on the right, in the middle and on the left.
+  level = levels.all[each(0, 1, 6)]
   start = level.start()
   :escape(route) = solver.solve(start) else panic("the level has no way out")
   tab = open_game()
@@ -69,6 +71,24 @@ test "in every market, tapping the steps once or twice does nothing but escape" 
   }
 }
 
+test "wherever the steps are, no button on the card can be pressed as it arrives" {
+  set_time_limit(2m)
+  tab = open_game()
+  tab.set_reduced_motion(each(false, true))
+  press_all(tab, perfect_escape)
+  stage = tab.bounding_box(css(".stage"))
+  for button in tab.bounding_boxes(css(".escape button")) {
+    (x, y) = (button.x + button.width / 2.0, button.y + button.height / 2.0)
+    tab.finger_down(css(".stage"), x - stage.x, y - stage.y)
+    tab.finger_up()
+    expect whereabouts(tab) == "The crab has reached the harbor."
+  }
+
+  wait(1s)
+  tab.tap("Next market")
+  expect tab.texts(css(".briefing .title")) == ["Roundabout"]
+}
+
 test "the best score is kept through a worse one, and through a reload" {
   set_time_limit(2m)
   tab = open_game()
@@ -76,6 +96,7 @@ test "the best score is kept through a worse one, and through a reload" {
   expect tab.is_visible("5 moves. There’s a way to do it in 3.")
   expect tab.count(css(".escape .won")) == 2
   expect tab.texts(css(".tally dd")) == ["5", "3", "5"]
+  wait(1s)
   tab.click("Play again")
   press_all(tab, "{perfect_escape} r {slow_escape}")
   tab.reload()
