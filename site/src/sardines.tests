@@ -1,6 +1,12 @@
 // A sardine changes the crab's weight for good, so the player always has to be able to see it.
 import test_tabs { BrowserTab, wait }
-import ./player { choose_level, open_game, paint_at }
+import ./player { choose_level, follow, open_game, paint_at }
+import ./rules/clutter { Hook, Thing }
+import ./rules/crab { Crab }
+import ./rules/grid { Cell }
+import ./rules/levels
+import ./rules/market { Market, Move }
+import ./rules/solver
 
 with test_tabs
 
@@ -25,4 +31,66 @@ test "a sardine still shows once a parasol is swung over it" {
   tab.press("q")
   wait(1s)
   expect shows_tail_at(tab, 5.0, 1.0)
+}
+
+type Burial { sardine: Cell, route: List<Move> }
+
+// Tries every position, and gives a route for each tile of each thing that can land on a sardine.
+fn burials(start: Market) -> List<Burial> {
+  var reached: List<(Market, List<Move>)> = [(start, [])], at = 0
+  var seen = Set<(Crab, List<Thing>, List<Hook>, List<Cell>)>()
+  var found = Map<(Int, Int, Cell), Burial>()
+  while at < reached.size {
+    (market, route) = copy reached[at]
+    at += 1
+    for number, thing in market.things {
+      for tile, cell in thing.cells {
+        if market.sardines.has(cell) and not found.has((number, tile, cell)) {
+          found[(number, tile, cell)] = Burial { sardine: cell, route }
+        }
+      }
+    }
+
+    for move in solver.candidate_moves(market) {
+      next = market.after(move) catch _ { continue }
+      hooks = next.hooks.sorted_by(hook => (hook.low, hook.high))
+      position = (next.crab, next.things, hooks, next.sardines)
+      if seen.has(position) { continue }
+      seen.add(position)
+      reached.push((next, route + [move]))
+    }
+  }
+
+  found.values()
+}
+
+// Spots all over a tile, apart from its middle, where a move's handle may be.
+fn spots_on(cell: Cell) -> List<(F64, F64)> {
+  List
+    .filled_by(15 * 15, at => (F64(at % 15 - 7) * 0.06, F64(at / 15 - 7) * 0.06))
+    .filter(((x, y)) => x.hypot(y) > 0.23)
+    .map(((x, y)) => (F64(cell.x) + x, F64(cell.y) + y))
+}
+
+test "a sardine and its label look the same under anything that can be swung over them" {
+  set_time_limit(3m)
+  level = each(levels.all.filter(other => other.chart.has('%')))
+  for burial in burials(level.start()) {
+    tab = open_level(level.name)
+    solid = spots_on(burial.sardine)
+      .map(((x, y)) => (x, y, paint_at(tab, x, y)))
+      .filter(((_, _, paint)) => paint.3 == 255)
+    expect solid.size >= 5
+
+    follow(tab, level.start(), burial.route)
+    wait(1s)
+    for (x, y, before) in solid {
+      // A roof may tint what's under it, as it does the crab.
+      now = paint_at(tab, x, y)
+      expect max((now.0 - before.0).abs(), max((now.1 - before.1).abs(), (now.2 - before.2).abs()))
+        < 40
+    }
+
+    tab.close()
+  }
 }
