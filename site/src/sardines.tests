@@ -84,13 +84,7 @@ test "a sardine and its label look the same under anything that can be swung ove
 
     follow(tab, level.start(), burial.route)
     wait(1s)
-    for (x, y, before) in solid {
-      // A roof may tint what's under it, as it does the crab.
-      now = paint_at(tab, x, y)
-      expect max((now.0 - before.0).abs(), max((now.1 - before.1).abs(), (now.2 - before.2).abs()))
-        < 40
-    }
-
+    for (x, y, before) in solid { expect paint_at(tab, x, y) == before }
     tab.close()
   }
 }

@@ -32,11 +32,11 @@ pub fn draw_scene(pen: Pen, scene: Scene) {
   draw_water(pen, market.floor.value, scene.seconds)
   draw_circling_gulls(pen, market.floor.value, scene.seconds)
   if aim is some(move) { draw_path(pen, market, move) }
-  draw_sardines(pen, pose, market, scene.seconds)
   draw_clutter(pen, pose)
   if market.is_escaped() and moving is none { draw_ripples(pen, pose.crab, scene.seconds) }
   draw_posed_crab(pen, pose, scene.seconds)
   draw_roofs_again(pen, pose)
+  draw_sardines(pen, pose, market, scene.seconds)
   draw_tags(pen, pose)
 
   if moving is none {
@@ -53,7 +53,8 @@ pub fn draw_scene(pen: Pen, scene: Scene) {
   if scene.last_motion is some(last) { draw_refusal(pen, last) }
 }
 
-// A sardine that this move eats is drawn until the crab gets to it.
+// These go over the clutter, which can be swung onto one and mustn't hide it. A sardine that this
+// move eats is drawn until the crab gets to it.
 fn draw_sardines(pen: Pen, pose: Pose, end: Market, seconds: F64) {
   start = center_of(pose.market.crab.cell)
   for cell in pose.market.sardines {

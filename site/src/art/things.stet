@@ -176,5 +176,8 @@ pub fn draw_sardine(pen: Pen, at: Point, seconds: F64) {
     },
   )
 
-  label(pen, "+{crab.sardine_pounds}", at + Point { x: 0.22, y: 0.28 }, 0.26, "#174a7c")
+  // It's in the opposite corner to a thing's tag, since a thing can be swung onto this tile.
+  corner = at + Point { x: -0.25, y: -0.31 }
+  slab(pen, corner.x, corner.y, 0.42, 0.28, 0.09, "#f2f8fb")
+  label(pen, "+{crab.sardine_pounds}", corner, 0.24, "#174a7c")
 }
