@@ -41,6 +41,23 @@ test "a hint that's still being worked out is dropped when the crab moves" {
   expect notice(tab) == ""
 }
 
+test "a hint takes back a needless scuttle, since that wins the move back" {
+  set_time_limit(2m)
+  tab = open_game()
+  choose_level(tab, "Odds and Ends")
+  for order in [
+    "Scuttle down 3 tiles", "Unhook the crate", "Twist clockwise", "Scuttle up 1 tile",
+    "Hook the barrel", "Twist clockwise", "Scuttle right 1 tile",
+  ] {
+    obey(tab, order)
+  }
+
+  expect move_count(tab) == "7"
+  expect hint(tab) == "Hint: Scuttle left 1 tile."
+  tab.press("left")
+  expect move_count(tab) == "6"
+}
+
 test "following the hints through the last market escapes in par" {
   set_time_limit(3m)
   tab = open_game()
