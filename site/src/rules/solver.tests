@@ -1,4 +1,6 @@
+import ./attempt { Attempt }
 import ./chart
+import ./levels
 
 const corner = """
   # # # # # # #
@@ -25,4 +27,79 @@ test "a search that's done a position at a time gives the same answer" {
     expect answer == :escape(way_out)
     break
   }
+}
+
+// The route that a hint comes from, or none if there's no way out.
+fn advice(attempt: Attempt) -> List<Move>? {
+  if solve(attempt.market) is :escape(route) { route } else { none }
+}
+
+// The score of a player who does as the hints say. Only a scuttle can change what the moves before
+// it cost, so the player asks again after each of those, until some other move comes first.
+fn score_by_hints(take attempt: Attempt) -> Int? {
+  for _ in 0..10 {
+    route = try advice(attempt)
+    if route.first() is some(:scuttle(_)) {
+      attempt.play(route[0])
+      continue
+    }
+
+    for move in route { attempt.play(move) }
+    expect attempt.market.is_escaped()
+    return attempt.moves().size
+  }
+
+  panic("the hints go back and forth")
+}
+
+fn next_attempts(attempt: Attempt) -> List<Attempt> {
+  var found = List<Attempt>()
+  for move in candidate_moves(attempt.market) {
+    var next = copy attempt
+    next.play(move) catch _ { continue }
+    found.push(next)
+  }
+
+  found
+}
+
+test "the hints still lead to par after any harmless scuttle off a best route" {
+  set_time_limit(120s)
+  level = levels.all[each(0..levels.all.size)]
+  var attempt = Attempt(level.start())
+  for move in advice(attempt) else panic("the level has no way out") {
+    for aside in candidate_moves(attempt.market).filter(other => other is :scuttle(_)) {
+      var strayed = copy attempt
+      strayed.play(aside) catch _ { continue }
+      if strayed.market.sardines == attempt.market.sardines {
+        expect score_by_hints(strayed) == level.par
+      }
+    }
+
+    attempt.play(move)
+  }
+}
+
+// The bucket is a pivot once its tray is hooked to the crate, which can be done from three places.
+// The sardines make some scuttles one-way.
+const larder = """
+  # # # # # # # # # # #
+  # . . . . . . . . . #
+  # . . c T T p : B . #
+  # : % : ^ : : % : : #
+  # . . . . . . . . . #
+  # # # # # # # = # # #
+  """
+
+fn expect_best_hints(attempt: Attempt, depth: Int) {
+  score = score_by_hints(attempt)
+  for next in next_attempts(attempt) {
+    if score_by_hints(next) is some(other) { expect score is some(hinted) and hinted <= other }
+    if depth > 0 { expect_best_hints(next, depth - 1) }
+  }
+}
+
+test "whatever has been played, no other move does better than the hint" {
+  set_time_limit(120s)
+  expect_best_hints(Attempt(chart.read(larder, hooks: "Tp")), 3)
 }
