@@ -98,7 +98,7 @@ pub action ask_for_hint() {
   skip if running
 
   if @position.is_escaped() { return }
-  var search = Search(@position)
+  var search = Search(@current)
   loop {
     match search.advance(positions_per_slice) {
       none => await sleep(1ms)

@@ -1,5 +1,6 @@
-// Finds a shortest escape by trying every position in order of its distance from the start. It
-// only ever moves by `Market.after`, so it can't suggest anything that the rules refuse.
+// Finds the escape with the best score, by trying every position in order of the moves that it
+// costs. It only ever moves by `Market.after`, so it can't suggest anything that the rules refuse.
+import ./attempt { Attempt }
 import ./clutter { Hook, Thing }
 import ./crab { Crab }
 import ./grid { Cell, Turn }
@@ -46,8 +47,13 @@ spec fn is_no_longer_than_the_market(market: Market, move: Move) -> Bool {
 
 pub type Answer = escape(List<Move>) | trapped
 
-// A search is done in slices, so that the page can go on drawing meanwhile.
-pub type Search { visits: List<Visit>, seen: Set<Position>, next: Int = 0 }
+// A search is done in slices, so that the page can go on drawing meanwhile. `waiting` has the cost
+// and the place of each visit that's still to be looked at.
+pub type Search {
+  visits: List<Visit> = [],
+  lowest_cost: Map<Position, Int> = Map(),
+  waiting: Heap<(Int, Int)> = Heap(),
+}
 
 // `came_from` has the place of the visit before this one, and the move that led here.
 type Visit { market: Market, came_from: (Int, Move)? }
@@ -60,31 +66,44 @@ fn position_of(market: Market) -> Position {
   Position { crab: market.crab, things: market.things, hooks, sardines: market.sardines }
 }
 
-pub fn Search.new(start: Market) -> Search {
-  Search { visits: [Visit { market: start, came_from: none }], seen: Set.of([position_of(start)]) }
+// It starts from an attempt and not a position, since a first scuttle may be joined to those that
+// were just made, and so be free or win a move back. Every later move costs one.
+pub fn Search.new(attempt: Attempt) -> Search {
+  var search = Search {}
+  search.offer(attempt.market, attempt.moves().size, none)
+  for move in candidate_moves(attempt.market) {
+    var next = copy attempt
+    next.play(move) catch _ { continue }
+    search.offer(next.market, next.moves().size, (0, move))
+  }
+
+  search
 }
 
 // Looks at up to `count` more positions, and returns none if that doesn't settle it.
 pub fn Search.advance(edit self, count: Int) -> Answer? {
   for _ in 0..count {
-    if @next == @visits.size { return Answer.trapped }
-    if @visits[@next].market.is_escaped() { return Answer.escape(@route_to(@next)) }
-    @expand(@next)
-    @next += 1
+    (cost, at) = @waiting.pop(is_sooner) else return Answer.trapped
+    from = copy @visits[at].market
+    if from.is_escaped() { return Answer.escape(@route_to(at)) }
+    for move in candidate_moves(from) {
+      market = from.after(move) catch _ { continue }
+      @offer(market, cost + 1, (at, move))
+    }
   }
 
   none
 }
 
-fn Search.expand(edit self, at: Int) {
-  from = copy @visits[at].market
-  for move in candidate_moves(from) {
-    market = from.after(move) catch _ { continue }
-    position = position_of(market)
-    if @seen.has(position) { continue }
-    @seen.add(position)
-    @visits.push(Visit { market, came_from: (at, move) })
-  }
+// A tie goes to the earlier visit, so hints never send the crab to and fro by free scuttles.
+fn is_sooner(a: (Int, Int), b: (Int, Int)) -> Bool { a < b }
+
+fn Search.offer(edit self, take market: Market, cost: Int, came_from: (Int, Move)?) {
+  position = position_of(market)
+  if @lowest_cost.get(position) is some(lowest) and lowest <= cost { return }
+  @lowest_cost[position] = cost
+  @waiting.push((cost, @visits.size), is_sooner)
+  @visits.push(Visit { market, came_from })
 }
 
 fn Search.route_to(self, end: Int) -> List<Move> {
@@ -97,8 +116,10 @@ fn Search.route_to(self, end: Int) -> List<Move> {
   moves.reversed()
 }
 
-pub fn solve(start: Market) -> Answer {
-  var search = Search(start)
+pub fn solve(start: Market) -> Answer { finish(Attempt(start)) }
+
+fn finish(attempt: Attempt) -> Answer {
+  var search = Search(attempt)
   loop {
     if search.advance(1000) is some(answer) { return answer }
   }

@@ -1,4 +1,3 @@
-import ./attempt { Attempt }
 import ./chart
 import ./levels
 
@@ -20,7 +19,7 @@ test "a crab with nothing to turn it is trapped" {
 }
 
 test "a search that's done a position at a time gives the same answer" {
-  var search = Search(chart.read(corner))
+  var search = Search(Attempt(chart.read(corner)))
   expect search.advance(1) is none
   loop {
     answer = search.advance(1) else continue
@@ -31,7 +30,7 @@ test "a search that's done a position at a time gives the same answer" {
 
 // The route that a hint comes from, or none if there's no way out.
 fn advice(attempt: Attempt) -> List<Move>? {
-  if solve(attempt.market) is :escape(route) { route } else { none }
+  if finish(attempt) is :escape(route) { route } else { none }
 }
 
 // The score of a player who does as the hints say. Only a scuttle can change what the moves before
@@ -91,15 +90,19 @@ const larder = """
   # # # # # # # = # # #
   """
 
-fn expect_best_hints(attempt: Attempt, depth: Int) {
+// Checks the hints here and for `depth` more moves, and returns the score that they give from here.
+fn checked_score(attempt: Attempt, depth: Int) -> Int? {
   score = score_by_hints(attempt)
+  if depth < 0 { return score }
   for next in next_attempts(attempt) {
-    if score_by_hints(next) is some(other) { expect score is some(hinted) and hinted <= other }
-    if depth > 0 { expect_best_hints(next, depth - 1) }
+    other = checked_score(next, depth - 1) else continue
+    expect score is some(hinted) and hinted <= other
   }
+
+  score
 }
 
 test "whatever has been played, no other move does better than the hint" {
   set_time_limit(120s)
-  expect_best_hints(Attempt(chart.read(larder, hooks: "Tp")), 3)
+  expect checked_score(Attempt(chart.read(larder, hooks: "Tp")), 3) == 4
 }
