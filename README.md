@@ -16,12 +16,22 @@ It's written in Stet, whose pages are experimental, and it has only been tried i
     stet prove
     stet release        # writes the site to site/dist
 
+## Questions for the owner
+
+- **Should a half-played game be kept?** A reload or choosing another market drops it without asking,
+  and Undo doesn't bring it back. Keeping it would mean saving each market's moves.
+- **Should it be playable by screen reader?** One can read where the crab is and what it holds, and
+  announces refusals and hints. It isn't told of a move that succeeds, or the market's layout.
+- **Should the keys go by their place?** They go by the letter, so Q, E, Z and H do nothing on a
+  Cyrillic keyboard, say. Tab and Enter still reach each of their buttons.
+
 ## Where the brief was silent
 
 - **A tie can't happen.** The crab weighs 3½ lb, and everything else weighs whole pounds. A sardine
   that it crosses adds 2 lb, which is this page's own idea.
 - **Loose things block a sweep too.** The brief only names fixed ones, but a twist never shoves or
   passes through what it isn't turning. The crab itself fits under trays and parasols, and over hoses.
+  A sardine blocks nothing, and stays in view if something is swung onto it.
 - **A sweep is real geometry.** Each tile's contents count as a disc one tile wide, on a circular arc.
 - **The pivot** is the pinched tile when the crab swings, and the crab's tile when its load does.
   Counters can't be pinched or hooked.
@@ -29,6 +39,8 @@ It's written in Stet, whose pages are experimental, and it has only been tried i
 - **A move** is a scuttle of any length, a twist, or doing up or undoing one hook on the thing that's
   held. Scuttles in a row count as one wherever one would have done the same, and as none if they
   change nothing.
+- **A hint** leads to the best score that's still possible without Undo, even if that means
+  scuttling back.
 
 ## The rules, and how they're checked
 
@@ -74,8 +86,10 @@ These are about the score and the page:
 - They take each kind of thing's weight, the crab's 3½ lb, and which things are near enough to hook
   from the code itself, so those are only tested.
 - They end at the rules' answer. That the page asks for the move that you meant, and shows and saves
-  the right figures under the right market, is only tested. The claims about saving and drawing also
-  rest on Stet's experimental model of a page.
+  the right figures under the right market, is only tested. So is that what's drawn can be seen. The
+  claims about saving and drawing also rest on Stet's experimental model of a page.
+- They don't cover the browser's storage. If a score can't be saved, the page says so. If the saved
+  ones can't be read, it starts afresh without a word.
 
 A market's starting position is checked when its chart is read, and the page panics if it breaks a rule.
 
@@ -85,16 +99,18 @@ A market's starting position is checked when its chart is read, and the page pan
   random rambles from it. A plain version of the count has to agree on random rambles, and on every
   run of up to five scuttles along two rows of sardines.
 - That every market is walled in and can be escaped, and that its par is the fewest moves possible.
-  The search that shows this also gives the hints.
+- That the hints still lead to par after a needless scuttle anywhere on a best route, and that no other
+  move does better, for every opening of up to four moves in one small market.
 - That each animation ends where the rules put things, and that a refusal's words name the obstacle.
 - The page: keys, clicks, drags, touch, Undo, hints, saving, two tabs and a phone's layout. The tests
   read back its figures, and sample the canvas for the crab, a swung load, hooks, sardines, shade
-  and the previews.
+  and the previews. They also check that nothing swung onto a sardine hides it, and that a tap on the
+  steps doesn't press the card that follows.
 - The digits on the tags, which are read off the canvas for each kind of thing, and after a swing.
-  That test knows the bold digits of DejaVu Sans and Liberation Sans, and may misread another font.
+  That test knows the bold digits of DejaVu Sans and Liberation Sans, and may misread another font,
+  as it does Liberation Serif.
 
-Nothing checks how the sound sounds. A screen reader is told where the crab is and what it holds, but
-not the layout of the market.
+Nothing checks the sound.
 
 ## The code
 
