@@ -109,8 +109,8 @@ A market's starting position is checked when its chart is read, and the page pan
 - The digits on the tags, which are read off the canvas for each kind of thing, and after a swing.
   That test knows the bold digits of DejaVu Sans and Liberation Sans, and may misread another font,
   as it does Liberation Serif.
-
-Nothing checks the sound.
+- That moves and refusals play notes with the sound on, and none with it off. Nothing checks what the
+  notes sound like.
 
 ## The code
 
@@ -121,7 +121,7 @@ Nothing checks the sound.
 | controls.stet, commands.stet | What a press or a key means |
 | motion.stet, camera.stet, art/ | Where things are partway through a move, and how they're painted |
 | app.stet, board.stet, panel.stet, results.stet, help.stet | The views |
-| words.stet, sound.stet | What the page says, and its noises |
+| words.stet, sound.stet, speaker.stet | What the page says, and its noises |
 
 It uses Stet's look, icons, dialogs, tooltips, shortcuts and undo. It leaves out toasts, since a refusal
 or a hint belongs to one position: it has to stay until the crab moves, and go as soon as it does.

@@ -9,9 +9,16 @@ import ./panel { Briefing, Panel }
 import ./results { EscapeCard, LevelList }
 import ./rules/scores { Scores }
 import ./saved
+import ./sound
+import ./speaker { Speaker, WebAudio }
+
+with Speaker = WebAudio {}
 
 // No handler has another way to record a score, so each is of an attempt that reached the steps.
 claim never uses Scores.record except [saved.record_escape]
+
+// Every note goes through the one function that knows whether the sound is off.
+claim never uses Speaker.play except [sound.play]
 
 type Popup = level_list | help
 

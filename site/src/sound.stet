@@ -1,13 +1,7 @@
 // Small synthesized noises for each thing that happens.
-import browser
 import ./rules/market { Market, Move, Refusal }
 import ./saved
-
-// A browser allows sound only after a click or a key press, so this is made for the first note.
-var audio: AudioContext? = none
-
-// A note slides from one pitch to another as it fades. Its times are in seconds.
-data Note { from: F64, to: F64, length: F64, delay: F64 = 0.0, volume: F64 = 0.12 }
+import ./speaker { Note, Speaker }
 
 pub fn moved(before: Market, move: Move, after: Market) {
   match move {
@@ -59,19 +53,5 @@ fn play_run(pitches: [F64], delay: F64 = 0.0, length: F64 = 0.1) {
 
 fn play(note: Note) {
   if saved.is_muted { return }
-  if @audio is none and window.supports("AudioContext") { @audio = AudioContext() }
-  context = @audio else return
-  start = context.current_time + note.delay
-  end = start + note.length
-
-  tone = OscillatorNode(context, type: :triangle)
-  tone.frequency.set_value_at_time(note.from, start)
-  tone.frequency.exponential_ramp_to_value_at_time(note.to, end)
-  loudness = GainNode(context)
-  loudness.gain.set_value_at_time(note.volume, start)
-  loudness.gain.exponential_ramp_to_value_at_time(0.001, end)
-  tone.connect(loudness)
-  loudness.connect(context.destination)
-  tone.start(start)
-  tone.stop(end)
+  Speaker.play(note)
 }
