@@ -142,3 +142,20 @@ test "saved text that can't be read gives a fresh start" {
   tab.reload()
   expect tab.texts(css(".level-number")) == ["1"] and tab.texts(css(".tally dd")) == ["0", "3", "–"]
 }
+
+test "a best below par is no score, and a real escape takes its place" {
+  set_time_limit(2m)
+  tab = open_game()
+  bests = `{"Out of the Basket":BEST,"Roundabout":7}`.replace("BEST", each("2", "-4"))
+  tab.store(:local, "sideways.scores", "\{\"fewest_moves\":{bests}}")
+  tab.reload()
+  expect tab.texts(css(".tally dd")) == ["0", "3", "–"]
+  tab.click("Markets")
+  expect tab.is_visible("3 of 60 pearls")
+
+  press_all(tab, "escape {perfect_escape}")
+  tab.reload()
+  expect tab.texts(css(".tally dd")) == ["0", "3", "3"]
+  tab.click("Markets")
+  expect tab.is_visible("6 of 60 pearls")
+}
