@@ -45,7 +45,7 @@ pub fn play(move: Move) {
   @last_motion = Motion { from: before.market, move }
   sound.moved(before.market, move, @position)
   @history.record(before)
-  if @current.market.is_escaped() { saved.record_escape(@level.name, @current) }
+  if @current.market.is_escaped() { saved.record_escape(@level, @current) }
 }
 
 pub fn scuttle(heading: Heading) {

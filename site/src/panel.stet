@@ -8,7 +8,7 @@ import ./saved
 import ./words
 
 pub view Briefing() {
-  live best = saved.best.fewest_moves.get(game.level.name)
+  live best = saved.scores.best(game.level)
 
   <section class="briefing">
     <h2>

@@ -82,7 +82,7 @@ pub view LevelList(on.close) {
           >
             <b>"{index + 1}"</b>
             <span class="name">{level.name}</span>
-            <Pearls count={saved.best.pearls(level)}/>
+            <Pearls count={saved.scores.pearls(level)}/>
           </button>
         }
       </div>

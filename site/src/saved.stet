@@ -1,18 +1,18 @@
 // What the browser remembers between visits.
 import storage
 import ./rules/attempt { Attempt }
-import ./rules/levels
+import ./rules/levels { Level }
 import ./rules/scores { Scores }
 
-live scores_slot = storage.slot("sideways.scores", Scores {})
+live scores_slot = storage.slot("sideways.scores", Scores())
 live level_slot = storage.slot("sideways.level", Text(""))
 live muted_slot = storage.slot("sideways.muted", false)
 
 pub live is_muted = @muted_slot.value
-pub live best = @scores_slot.value
-pub live total_pearls = levels.all.sum(level => @best.pearls(level))
+pub live scores = @scores_slot.value
+pub live total_pearls = levels.all.sum(level => @scores.pearls(level))
 
-pub fn record_escape(level: Str, escape: Attempt) {
+pub fn record_escape(level: Level, escape: Attempt) {
   proved require escape.market.crab.cell == escape.market.floor.steps
 
   moves = escape.moves().size

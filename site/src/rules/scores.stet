@@ -3,31 +3,44 @@ import json { Json }
 import ./attempt { pearls_for }
 import ./levels { Level }
 
-pub data Scores { fewest_moves: Map<Text, Int> = Map() }
+// The figures come from the browser's storage and could be anything, so only `best` gives one out.
+pub type Scores { fewest_moves: Map<Text, Int> = Map() }
 pub Scores is Json
 
-pub fn Scores.record(edit self, level: Str, moves: Int) {
-  claim @fewest_moves.get(level) == min(moves, old @fewest_moves.get(level) else moves)
+pub fn Scores.new() -> Scores { Scores {} }
 
-  // No score is ever lost, or made worse.
-  claim every name, best in old @fewest_moves {
-    @fewest_moves.get(name) is some(now) and now <= best
+pub fn Scores.best(self, level: Level) -> Int? {
+  // No escape takes fewer moves than par. Any other figure counts.
+  claim every moves: Int {
+    (result == moves) == (@fewest_moves.get(level.name) == moves and moves >= level.par)
   }
 
-  // Nor does one level's escape give a score to another.
-  claim every name, best in @fewest_moves { name == level or (old @fewest_moves).get(name) == best }
+  @fewest_moves.get(level.name)
+}
 
-  @fewest_moves[level] = min(moves, @fewest_moves.get(level) else moves)
+pub fn Scores.record(edit self, level: Level, moves: Int) {
+  spec before = old self
+  claim @fewest_moves.get(level.name) == min(moves, before.best(level) else moves)
+
+  // No score is ever lost, or made worse.
+  claim if moves >= level.par and before.best(level) is some(earlier) {
+    @best(level) is some(now) and now <= earlier
+  }
+
+  // Whatever was saved, a real escape leaves a best that's possible, and is at least as good.
+  claim if moves >= level.par { @best(level) is some(now) and level.par <= now <= moves }
+
+  // Nor does one level's escape give, take or change another's score.
+  claim every name: Text {
+    name == level.name or @fewest_moves.get(name) == before.fewest_moves.get(name)
+  }
+
+  @fewest_moves[level.name] = min(moves, @best(level) else moves)
 }
 
 pub fn Scores.pearls(self, level: Level) -> Int {
-  claim result
-    == if @fewest_moves.get(level.name) is some(best) {
-      Int(pearls_for(best, level.par))
-    } else {
-      0
-    }
+  claim result == if @best(level) is some(best) { Int(pearls_for(best, level.par)) } else { 0 }
 
-  moves = @fewest_moves.get(level.name) else return 0
+  moves = @best(level) else return 0
   pearls_for(moves, level.par)
 }
