@@ -71,8 +71,9 @@ These are about the score and the page:
   hook costs one, a scuttle costs one at most, and a refusal costs nothing. No scuttles in a row are
   charged where one, or none, would have done the same.
 - Three pearls are for par, and two are for up to half as many moves again, rounded up.
-- A score is only recorded for an attempt that has reached the steps. Recording it never loses an
-  earlier one, makes it worse, or changes another market's.
+- A saved best counts if it's par or more, and is otherwise no score.
+- A score is only recorded for an attempt that has reached the steps. Recording one of par or more
+  never loses an earlier score or makes it worse, and no record changes another market's.
 - The list of moves that the search is given has every legal one, apart from a scuttle that's longer
   than the market. The search itself is only tested.
 - The code that draws the tags asks for one for each thing, with the weight that the rules give it.

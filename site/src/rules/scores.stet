@@ -15,7 +15,8 @@ pub fn Scores.best(self, level: Level) -> Int? {
     (result == moves) == (@fewest_moves.get(level.name) == moves and moves >= level.par)
   }
 
-  @fewest_moves.get(level.name)
+  moves = try @fewest_moves.get(level.name)
+  if moves >= level.par { moves } else { none }
 }
 
 pub fn Scores.record(edit self, level: Level, moves: Int) {
