@@ -1,4 +1,4 @@
-import test_tabs { css, wait }
+import test_tabs { css, role, wait }
 import ./player { choose_level, follow, move_count, open_game, pixel, press_all, whereabouts }
 import ./rules/levels
 import ./rules/solver
@@ -158,4 +158,19 @@ test "a best below par is no score, and a real escape takes its place" {
   expect tab.texts(css(".tally dd")) == ["0", "3", "3"]
   tab.click("Markets")
   expect tab.is_visible("6 of 60 pearls")
+}
+
+const two_scores = `{"fewest_moves":{"Out of the Basket":3,"Roundabout":7}}`
+const unread_scores = "Your saved scores couldn’t be read, so your pearls start afresh."
+
+test "scores that are cut off halfway are reported, until there's a new one" {
+  set_time_limit(2m)
+  tab = open_game()
+  expect tab.texts(role(:alert)) == []
+  tab.store(:local, "sideways.scores", two_scores[..two_scores.size / 2])
+  tab.reload()
+  expect tab.texts(role(:alert)) == [unread_scores]
+
+  press_all(tab, perfect_escape)
+  expect tab.texts(role(:alert)) == [] and tab.texts(css(".tally dd")) == ["3", "3", "3"]
 }
