@@ -161,7 +161,7 @@ test "a best below par is no score, and a real escape takes its place" {
 }
 
 const two_scores = `{"fewest_moves":{"Out of the Basket":3,"Roundabout":7}}`
-const unread_scores = "Your saved scores couldn’t be read, so your pearls start afresh."
+const unread_scores = "Your saved scores couldn’t be read, so pearls may be missing."
 
 test "scores that are cut off halfway are reported, until there's a new one" {
   set_time_limit(2m)
@@ -173,4 +173,18 @@ test "scores that are cut off halfway are reported, until there's a new one" {
 
   press_all(tab, perfect_escape)
   expect tab.texts(role(:alert)) == [] and tab.texts(css(".tally dd")) == ["3", "3", "3"]
+}
+
+test "however the scores are damaged, no pearl goes without a word" {
+  set_time_limit(3m)
+  tab = open_game()
+  tab.click("Markets")
+  cut_off = List.filled_by(two_scores.size, size => Text(two_scores[..size]))
+  misshapen = ["null", "\"7\"", "7.5", "[7]", "1e99"].map(best => two_scores.replace("7", best))
+  for damaged in cut_off + misshapen + ["null", "[]", "7"] {
+    tab.store(:local, "sideways.scores", two_scores)
+    expect tab.is_visible("6 of 60 pearls") and tab.texts(css("dialog [role=alert]")) == []
+    tab.store(:local, "sideways.scores", damaged)
+    expect tab.texts(css("dialog [role=alert]")) == [unread_scores]
+  }
 }
