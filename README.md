@@ -90,7 +90,7 @@ These are about the score and the page:
   the right figures under the right market, is only tested. So is that what's drawn can be seen. The
   claims about saving and drawing also rest on Stet's experimental model of a page.
 - They don't cover the browser's storage. If a score can't be saved, the page says so. If the saved
-  ones can't be read, it starts afresh without a word.
+  ones can't be read, it says that too, until the next escape starts them afresh.
 
 A market's starting position is checked when its chart is read, and the page panics if it breaks a rule.
 

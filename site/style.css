@@ -141,6 +141,13 @@ body { background: var(--harbor) }
   font-size: 0.92rem;
 }
 
+.briefing .alert {
+  grid-column: 1 / -1;
+  margin: 0;
+  padding: 0.3rem 0.6rem;
+  font-size: 0.8rem;
+}
+
 .tally {
   order: 1;
   display: flex;

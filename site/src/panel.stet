@@ -2,6 +2,7 @@
 import icons { Icon }
 import ./controls
 import ./game
+import ./results { ScoresWarning }
 import ./rules/grid { Heading, Turn }
 import ./rules/market { Market, Move }
 import ./saved
@@ -28,6 +29,7 @@ pub view Briefing() {
       </div>
     </dl>
     <p class="note">{game.level.note}</p>
+    <ScoresWarning/>
   </section>
 }
 

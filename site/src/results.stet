@@ -12,6 +12,14 @@ view Pearls(count: Int) {
   </span>
 }
 
+pub view ScoresWarning() {
+  if saved.are_scores_unreadable {
+    <p class="alert warning" role="alert">
+      "Your saved scores couldn’t be read, so pearls may be missing."
+    </p>
+  }
+}
+
 // The card can appear under the finger that made the last move, and the browser sends that finger's
 // click to whatever is there. So presses pass through it until the player has had time to see it.
 const time_to_arrive = 700ms
@@ -66,6 +74,7 @@ pub view LevelList(on.close) {
         <Icon name={icons.x}/>
       </button>
     </header>
+    <ScoresWarning/>
     for chapter in levels.chapters key chapter.name {
       <h3>{chapter.name}</h3>
       <div class="chapter">

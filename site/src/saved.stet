@@ -10,6 +10,7 @@ live muted_slot = storage.slot("sideways.muted", false)
 
 pub live is_muted = @muted_slot.value
 pub live scores = @scores_slot.value
+pub live are_scores_unreadable = @scores_slot.is_unreadable
 pub live total_pearls = levels.all.sum(level => @scores.pearls(level))
 
 pub fn record_escape(level: Level, escape: Attempt) {
