@@ -33,8 +33,10 @@ const other_hooks: List<Command<Order>> = List.filled_by(8, i => Command {
 
 var listener = shortcuts.Listener()
 
+fn order_for(event: KeyEvent) -> Order? { @listener.press(event, listed + unlisted + other_hooks) }
+
 pub fn press(event: KeyEvent) {
-  order = @listener.press(event, listed + unlisted + other_hooks) else return
+  order = order_for(event) else return
 
   // A key that's held down would otherwise spin the crab round, at a move for each quarter.
   if event.repeat and order != :undo and order != :redo { return }
