@@ -22,8 +22,15 @@ It's written in Stet, whose pages are experimental, and it has only been tried i
   and Undo doesn't bring it back. Keeping it would mean saving each market's moves.
 - **Should it be playable by screen reader?** One can read where the crab is and what it holds, and
   announces refusals and hints. It isn't told of a move that succeeds, or the market's layout.
-- **Should the keys go by their place?** They go by the letter, so Q, E, Z and H do nothing on a
-  Cyrillic keyboard, say. Tab and Enter still reach each of their buttons.
+- **Should a key that types punctuation go by its place too?** Q's place types ";" on a Greek keyboard
+  and "/" on a Hebrew one. Those aren't letters, so they don't twist. Going by place would also give
+  Dvorak's punctuation keys a meaning. Tab and Enter still reach the button.
+
+## Other keyboards
+
+A key that types a Latin letter goes by its letter. One that types a letter of another alphabet, or a
+mark such as a Thai vowel, acts as the key in its place on a US keyboard, also with Ctrl. The top
+row's 1 to 9 always go by place.
 
 ## Where the brief was silent
 
@@ -110,6 +117,8 @@ A market's starting position is checked when its chart is read, and the page pan
 - The digits on the tags, which are read off the canvas for each kind of thing, and after a swing.
   That test knows the bold digits of DejaVu Sans and Liberation Sans, and may misread another font,
   as it does Liberation Serif.
+- Every letter and number key of eleven keyboards. A test's browser only has a US one, so these key
+  events are made by the test.
 - That moves and refusals play notes with the sound on, and none with it off. Nothing checks what the
   notes sound like.
 

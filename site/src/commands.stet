@@ -1,4 +1,5 @@
 // The keyboard. The help lists these same commands, so the two can't disagree.
+import unicode
 import widgets/shortcuts { Command }
 import ./controls
 import ./game
@@ -33,7 +34,32 @@ const other_hooks: List<Command<Order>> = List.filled_by(8, i => Command {
 
 var listener = shortcuts.Listener()
 
-fn order_for(event: KeyEvent) -> Order? { @listener.press(event, listed + unlisted + other_hooks) }
+// The listener isn't told the key's place, since with Ctrl it would go by that even for a Latin
+// letter such as à.
+fn order_for(event: KeyEvent) -> Order? {
+  meant = KeyEvent { ..event, key: key_meant(event), code: "" }
+  @listener.press(meant, listed + unlisted + other_hooks)
+}
+
+// The top row's 1 to 9, and the letters of other alphabets, go by their place on a US keyboard.
+fn key_meant(event: KeyEvent) -> Text {
+  if event.code.strip_prefix("Digit") is some(digit) and digit != "0" { return digit }
+  if event.code.strip_prefix("Key") is some(letter) and has_other_alphabet(event.key) {
+    return letter.lower_ascii()
+  }
+
+  event.key
+}
+
+// Thai and Hindi, among others, write their vowels as marks.
+fn has_other_alphabet(typed: Str) -> Bool {
+  for char in typed.chars {
+    is_letter = unicode.is_letter(char) or unicode.mark_category(char) is not none
+    if is_letter and unicode.script(char) != :latin { return true }
+  }
+
+  false
+}
 
 pub fn press(event: KeyEvent) {
   order = order_for(event) else return
