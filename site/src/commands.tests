@@ -1,21 +1,11 @@
 // A test's tab only has a US keyboard, so these hand their key events straight to `press`.
-import page { Storage, StorageArea }
+import page { FakeStorage, Storage }
 import ui_model
 import ./rules/grid { Cell }
 import ./sound { SilentSpeaker }
 import ./speaker { Speaker }
 
-type NoStorage {}
-
-NoStorage is Storage {
-  forward keys, get_file, set_file, files
-
-  fn get(self, _area: StorageArea, _key: Str) -> Text? { none }
-  fn set(self, _area: StorageArea, _key: Str, _value: Str?) -> Bool { true }
-  fn set_if_unchanged(self, _area: StorageArea, _key: Str, _old: Str?, _value: Str) -> Bool { true }
-}
-
-with Speaker = SilentSpeaker {}, Storage = NoStorage {}
+with Speaker = SilentSpeaker {}, Storage = FakeStorage()
 
 fn strike(code: Str, key: Str) { press(KeyEvent { code, key }) }
 
