@@ -7,7 +7,7 @@ the pivots and the shade that you need, and get out in par for three pearls.
 
 Press the marks on the floor, or point at one to see what it would do. By keyboard, the arrows
 scuttle, Q and E twist, the number keys work the hooks, Z undoes and H gives a hint. The browser
-remembers your best scores and which market you're in, but not a game that's half played.
+remembers your best scores, which market you're in, and each market's half-played game.
 
 It's written in Stet, whose pages are experimental, and it has only been tried in Chromium.
 
@@ -18,13 +18,23 @@ It's written in Stet, whose pages are experimental, and it has only been tried i
 
 ## Questions for the owner
 
-- **Should a half-played game be kept?** A reload or choosing another market drops it without asking,
-  and Undo doesn't bring it back. Keeping it would mean saving each market's moves.
 - **Should it be playable by screen reader?** One can read where the crab is and what it holds, and
   announces refusals and hints. It isn't told of a move that succeeds, or the market's layout.
 - **Should a key that types punctuation go by its place too?** Q's place types ";" on a Greek keyboard
   and "/" on a Hebrew one. Those aren't letters, so they don't twist. Going by place would also give
   Dvorak's punctuation keys a meaning. Tab and Enter still reach the button.
+
+## Kept games
+
+- Each market keeps its own game, as it stands after every move, Undo, Redo and Start over. Leaving and
+  coming back never changes it or its count. A market that was left escaped opens at its start.
+- After coming back, Undo takes back one counted move at a time, all the way to the start. What Redo
+  could have brought back isn't kept, and nor is a game from before a Start over.
+- With two tabs in one market, the one that moved last is kept. Each tab goes on showing its own game
+  until it's reloaded or leaves that market. Playing in one market never drops another's game.
+- Whatever is in the browser's storage, a game that's opened is one that legal moves reach from the
+  market's start, at the count shown. If a kept game can't be read, or the rules wouldn't allow it, the
+  market opens at its start and says why. The next move there replaces it.
 
 ## Other keyboards
 

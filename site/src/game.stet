@@ -16,6 +16,10 @@ pub var level_index = saved.last_level_index()
 var current = Attempt(levels.all[@level_index].start())
 var history = undo.History<Attempt>.new()
 
+// The history only goes back to when the market was opened. Beyond that, Undo takes back the
+// attempt's own moves, and these are the ones for Redo to make again, the next one last.
+var rewound: List<Move> = []
+
 // What the page has to say about the last thing that the player did.
 pub var notice = ""
 
@@ -28,8 +32,10 @@ pub var considered: Move? = none
 pub live level = levels.all[@level_index]
 pub live position = @current.market
 pub live move_count = @current.moves().size
-pub live can_undo = @history.can_undo()
-pub live can_redo = @history.can_redo()
+pub live can_undo = @history.can_undo() or @move_count > 0
+pub live can_redo = @history.can_redo() or not @rewound.is_empty()
+
+task open_last_market { resume() }
 
 pub fn play(move: Move) {
   if @position.is_escaped() { return }
@@ -41,10 +47,10 @@ pub fn play(move: Move) {
     return
   }
 
-  settle()
+  changed()
   @last_motion = Motion { from: before.market, move }
   sound.moved(before.market, move, @position)
-  @history.record(before)
+  add_step(before)
   if @current.market.is_escaped() { saved.record_escape(@level, @current) }
 }
 
@@ -69,26 +75,47 @@ pub fn press_at(point: Point) {
 pub fn consider(move: Move?) { @considered = move }
 
 pub fn take_back() {
-  if @history.undo(edit @current) { settle() }
+  if not @history.undo(edit @current) { @rewound.push(@current.take_back() else return) }
+  changed()
 }
 
 pub fn put_back() {
-  if @history.redo(edit @current) { settle() }
+  if @rewound.pop() is some(move) {
+    @current.play(move) catch _ { panic("this move was made from here before") }
+  } else if not @history.redo(edit @current) {
+    return
+  }
+
+  changed()
 }
 
 // Starting over is a step like any other, so Undo brings the attempt back.
 pub fn start_over() {
   if @move_count == 0 { return }
-  @history.record(replace(edit @current, Attempt(@level.start())))
-  settle()
+  add_step(replace(edit @current, Attempt(@level.start())))
+  changed()
+}
+
+fn add_step(take before: Attempt) {
+  @history.record(before)
+  @rewound.clear()
 }
 
 pub fn open_level(index: Int) {
   @level_index = index
-  @current = Attempt(@level.start())
-  @history.clear()
-  settle()
+  resume()
   saved.remember_level(@level.name)
+}
+
+// This saves nothing, since another tab may be playing here, and the one that moved last is kept.
+fn resume() {
+  @history.clear()
+  @rewound.clear()
+  settle()
+  @current = saved.kept_game(@level) catch damage {
+    @notice = words.not_restored(damage)
+    Attempt(@level.start())
+  }
 }
 
 // This many positions take a few milliseconds, so the page stays smooth while it thinks.
@@ -113,6 +140,12 @@ pub action ask_for_hint() {
       }
     }
   }
+}
+
+// This follows every change that the player makes to the game.
+fn changed() {
+  settle()
+  saved.keep_game(@level, @current)
 }
 
 // Clears whatever was about the position before this one.

@@ -2,6 +2,7 @@
 // `ui_model.run` is one visit to the page, so the next is a reload.
 import page { FakeStorage, Storage }
 import ui_model
+import ./rules/grid { Turn }
 import ./rules/levels { Level }
 import ./sound { SilentSpeaker }
 import ./speaker { Speaker }
@@ -90,4 +91,25 @@ test "leaving and coming back never changes a game, whatever was played" (visits
       }
     })
   }
+}
+
+test "Undo and Redo go the whole length of a game that's longer than the history" {
+  set_time_limit(2m)
+  length = 1100
+  var long = Attempt(levels.all[0].start())
+  long.play(:scuttle(4))
+  for at in 1..length { long.play(:twist(Turn.all[(at + 1) % 2])) }
+
+  ui_model.run(() => {
+    saved.keep_game(@level, long)
+    open_level(0)
+    for count in reverse 0..length {
+      take_back()
+      expect @move_count == count
+    }
+
+    expect not @can_undo and @position == @level.start()
+    for _ in 0..length { put_back() }
+    expect @move_count == length and not @can_redo
+  })
 }

@@ -1,15 +1,15 @@
 // Each market keeps its own game, through a reload or a visit to another.
 import test_tabs { BrowserTab, css, wait }
-import ./player { choose_level, move_count, open_game, paint_at, press_all, whereabouts }
+import ./player { choose_level, move_count, notice, open_game, paint_at, press_all, whereabouts }
 
 with test_tabs
 
 fn scales(tab: BrowserTab) -> List<Text> { tab.texts(css(".pan b")) }
 
-// A tray has a lemon on each tile.
+// It looks away from the tile's middle, where a scuttle's handle may be.
 fn shows_tray_at(tab: BrowserTab, x: F64, y: F64) -> Bool {
   wait(200ms)
-  paint_at(tab, x + 0.1, y - 0.04).0 > 240
+  paint_at(tab, x - 0.28, y - 0.2).3 > 200
 }
 
 test "a reload keeps the game, and Undo takes it all the way back" {
@@ -51,4 +51,72 @@ test "scuttles count as one across a reload, and an escaped market opens at its 
   tab.reload()
   expect whereabouts(tab) == "The crab is at column 1, row 3, facing up."
   expect tab.texts(css(".tally dd")) == ["0", "3", "3"]
+}
+
+fn play_two_games(tab: BrowserTab) {
+  choose_level(tab, "Two Crates")
+  press_all(tab, "right right 1")
+  choose_level(tab, "Table Service")
+  press_all(tab, "right right e")
+}
+
+const two_crates_key = "sideways.game.Two Crates"
+
+test "a game that's been altered or cut off opens at its start, says why, and spares the rest" {
+  set_time_limit(2m)
+  tab = open_game()
+  play_two_games(tab)
+  choose_level(tab, "Two Crates")
+  text = tab.stored(:local, two_crates_key) else panic("the game wasn't kept")
+
+  // The crab would stop in the open, at column 3, row 3.
+  tab.store(:local, two_crates_key, text.replace(`"scuttle":3`, `"scuttle":2`))
+  tab.reload()
+  expect whereabouts(tab) == "The crab is at column 1, row 3, facing up." and move_count(tab) == "0"
+  expect notice(tab) == "Your game here couldn’t be restored: its moves break the rules."
+  choose_level(tab, "Table Service")
+  expect move_count(tab) == "2" and notice(tab) == ""
+
+  tab.store(:local, two_crates_key, text[..text.size / 2])
+  choose_level(tab, "Two Crates")
+  expect move_count(tab) == "0"
+  expect notice(tab) == "Your game here couldn’t be restored: what was saved can’t be read."
+  tab.press("right")
+  tab.reload()
+  expect move_count(tab) == "1" and notice(tab) == ""
+}
+
+test "of two tabs in one market, the one that moved last is kept" {
+  set_time_limit(2m)
+  (first, second) = (open_game(), open_game())
+  press_all(first, "right right right q")
+  second.press("right")
+  expect move_count(first) == "2"
+
+  // Neither a refusal nor leaving is a move.
+  first.press("q")
+  expect notice(first) != ""
+  choose_level(first, "Roundabout")
+  choose_level(first, "Out of the Basket")
+  expect whereabouts(first) == "The crab is at column 2, row 3, facing up."
+
+  first.press("right")
+  second.reload()
+  expect whereabouts(second) == "The crab is at column 4, row 3, facing up."
+}
+
+test "two tabs that take turns in different markets keep both games" {
+  set_time_limit(2m)
+  (first, second) = (open_game(), open_game())
+  choose_level(first, "Two Crates")
+  choose_level(second, "Table Service")
+  for (one, other) in [("right", "right"), ("right", "right"), ("1", "e"), ("q", "z")] {
+    first.press(one)
+    second.press(other)
+  }
+
+  first.reload()
+  expect first.texts(css(".briefing .title")) == ["Table Service"] and move_count(first) == "1"
+  choose_level(second, "Two Crates")
+  expect move_count(second) == "3"
 }

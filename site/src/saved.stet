@@ -1,6 +1,8 @@
 // What the browser remembers between visits.
+import page { Storage }
 import storage
 import ./rules/attempt { Attempt }
+import ./rules/kept { Damage }
 import ./rules/levels { Level }
 import ./rules/scores { Scores }
 
@@ -18,6 +20,17 @@ pub fn record_escape(level: Level, escape: Attempt) {
 
   moves = escape.moves().size
   @scores_slot.change(it => it.record(level, moves))
+}
+
+// Each market's game has a key of its own, so that no save, in any tab, can touch another's.
+fn game_key(level: Level) -> Text { "sideways.game.{level.name}" }
+
+pub fn keep_game(level: Level, game: Attempt) {
+  _ = Storage.set(:local, game_key(level), kept.text_of(game))
+}
+
+pub fn kept_game(level: Level) -> Attempt fails Damage {
+  kept.restore(level.start(), Storage.get(:local, game_key(level)))
 }
 
 pub fn last_level_index() -> Int {

@@ -1,6 +1,7 @@
 // Everything that the page says about a position or a move.
 import ./rules/clutter { Hook }
 import ./rules/grid { Cell, Heading }
+import ./rules/kept { Damage }
 import ./rules/market { Grip, Market, Move, Refusal }
 
 pub fn crab_weight(market: Market) -> Text { "{market.crab.half_pounds() / 2}½ lb" }
@@ -42,6 +43,11 @@ fn obstacle(market: Market, cells: [Cell]) -> Text {
   }
 
   if cells.all(cell => cell.y == market.floor.height - 1) { "harbor wall" } else { "counter" }
+}
+
+pub table not_restored(damage: Damage) -> Str {
+  :unreadable        => "Your game here couldn’t be restored: what was saved can’t be read."
+  :against_the_rules => "Your game here couldn’t be restored: its moves break the rules."
 }
 
 pub const only_sideways = "A crab only walks sideways. To turn, twist round something heavy."

@@ -47,6 +47,19 @@ pub fn Attempt.play(edit self, move: Move) fails Refusal {
   @market = next
 }
 
+// Takes back the last move that's charged for, and returns it.
+pub fn Attempt.take_back(edit self) -> Move? {
+  step = try @trail.pop()
+  @market = step.from
+  step.move
+}
+
+pub fn replay(start: Market, moves: [Move]) -> Attempt fails Refusal {
+  var attempt = Attempt(start)
+  for move in moves { attempt.play(move) }
+  attempt
+}
+
 // The arrow keys stop at every patch of shade, and shouldn't cost more than one click on the last.
 // So the scuttles that end the trail count as one, from as far back as a single scuttle would have
 // led to just the same `end`, and as none if they changed nothing.

@@ -1,4 +1,5 @@
 // The market is a grid of square tiles, seen from above, with y pointing down the screen.
+import json { Json }
 
 pub data Cell { x: Int, y: Int }
 
@@ -39,6 +40,8 @@ pub table Turn     | sign: Int {
   counterclockwise | -1
   clockwise        | 1
 }
+
+pub Turn is Json
 
 pub type Heading = up | right | down | left
 

@@ -2,7 +2,8 @@
 import ./chart
 import ./market { Market }
 
-// `par` is the fewest moves that escape. Saved scores go by `name`, so renaming a level loses them.
+// `par` is the fewest moves that escape. Saved scores and games go by `name`, so renaming a level
+// loses them. A kept game is played again on the chart, so changing that can spoil one.
 pub data Level { name: Text, note: Text, par: Int, chart: Text, hooks: Text = "" }
 
 pub fn Level.start(self) -> Market {

@@ -1,4 +1,5 @@
 // The rules of the game. A Market is one position, and `after` is the only way to the next.
+import json { Json }
 import ./clutter {
   Hook, Thing, are_apart, are_fastened, bundle, cells_of, total_pounds, turn_members,
 }
@@ -11,6 +12,7 @@ import ./sweep { Sweep }
 // A positive distance is toward the crab's own right. `hook` joins the thing in its claws to the
 // other, or parts them if they're joined already.
 pub type Move = scuttle(distance: Int) | twist(Turn) | hook(other: Int)
+pub Move is Json
 
 pub type Refusal =
   | already_out
