@@ -32,6 +32,8 @@ It's written in Stet, whose pages are experimental, and it has only been tried i
   could have brought back isn't kept, and nor is a game from before a Start over.
 - With two tabs in one market, the one that moved last is kept. Each tab goes on showing its own game
   until it's reloaded or leaves that market. Playing in one market never drops another's game.
+- If a game can't be saved, the page says so and play goes on. That tab still has it after a visit to
+  another market, but a reload brings back the last one that was saved.
 - Whatever is in the browser's storage, a game that's opened is one that legal moves reach from the
   market's start, at the count shown. If a kept game can't be read, or the rules wouldn't allow it, the
   market opens at its start and says why. The next move there replaces it.

@@ -145,7 +145,7 @@ pub action ask_for_hint() {
 // This follows every change that the player makes to the game.
 fn changed() {
   settle()
-  saved.keep_game(@level, @current)
+  if not saved.keep_game(@level, @current) { @notice = words.not_saved }
 }
 
 // Clears whatever was about the position before this one.

@@ -101,7 +101,7 @@ test "Undo and Redo go the whole length of a game that's longer than the history
   for at in 1..length { long.play(:twist(Turn.all[(at + 1) % 2])) }
 
   ui_model.run(() => {
-    saved.keep_game(@level, long)
+    expect saved.keep_game(@level, long)
     open_level(0)
     for count in reverse 0..length {
       take_back()

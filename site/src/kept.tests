@@ -120,3 +120,38 @@ test "two tabs that take turns in different markets keep both games" {
   choose_level(second, "Two Crates")
   expect move_count(second) == "3"
 }
+
+const not_saved = "This game couldn’t be saved, but you can play on."
+
+test "a game that can't be saved says so, plays on, and is saved once there's room" {
+  set_time_limit(2m)
+  tab = open_game()
+  tab.press("right")
+  tab.set_storage_full(true)
+  for key in "right right q z y".words() {
+    tab.press(key)
+    expect notice(tab) == not_saved
+  }
+
+  choose_level(tab, "Roundabout")
+  choose_level(tab, "Out of the Basket")
+  expect move_count(tab) == "2"
+
+  tab.set_storage_full(false)
+  tab.press("e")
+  expect notice(tab) == ""
+  tab.reload()
+  expect move_count(tab) == "3"
+}
+
+test "a game that couldn't be saved gives way to another tab's later move" {
+  set_time_limit(2m)
+  (first, second) = (open_game(), open_game())
+  first.set_storage_full(true)
+  press_all(first, "right right right q")
+  first.set_storage_full(false)
+  second.press("right")
+  choose_level(first, "Roundabout")
+  choose_level(first, "Out of the Basket")
+  expect whereabouts(first) == "The crab is at column 2, row 3, facing up."
+}

@@ -25,12 +25,28 @@ pub fn record_escape(level: Level, escape: Attempt) {
 // Each market's game has a key of its own, so that no save, in any tab, can touch another's.
 fn game_key(level: Level) -> Text { "sideways.game.{level.name}" }
 
-pub fn keep_game(level: Level, game: Attempt) {
-  _ = Storage.set(:local, game_key(level), kept.text_of(game))
+// A game that the browser refused lasts until the page is closed, or another tab saves a later one
+// in place of `stored`.
+type Unsaved { text: Text?, stored: Text? }
+var unsaved = Map<Text, Unsaved>()
+
+// Returns false if the browser wouldn't save it.
+pub fn keep_game(level: Level, game: Attempt) -> Bool {
+  (key, text) = (game_key(level), kept.text_of(game))
+  if Storage.set(:local, key, text) {
+    _ = @unsaved.swap_remove(key)
+    return true
+  }
+
+  @unsaved[key] = Unsaved { text, stored: Storage.get(:local, key) }
+  false
 }
 
 pub fn kept_game(level: Level) -> Attempt fails Damage {
-  kept.restore(level.start(), Storage.get(:local, game_key(level)))
+  key = game_key(level)
+  stored = Storage.get(:local, key)
+  text = if @unsaved.get(key) is some(held) and held.stored == stored { held.text } else { stored }
+  kept.restore(level.start(), text)
 }
 
 pub fn last_level_index() -> Int {

@@ -50,6 +50,7 @@ pub table not_restored(damage: Damage) -> Str {
   :against_the_rules => "Your game here couldn’t be restored: its moves break the rules."
 }
 
+pub const not_saved = "This game couldn’t be saved, but you can play on."
 pub const only_sideways = "A crab only walks sideways. To turn, twist round something heavy."
 pub const trapped = "There’s no way out from here. Undo a move, or start over."
 pub const how_to_twist = "You’ve got hold of it. Press one of the round arrows to twist."
