@@ -28,6 +28,7 @@ It's written in Stet, whose pages are experimental, and it has only been tried i
 
 - Each market keeps its own game, as it stands after every move, Undo, Redo and Start over. Leaving and
   coming back never changes it or its count. A market that was left escaped opens at its start.
+- The list of markets marks those that have a game under way, which is one with a count above 0.
 - After coming back, Undo takes back one counted move at a time, all the way to the start. What Redo
   could have brought back isn't kept, and nor is a game from before a Start over.
 - With two tabs in one market, the one that moved last is kept. Each tab goes on showing its own game

@@ -406,6 +406,7 @@ body { background: var(--harbor) }
 }
 
 .chapter button {
+  position: relative;
   display: grid;
   gap: 0.2rem;
   justify-items: center;
@@ -420,6 +421,17 @@ body { background: var(--harbor) }
 .chapter b { font-size: 1.1rem }
 .chapter button:hover { background: #fdeab4 }
 .chapter [aria-current="true"] { border-color: var(--shell) }
+
+.chapter .under-way {
+  position: absolute;
+  inset: -0.35rem 0.3rem auto auto;
+  padding: 0 0.4rem;
+  border-radius: 0.6rem;
+  background: var(--shade);
+  color: #fffdf6;
+  font-size: 0.65rem;
+  line-height: 1rem;
+}
 
 .help {
   display: grid;

@@ -60,6 +60,48 @@ fn play_two_games(tab: BrowserTab) {
   press_all(tab, "right right e")
 }
 
+fn marked(tab: BrowserTab) -> List<Text> { tab.texts(css(".chapter button:has(.under-way) .name")) }
+
+fn under_way(tab: BrowserTab) -> List<Text> {
+  tab.click("Markets")
+  names = marked(tab)
+  tab.press("escape")
+  names
+}
+
+test "each market keeps its own game, and the list marks those that are under way" {
+  set_time_limit(2m)
+  tab = open_game()
+  expect under_way(tab) == []
+  play_two_games(tab)
+  expect under_way(tab) == ["Table Service", "Two Crates"]
+  choose_level(tab, "Two Crates")
+  expect move_count(tab) == "2" and scales(tab) == ["3½ lb", "4 lb"]
+
+  tab.press("r")
+  tab.reload()
+  expect move_count(tab) == "0" and under_way(tab) == ["Table Service"]
+  choose_level(tab, "Table Service")
+  expect move_count(tab) == "2"
+}
+
+test "a mark follows another tab's game, and goes when it's escaped or back at the start" {
+  set_time_limit(2m)
+  (tab, other) = (open_game(), open_game())
+  tab.click("Markets")
+  for (keys, is_marked) in [
+    ("right", true),
+    ("left", false),
+    ("right right right q", true),
+    ("down", false),
+    ("z", true),
+  ] {
+    press_all(other, keys)
+    wait(100ms)
+    expect marked(tab) == if is_marked { ["Out of the Basket"] } else { [] }
+  }
+}
+
 const two_crates_key = "sideways.game.Two Crates"
 
 test "a game that's been altered or cut off opens at its start, says why, and spares the rest" {
@@ -74,6 +116,7 @@ test "a game that's been altered or cut off opens at its start, says why, and sp
   tab.reload()
   expect whereabouts(tab) == "The crab is at column 1, row 3, facing up." and move_count(tab) == "0"
   expect notice(tab) == "Your game here couldn’t be restored: its moves break the rules."
+  expect under_way(tab) == ["Table Service"]
   choose_level(tab, "Table Service")
   expect move_count(tab) == "2" and notice(tab) == ""
 
@@ -134,6 +177,7 @@ test "a game that can't be saved says so, plays on, and is saved once there's ro
   }
 
   choose_level(tab, "Roundabout")
+  expect under_way(tab) == ["Out of the Basket"]
   choose_level(tab, "Out of the Basket")
   expect move_count(tab) == "2"
 

@@ -66,6 +66,8 @@ pub view EscapeCard(on.browse) {
 }
 
 pub view LevelList(on.close) {
+  live under_way = saved.games_under_way()
+
   <dialog.Dialog class="level-list" aria-label="Markets" on.close={on.close()}>
     <header class="dialog-top">
       <h2>"Markets"</h2>
@@ -92,6 +94,7 @@ pub view LevelList(on.close) {
             <b>"{index + 1}"</b>
             <span class="name">{level.name}</span>
             <Pearls count={saved.scores.pearls(level)}/>
+            if @under_way.markets.has(level) { <small class="under-way">"Under way"</small> }
           </button>
         }
       </div>

@@ -23,7 +23,9 @@ pub fn record_escape(level: Level, escape: Attempt) {
 }
 
 // Each market's game has a key of its own, so that no save, in any tab, can touch another's.
-fn game_key(level: Level) -> Text { "sideways.game.{level.name}" }
+const game_prefix = "sideways.game."
+
+fn game_key(level: Level) -> Text { game_prefix + level.name }
 
 // A game that the browser refused lasts until the page is closed, or another tab saves a later one
 // in place of `stored`.
@@ -48,6 +50,19 @@ pub fn kept_game(level: Level) -> Attempt fails Damage {
   text = if @unsaved.get(key) is some(held) and held.stored == stored { held.text } else { stored }
   kept.restore(level.start(), text)
 }
+
+// The markets that would open at a half-played game. It's for a view in which none can be played,
+// so it only follows other tabs.
+pub helper games_under_way() {
+  pub var markets = levels.all.filter(level => has_game(level))
+
+  live other_tabs = storage.watch(
+    game_prefix,
+    on.outside_change: @markets = levels.all.filter(level => has_game(level)),
+  )
+}
+
+fn has_game(level: Level) -> Bool { kept.is_under_way(kept_game(level)) catch _ { false } }
 
 pub fn last_level_index() -> Int {
   name = @level_slot.value
