@@ -18,8 +18,6 @@ It's written in Stet, whose pages are experimental, and it has only been tried i
 
 ## Questions for the owner
 
-- **Should it be playable by screen reader?** One can read where the crab is and what it holds, and
-  announces refusals and hints. It isn't told of a move that succeeds, or the market's layout.
 - **Should a key that types punctuation go by its place too?** Q's place types ";" on a Greek keyboard
   and "/" on a Hebrew one. Those aren't letters, so they don't twist. Going by place would also give
   Dvorak's punctuation keys a meaning. Tab and Enter still reach the button.
@@ -44,6 +42,15 @@ It's written in Stet, whose pages are experimental, and it has only been tried i
 A key that types a Latin letter goes by its letter. One that types a letter of another alphabet, or a
 mark such as a Thai vowel, acts as the key in its place on a US keyboard, also with Ctrl. The top
 row's 1 to 9 always go by place.
+
+## Screen readers
+
+Each move, Undo, Redo and Start over is announced: what moved and where it ended, a hook's change, a
+sardine eaten or put back, what the crab now holds, and the count. So are refusals and hints.
+
+Under the heading "The market in words" is all that the picture shows, by column and row, counted from
+0 at the top left. The last row is called the harbor wall, as it's drawn. Neither this nor the
+announcements can be seen on the page.
 
 ## Where the brief was silent
 

@@ -3,10 +3,11 @@ import extra/undo
 import ./camera { Point }
 import ./controls
 import ./motion { Motion }
+import ./narration { Change }
 import ./rules/attempt { Attempt }
 import ./rules/grid { Heading }
 import ./rules/levels
-import ./rules/market { Move }
+import ./rules/market { Market, Move }
 import ./rules/solver { Search }
 import ./saved
 import ./sound
@@ -22,6 +23,9 @@ var rewound: List<Move> = []
 
 // What the page has to say about the last thing that the player did.
 pub var notice = ""
+
+// The last change to the game, for a screen reader.
+pub var announcement = ""
 
 pub var last_motion: Motion? = none
 pub var hint: Move? = none
@@ -47,7 +51,7 @@ pub fn play(move: Move) {
     return
   }
 
-  changed()
+  changed(:move(move), before.market)
   @last_motion = Motion { from: before.market, move }
   sound.moved(before.market, move, @position)
   add_step(before)
@@ -75,25 +79,28 @@ pub fn press_at(point: Point) {
 pub fn consider(move: Move?) { @considered = move }
 
 pub fn take_back() {
+  before = copy @position
   if not @history.undo(edit @current) { @rewound.push(@current.take_back() else return) }
-  changed()
+  changed(:undo, before)
 }
 
 pub fn put_back() {
+  before = copy @position
   if @rewound.pop() is some(move) {
     @current.play(move) catch _ { panic("this move was made from here before") }
   } else if not @history.redo(edit @current) {
     return
   }
 
-  changed()
+  changed(:redo, before)
 }
 
 // Starting over is a step like any other, so Undo brings the attempt back.
 pub fn start_over() {
   if @move_count == 0 { return }
-  add_step(replace(edit @current, Attempt(@level.start())))
-  changed()
+  before = replace(edit @current, Attempt(@level.start()))
+  changed(:start_over, before.market)
+  add_step(before)
 }
 
 fn add_step(take before: Attempt) {
@@ -143,14 +150,16 @@ pub action ask_for_hint() {
 }
 
 // This follows every change that the player makes to the game.
-fn changed() {
+fn changed(change: Change, before: Market) {
   settle()
+  @announcement = narration.announce(change, before, @position, @move_count)
   if not saved.keep_game(@level, @current) { @notice = words.not_saved }
 }
 
 // Clears whatever was about the position before this one.
 fn settle() {
   @notice = ""
+  @announcement = ""
   @considered = none
   @last_motion = none
   @hint = none

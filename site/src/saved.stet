@@ -62,7 +62,9 @@ pub helper games_under_way() {
   )
 }
 
-fn has_game(level: Level) -> Bool { kept.is_under_way(kept_game(level)) catch _ { false } }
+fn has_game(level: Level) -> Bool {
+  kept.is_under_way(kept_game(level)) catch _ { false }
+}
 
 pub fn last_level_index() -> Int {
   name = @level_slot.value
