@@ -22,7 +22,7 @@ It's written in Stet, whose pages are experimental, and it has only been tried i
   and "/" on a Hebrew one. Those aren't letters, so they don't twist. Going by place would also give
   Dvorak's punctuation keys a meaning. Tab and Enter still reach the button.
 
-## Kept games
+## Kept games and scores
 
 - Each market keeps its own game, as it stands after every move, Undo, Redo and Start over. Leaving and
   coming back never changes it or its count. A market that was left escaped opens at its start.
@@ -36,6 +36,9 @@ It's written in Stet, whose pages are experimental, and it has only been tried i
 - Whatever is in the browser's storage, a game that's opened is one that legal moves reach from the
   market's start, at the count shown. If a kept game can't be read, or the rules wouldn't allow it, the
   market opens at its start and says why. The next move there replaces it.
+- A saved best below par counts as no score, and leaves the other markets' scores alone.
+- If a score can't be saved, the page says so. If the saved ones can't be read, it says that too, until
+  the next escape starts them afresh.
 
 ## Other keyboards
 
@@ -97,6 +100,12 @@ These are about the score and the page:
 - The moves that are charged for are a legal route from the start to where the crab is. A twist or a
   hook costs one, a scuttle costs one at most, and a refusal costs nothing. No scuttles in a row are
   charged where one, or none, would have done the same.
+- A half-played game that's written as text and restored is the very same game, with the same count.
+  That takes it that no scuttle was longer than the market, which the walls see to. The walls are
+  only tested.
+- Whatever the text, a game that's restored begins at that market's start, so its count is of legal
+  moves that lead from there to the crab.
+- Taking back a kept move removes just the last counted one, and gives the position before it.
 - Three pearls are for par, and two are for up to half as many moves again, rounded up.
 - A saved best counts if it's par or more, and is otherwise no score.
 - A score is only recorded for an attempt that has reached the steps. Recording one of par or more
@@ -116,8 +125,8 @@ These are about the score and the page:
 - They end at the rules' answer. That the page asks for the move that you meant, and shows and saves
   the right figures under the right market, is only tested. So is that what's drawn can be seen. The
   claims about saving and drawing also rest on Stet's experimental model of a page.
-- They don't cover the browser's storage. If a score can't be saved, the page says so. If the saved
-  ones can't be read, it says that too, until the next escape starts them afresh.
+- They don't cover the browser's storage, so that each change is saved, and is read back for the right
+  market, is only tested. So are the keys, and all the words for a screen reader.
 
 A market's starting position is checked when its chart is read, and the page panics if it breaks a rule.
 
@@ -137,6 +146,11 @@ A market's starting position is checked when its chart is read, and the page pan
 - The digits on the tags, which are read off the canvas for each kind of thing, and after a swing.
   That test knows the bold digits of DejaVu Sans and Liberation Sans, and may misread another font,
   as it does Liberation Serif.
+- Kept games, against a plain record, on random moves, Undos, Redos, changes of market and reloads.
+  Also with two tabs, full storage, altered text, the list's marks, and a game of 1,100 moves.
+- The market in words and the announcements, which are read back into tiles and compared with the
+  position on random rambles. In The Last Tide, the words are also compared with the canvas. No real
+  screen reader has been tried.
 - Every letter and number key of eleven keyboards. A test's browser only has a US one, so these key
   events are made by the test.
 - That moves and refusals play notes with the sound on, and none with it off. Nothing checks what the
@@ -146,12 +160,13 @@ A market's starting position is checked when its chart is read, and the page pan
 
 | In site/src | |
 |-|-|
-| rules/ | The game, with no page in it. Start at market.stet. rulebook.stet has the words for its claims, and levels.stet has the markets, as text charts |
+| rules/ | The game, with no page in it. Start at market.stet. rulebook.stet has the words for its claims, levels.stet has the markets, as text charts, and kept.stet turns a game into text and back |
 | game.stet, saved.stet | The state, and what's kept between visits |
 | controls.stet, commands.stet | What a press or a key means |
 | motion.stet, camera.stet, art/ | Where things are partway through a move, and how they're painted |
 | app.stet, board.stet, panel.stet, results.stet, help.stet | The views |
-| words.stet, sound.stet, speaker.stet | What the page says, and its noises |
+| words.stet, narration.stet | What the page says, and what it tells a screen reader |
+| sound.stet, speaker.stet | Its noises |
 
 It uses Stet's look, icons, dialogs, tooltips, shortcuts and undo. It leaves out toasts, since a refusal
 or a hint belongs to one position: it has to stay until the crab moves, and go as soon as it does.

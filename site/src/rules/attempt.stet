@@ -15,6 +15,8 @@ pub fn Attempt.new(take start: Market) -> Attempt {
   Attempt { market: start }
 }
 
+pub spec fn Attempt.start(self) -> Market { position_after(@trail, @market, 0) }
+
 pub fn Attempt.moves(self) -> List<Move> {
   claim result.size == @trail.size and every at, step in @trail { result[at] == step.move }
 
@@ -28,7 +30,7 @@ pub fn Attempt.play(edit self, move: Move) fails Refusal {
   claim if fails { identical(self, old self) }
 
   // The route still begins where the attempt did.
-  claim position_after(@trail, @market, 0) == position_after(before.trail, before.market, 0)
+  claim @start() == before.start()
 
   // A twist or a hook costs one move. A scuttle costs one at most, and only ever takes the place of
   // the scuttles just before it.
@@ -41,6 +43,12 @@ pub fn Attempt.play(edit self, move: Move) fails Refusal {
     are_scuttles(before.trail, at, before.trail.size) or (at < @trail.size and @trail[at] == step)
   }
 
+  // Nothing is joined where there's nothing to join.
+  claim if succeeds
+      and is_fully_joined(before.trail + [Step { from: before.market, move }], @market) {
+    @trail == before.trail + [Step { from: before.market, move }]
+  }
+
   next = @market.after(move)
   @trail.push(Step { from: @market, move })
   join_scuttles(edit @trail, next)
@@ -49,14 +57,40 @@ pub fn Attempt.play(edit self, move: Move) fails Refusal {
 
 // Takes back the last move that's charged for, and returns it.
 pub fn Attempt.take_back(edit self) -> Move? {
+  spec before = old self
+  claim (result is none) == before.trail.is_empty()
+  claim if result is some(move) {
+    before.trail == @trail + [Step { from: @market, move }]
+  } else {
+    identical(self, before)
+  }
+
   step = try @trail.pop()
   @market = step.from
   step.move
 }
 
 pub fn replay(start: Market, moves: [Move]) -> Attempt fails Refusal {
+  claim if succeeds { result.start() == start }
+
+  // An attempt's own moves give that very attempt, so play goes on as if it had never stopped.
+  claim every left: Attempt {
+    if left.start() == start and left.moves() == moves { succeeds and result == left }
+  }
+
   var attempt = Attempt(start)
-  for move in moves { attempt.play(move) }
+  for at, move in moves {
+    invariant attempt.start() == start
+    invariant every left: Attempt {
+      if left.start() == start and left.moves() == moves {
+        attempt.trail == left.trail[..at]
+          and attempt.market == position_after(left.trail, left.market, at)
+      }
+    }
+
+    attempt.play(move)
+  }
+
   attempt
 }
 
@@ -64,12 +98,24 @@ pub fn replay(start: Market, moves: [Move]) -> Attempt fails Refusal {
 // So the scuttles that end the trail count as one, from as far back as a single scuttle would have
 // led to just the same `end`, and as none if they changed nothing.
 fn join_scuttles(edit trail: List<Step>, end: Market) {
+  // The trail only changes if its last scuttles can be replaced by none, or by a different one.
+  spec before = old trail
+  claim trail == before or any at, step in before {
+    are_scuttles(before, at, before.size - 1)
+      and (step.from == end
+        or (is_one_dash_apart(step.from, end)
+          and (at < before.size - 1
+            or step.move != :scuttle(step.from.crab.distance_along(end.crab.cell)))))
+  }
+
   other_move = trail.find_last_where(step => step.move is not :scuttle(_)) else -1
   for at in other_move + 1..trail.size {
     invariant every tried in other_move + 1..at {
       trail[tried].from != end and not is_one_dash_apart(trail[tried].from, end)
     }
 
+    prove are_scuttles(trail, at, trail.size - 1)
+    prove position_after(trail, end, trail.size) == end
     from = copy trail[at].from
     if from == end { return trail.truncate(at) }
     if dash_between(from, end) is some(move) {

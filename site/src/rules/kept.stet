@@ -19,6 +19,11 @@ pub fn text_of(game: Attempt) -> Text? {
 }
 
 pub fn restore(start: Market, text: Str?) -> Attempt fails Damage {
+  // Whatever the text, the game begins at this market's start. Attempt's own claims add that its
+  // counted moves are legal, and lead to where the crab is.
+  claim if succeeds { result.start() == start }
+  claim if succeeds and not start.is_escaped() { not result.market.is_escaped() }
+
   kept = json.try_decode<KeptGame>(text else return Attempt(start)) else fail Damage.unreadable
   if kept.moves.any(move => is_too_long(start, move)) { fail Damage.against_the_rules }
   game = replay(start, kept.moves) catch _ { fail Damage.against_the_rules }
@@ -30,4 +35,11 @@ pub fn restore(start: Market, text: Str?) -> Attempt fails Damage {
 fn is_too_long(market: Market, move: Move) -> Bool {
   reach = max(market.floor.width, market.floor.height)
   move is :scuttle(distance) and not (-reach <= distance <= reach)
+}
+
+// Leaving and coming back gives the very game that was left, and so the same count.
+pub proof fn comes_back_unchanged(game: Attempt) {
+  require not game.moves().any(move => is_too_long(game.start(), move))
+  claim restore(game.start(), text_of(game)) returns restored
+    and if game.market.is_escaped() { restored == Attempt(game.start()) } else { restored == game }
 }
