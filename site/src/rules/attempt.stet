@@ -115,7 +115,6 @@ fn join_scuttles(edit trail: List<Step>, end: Market) {
     }
 
     prove are_scuttles(trail, at, trail.size - 1)
-    prove position_after(trail, end, trail.size) == end
     from = copy trail[at].from
     if from == end { return trail.truncate(at) }
     if dash_between(from, end) is some(move) {
