@@ -151,7 +151,7 @@ A market's starting position is checked when its chart is read, and the page pan
 - The market in words and the announcements, which are read back into tiles and compared with the
   position on random rambles. In The Last Tide, the words are also compared with the canvas. No real
   screen reader has been tried.
-- Every letter and number key of eleven keyboards. A test's browser only has a US one, so these key
+- The letter and number keys of ten keyboards. A test's browser only has a US one, so these key
   events are made by the test.
 - That moves and refusals play notes with the sound on, and none with it off. Nothing checks what the
   notes sound like.
