@@ -12,7 +12,7 @@ remembers your best scores, which market you're in, and each market's half-playe
 It's written in Stet, whose pages are experimental, and it has only been tried in Chromium.
 
     stet run --watch    # serves it at http://127.0.0.1:8080, and needs Node 22.15 or later
-    stet test           # the page's tests need Chromium
+    stet test --scripts # the page's tests need Chromium
     stet prove
     stet release        # writes the site to site/dist
 
@@ -152,7 +152,7 @@ A market's starting position is checked when its chart is read, and the page pan
   position on random rambles. In The Last Tide, the words are also compared with the canvas. No real
   screen reader has been tried.
 - The letter and number keys of ten keyboards. A test's browser only has a US one, so these key
-  events are made by the test.
+  events are made by the test. A script also plays the built site with Russian and French keys.
 - That moves and refusals play notes with the sound on, and none with it off. Nothing checks what the
   notes sound like.
 

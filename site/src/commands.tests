@@ -1,30 +1,5 @@
-// A test's tab only has a US keyboard, so these hand their key events straight to `press`.
-import page { FakeStorage, Storage }
-import ui_model
-import ./rules/grid { Cell }
-import ./sound { SilentSpeaker }
-import ./speaker { Speaker }
-
-with Speaker = SilentSpeaker {}, Storage = FakeStorage()
-
-fn strike(code: Str, key: Str) { press(KeyEvent { code, key }) }
-
-test "Russian and French keyboards hook, twist and undo" {
-  ui_model.run(() => {
-    game.open_level(5)
-    for _ in 0..2 { strike("ArrowRight", "ArrowRight") }
-    strike("Digit1", "&")
-    expect game.position.hooks.size == 1 and game.move_count == 2
-    strike("KeyQ", "й")
-    expect game.position.crab.cell == Cell { x: 5, y: 2 } and game.move_count == 3
-    strike("KeyZ", "я")
-    expect game.position.crab.cell == Cell { x: 4, y: 3 } and game.move_count == 2
-    strike("KeyQ", "a")
-    expect game.move_count == 2 and game.notice == ""
-    strike("KeyA", "q")
-    expect game.position.crab.cell == Cell { x: 5, y: 2 } and game.move_count == 3
-  })
-}
+// A test's tab only has a US keyboard, so these make their own key events. test/keyboards.mjs plays
+// a game with such keys.
 
 // `letters` is what's typed in each of these places, and `digits` in those of 1 to 9 and 0.
 // `homes` has the places that should act as Q, E, Z, Y, R and H, with a dash for nowhere.
@@ -61,40 +36,34 @@ test "every letter key of each keyboard gives just its own order, also with Ctrl
   orders: List<Order> = [
     :twist(:counterclockwise), :twist(:clockwise), :undo, :redo, :start_over, :hint,
   ]
-  ui_model.run(() => {
-    for at, key in keyboard.letters.words().list() {
-      place = places.words().list()[at]
-      order = keyboard.homes.bytes.find(place[0]).map(home => orders[home])
-      event = KeyEvent { key, code: "Key{place}" }
-      expect order_for(event) == order
-      expect order_for(KeyEvent { ..event, alt: true }) is none
+  for at, key in keyboard.letters.words().list() {
+    place = places.words().list()[at]
+    order = keyboard.homes.bytes.find(place[0]).map(home => orders[home])
+    event = KeyEvent { key, code: "Key{place}" }
+    expect order_for(event) == order
+    expect order_for(KeyEvent { ..event, alt: true }) is none
 
-      (back, forth) = if order == :undo { (order, some(Order.redo)) } else { (none, none) }
-      expect order_for(KeyEvent { ..event, ctrl: true }) == back
-      expect order_for(KeyEvent { ..event, meta: true }) == back
-      expect order_for(KeyEvent { ..event, ctrl: true, shift: true }) == forth
-    }
-  })
+    (back, forth) = if order == :undo { (order, some(Order.redo)) } else { (none, none) }
+    expect order_for(KeyEvent { ..event, ctrl: true }) == back
+    expect order_for(KeyEvent { ..event, meta: true }) == back
+    expect order_for(KeyEvent { ..event, ctrl: true, shift: true }) == forth
+  }
 }
 
 test "the top row's 1 to 9 work the hooks, whatever they type, and leave Ctrl to the browser" {
   keyboard = each(keyboards)
-  ui_model.run(() => {
-    for at, key in keyboard.digits.words().list() {
-      event = KeyEvent { key, code: "Digit{(at + 1) % 10}" }
-      order = if at < 9 { some(Order.hook(at)) } else { none }
-      expect order_for(event) == order
-      expect order_for(KeyEvent { ..event, shift: true }) == order
-      expect order_for(KeyEvent { ..event, ctrl: true }) is none
-    }
-  })
+  for at, key in keyboard.digits.words().list() {
+    event = KeyEvent { key, code: "Digit{(at + 1) % 10}" }
+    order = if at < 9 { some(Order.hook(at)) } else { none }
+    expect order_for(event) == order
+    expect order_for(KeyEvent { ..event, shift: true }) == order
+    expect order_for(KeyEvent { ..event, ctrl: true }) is none
+  }
 }
 
 test "the number pad, and a keyboard that gives no places, go by what's typed" {
-  ui_model.run(() => {
-    expect order_for(KeyEvent { key: "2", code: "Numpad2" }) == :hook(1)
-    expect order_for(KeyEvent { key: "ArrowDown", code: "Numpad2" }) == :scuttle(:down)
-    expect order_for(KeyEvent { key: "z" }) == :undo
-    expect order_for(KeyEvent { key: "я" }) is none
-  })
+  expect order_for(KeyEvent { key: "2", code: "Numpad2" }) == :hook(1)
+  expect order_for(KeyEvent { key: "ArrowDown", code: "Numpad2" }) == :scuttle(:down)
+  expect order_for(KeyEvent { key: "z" }) == :undo
+  expect order_for(KeyEvent { key: "я" }) is none
 }
