@@ -161,7 +161,7 @@ A market's starting position is checked when its chart is read, and the page pan
 | In site/src | |
 |-|-|
 | rules/ | The game, with no page in it. Start at market.stet. rulebook.stet has the words for its claims, levels.stet has the markets, as text charts, and kept.stet turns a game into text and back |
-| game.stet, saved.stet | The state, and what's kept between visits |
+| game.stet, timeline.stet, saved.stet | The state, Undo and Redo, and what's kept between visits |
 | controls.stet, commands.stet | What a press or a key means |
 | motion.stet, camera.stet, art/ | Where things are partway through a move, and how they're painted |
 | app.stet, board.stet, panel.stet, results.stet, help.stet | The views |

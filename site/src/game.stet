@@ -1,5 +1,4 @@
 // The game that's being played, and everything that the player can do to it.
-import extra/undo
 import ./camera { Point }
 import ./controls
 import ./motion { Motion }
@@ -11,15 +10,11 @@ import ./rules/market { Market, Move }
 import ./rules/solver { Search }
 import ./saved
 import ./sound
+import ./timeline { Timeline }
 import ./words
 
 pub var level_index = saved.last_level_index()
-var current = Attempt(levels.all[@level_index].start())
-var history = undo.History<Attempt>.new()
-
-// The history only goes back to when the market was opened. Beyond that, Undo takes back the
-// attempt's own moves, and these are the ones for Redo to make again, the next one last.
-var rewound: List<Move> = []
+var current = Timeline(Attempt(levels.all[@level_index].start()))
 
 // What the page has to say about the last thing that the player did.
 pub var notice = ""
@@ -34,28 +29,27 @@ pub var hint: Move? = none
 pub var considered: Move? = none
 
 pub live level = levels.all[@level_index]
-pub live position = @current.market
-pub live move_count = @current.moves().size
-pub live can_undo = @history.can_undo() or @move_count > 0
-pub live can_redo = @history.can_redo() or not @rewound.is_empty()
+pub live position = @current.now.market
+pub live move_count = @current.now.moves().size
+pub live can_undo = @current.can_undo()
+pub live can_redo = @current.can_redo()
 
 task open_last_market { resume() }
 
 pub fn play(move: Move) {
   if @position.is_escaped() { return }
-  before = copy @current
+  before = copy @position
   @current.play(move) catch reason {
-    @notice = words.refusal(before.market, reason)
-    @last_motion = Motion { from: before.market, move, refusal: reason }
+    @notice = words.refusal(before, reason)
+    @last_motion = Motion { from: before, move, refusal: reason }
     sound.refused(reason)
     return
   }
 
-  changed(:move(move), before.market)
-  @last_motion = Motion { from: before.market, move }
-  sound.moved(before.market, move, @position)
-  add_step(before)
-  if @current.market.is_escaped() { saved.record_escape(@level, @current) }
+  changed(:move(move), before)
+  @last_motion = Motion { from: before, move }
+  sound.moved(before, move, @position)
+  if @current.now.market.is_escaped() { saved.record_escape(@level, @current.now) }
 }
 
 pub fn scuttle(heading: Heading) {
@@ -80,32 +74,20 @@ pub fn consider(move: Move?) { @considered = move }
 
 pub fn take_back() {
   before = copy @position
-  if not @history.undo(edit @current) { @rewound.push(@current.take_back() else return) }
-  changed(:undo, before)
+  if @current.take_back() { changed(:undo, before) }
 }
 
 pub fn put_back() {
   before = copy @position
-  if @rewound.pop() is some(move) {
-    @current.play(move) catch _ { panic("this move was made from here before") }
-  } else if not @history.redo(edit @current) {
-    return
-  }
-
-  changed(:redo, before)
+  if @current.put_back() { changed(:redo, before) }
 }
 
 // Starting over is a step like any other, so Undo brings the attempt back.
 pub fn start_over() {
   if @move_count == 0 { return }
-  before = replace(edit @current, Attempt(@level.start()))
-  changed(:start_over, before.market)
-  add_step(before)
-}
-
-fn add_step(take before: Attempt) {
-  @history.record(before)
-  @rewound.clear()
+  before = copy @position
+  @current.step_to(Attempt(@level.start()))
+  changed(:start_over, before)
 }
 
 pub fn open_level(index: Int) {
@@ -116,13 +98,13 @@ pub fn open_level(index: Int) {
 
 // This saves nothing, since another tab may be playing here, and the one that moved last is kept.
 fn resume() {
-  @history.clear()
-  @rewound.clear()
   settle()
-  @current = saved.kept_game(@level) catch damage {
+  attempt = saved.kept_game(@level) catch damage {
     @notice = words.not_restored(damage)
     Attempt(@level.start())
   }
+
+  @current = Timeline(attempt)
 }
 
 // This many positions take a few milliseconds, so the page stays smooth while it thinks.
@@ -132,7 +114,7 @@ pub action ask_for_hint() {
   skip if running
 
   if @position.is_escaped() { return }
-  var search = Search(@current)
+  var search = Search(@current.now)
   loop {
     match search.advance(positions_per_slice) {
       none => await sleep(1ms)
@@ -153,7 +135,7 @@ pub action ask_for_hint() {
 fn changed(change: Change, before: Market) {
   settle()
   @announcement = narration.announce(change, before, @position, @move_count)
-  if not saved.keep_game(@level, @current) { @notice = words.not_saved }
+  if not saved.keep_game(@level, @current.now) { @notice = words.not_saved }
 }
 
 // Clears whatever was about the position before this one.

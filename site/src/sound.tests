@@ -1,9 +1,9 @@
 import test_tabs
 import ./player { choose_level, move_count, open_game, press_all }
 
-pub data SilentSpeaker {}
+type SilentSpeaker {}
 
-pub SilentSpeaker is Speaker {
+SilentSpeaker is Speaker {
   fn play(self, _note: Note) {}
 }
 
