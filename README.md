@@ -16,11 +16,38 @@ It's written in Stet, whose pages are experimental, and it has only been tried i
     stet prove
     stet release        # writes the site to site/dist
 
-## Questions for the owner
+## The workshop
 
-- **Should a key that types punctuation go by its place too?** Q's place types ";" on a Greek keyboard
-  and "/" on a Hebrew one. Those aren't letters, so they don't twist. Going by place would also give
-  Dvorak's punctuation keys a meaning. Tab and Enter still reach the button.
+It's reached from the list of markets. A new market starts as an empty floor, or as a copy of the start
+of any market, your own included.
+
+**The building rules.** An edit that would break one is refused with the reason, and changes nothing.
+
+- A floor is 5 to 10 tiles each way, counting its wall. The wall is unbroken but for the steps, which
+  go in the bottom row, off the corners.
+- An inner tile has open floor, a counter, an awning, a sardine or one thing. So a piece never
+  replaces another, which has to be removed first. The crab starts under an awning, facing any way.
+- There are ten things at most. A tray is straight, of 2 to 4 tiles. A hose is a line of 2 to 6 tiles
+  that never branches or touches itself side to side.
+- Things that touch may start hooked. Removing a thing removes its hooks.
+- A name has 1 to 30 characters, and needn't be unique. A letter with its accents counts as one, and so
+  does an emoji, up to 2,000 bytes in all. Spaces at its ends are dropped.
+
+**Checking.** After each edit the workshop says that the crab or steps are missing, what the par is,
+that there's no way out, or that it's too tangled to check. It gives up only once it has tried every
+move from 50,000 different positions, and so does Hint. Only a market with a par can be played or shared.
+
+**Keeping.** Your markets are saved as you edit, and listed under "Your markets".
+
+- They play like the twenty, but don't count toward the 60 pearls.
+- A par is never saved or sent. It's worked out again on each visit, before the market opens.
+- A best and a kept game belong to one market and the layout that they were played on. A changed market
+  starts afresh, a renamed one keeps both, and one that's changed back finds them again.
+- If a market can't be saved or read, the page says so, and the rest still work.
+
+**Sharing.** A link holds the whole market. Opening it checks the market, adds it to yours unless one
+has that name and layout already, and opens it for play. A link that's damaged, breaks the building
+rules or has no par adds nothing, and the page says why.
 
 ## Kept games and scores
 
@@ -44,7 +71,7 @@ It's written in Stet, whose pages are experimental, and it has only been tried i
 
 A key that types a Latin letter goes by its letter. One that types a letter of another alphabet, or a
 mark such as a Thai vowel, acts as the key in its place on a US keyboard, also with Ctrl. The top
-row's 1 to 9 always go by place.
+row's 1 to 9 always go by place. Punctuation goes by place only in Q's, where it twists.
 
 ## Screen readers
 
