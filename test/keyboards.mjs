@@ -1,6 +1,6 @@
 #!/usr/bin/env node
-// Plays the built site on Russian and French keyboards. A page test's tab only has a US one, so
-// this sends the keys to Chromium itself.
+// Plays the built site on Russian, French, Greek and Hebrew keyboards. A page test's tab only has a
+// US one, so this sends the keys to Chromium itself.
 import assert from "node:assert/strict";
 import { spawn } from "node:child_process";
 import { once } from "node:events";
@@ -94,6 +94,17 @@ try {
   ]) {
     await strike(...stroke);
     await expectGame(...game);
+  }
+
+  await tell("Page.addScriptToEvaluateOnNewDocument", { source: "localStorage.clear()" });
+  await tell("Page.reload");
+  await expectGame(0, "column 1, row 3, facing up", "–");
+  for (let count = 0; count < 3; count++) await strike("ArrowRight", "ArrowRight");
+  for (const punctuation of [";", "/"]) {
+    await expectGame(1, "column 5, row 3, facing up", "5 lb");
+    await strike("KeyQ", punctuation);
+    await expectGame(2, "column 6, row 2, facing left", "5 lb");
+    await strike("KeyZ", "z");
   }
 } finally {
   chromium.kill();

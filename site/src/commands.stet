@@ -43,13 +43,22 @@ fn order_for(event: KeyEvent) -> Order? {
 }
 
 // The top row's 1 to 9, and the letters of other alphabets, go by their place on a US keyboard.
+// So does punctuation in Q's place, where Greek and Hebrew keyboards have no letter.
 fn key_meant(event: KeyEvent) -> Text {
   if event.code.strip_prefix("Digit") is some(digit) and digit != "0" { return digit }
   if event.code.strip_prefix("Key") is some(letter) and has_other_alphabet(event.key) {
     return letter.lower_ascii()
   }
 
-  event.key
+  if event.code == "KeyQ" and is_punctuation(event.key) { "q" } else { event.key }
+}
+
+fn is_punctuation(typed: Str) -> Bool {
+  for char in typed.chars {
+    if unicode.is_punctuation_or_symbol(char) { return true }
+  }
+
+  false
 }
 
 // Thai and Hindi, among others, write their vowels as marks.

@@ -3,16 +3,18 @@
 
 // `letters` is what's typed in each of these places, and `digits` in those of 1 to 9 and 0.
 // `homes` has the places that should act as Q, E, Z, Y, R and H, with a dash for nowhere.
+// `also_q` is a second place that should act as Q.
 const places = "Q W E R T Y U I O P A S D F G H J K L Z X C V B N M"
 const us_digits = "1 2 3 4 5 6 7 8 9 0"
 
-type Keyboard { letters: Text, homes: Text = "QEZYRH", digits: Text = us_digits }
+type Keyboard { letters: Text, homes: Text = "QEZYRH", also_q: Text = "", digits: Text = us_digits }
 
 const keyboards: List<Keyboard> = [
   Keyboard { letters: "q w e r t y u i o p a s d f g h j k l z x c v b n m" },
   Keyboard { letters: "й ц у к е н г ш щ з ф ы в а п р о л д я ч с м и т ь" },
   Keyboard { letters: "Й Ц У К Е Н Г Ш Щ З Ф Ы В А П Р О Л Д Я Ч С М И Т Ь" },  // With Caps Lock.
-  Keyboard { letters: "; ς ε ρ τ υ θ ι ο π α σ δ φ γ η ξ κ λ ζ χ ψ ω β ν μ", homes: "-EZYRH" },
+  Keyboard { letters: "; ς ε ρ τ υ θ ι ο π α σ δ φ γ η ξ κ λ ζ χ ψ ω β ν μ" },
+  Keyboard { letters: "/ ' ק ר א ט ו ן ם פ ש ד ג כ ע י ח ל ך ז ס ב ה נ מ צ" },
   Keyboard { letters: "ض ص ث ق ف غ ع ه خ ح ش س ي ب ل ا ت ن م ئ ء ؤ ر لا ى ة" },
   // Thai has vowel and tone marks among its letters.
   Keyboard {
@@ -28,7 +30,11 @@ const keyboards: List<Keyboard> = [
   Keyboard { letters: "q w e r t z u i o p a s d f g h j k l y x c v b n m", homes: "QEYZRH" },
   Keyboard { letters: "f g ğ ı o d r n h p u i e a ü t k m l j ö v c ç z s", homes: "-DN-UO" },
   Keyboard { letters: "b é p o è Dead v d l j a u i e , c t s r à y x . k ' q", homes: "MF-XL-" },
-  Keyboard { letters: "' , . p y f g c r l a o e u i d h t n ; q j k x b m", homes: "XD-TOJ" },
+  Keyboard {
+    letters: "' , . p y f g c r l a o e u i d h t n ; q j k x b m",
+    homes: "XD-TOJ",
+    also_q: "Q",
+  },
 ]
 
 test "every letter key of each keyboard gives just its own order, also with Ctrl" {
@@ -38,7 +44,8 @@ test "every letter key of each keyboard gives just its own order, also with Ctrl
   ]
   for at, key in keyboard.letters.words().list() {
     place = places.words().list()[at]
-    order = keyboard.homes.bytes.find(place[0]).map(home => orders[home])
+    home = if place == keyboard.also_q { some(0) } else { keyboard.homes.bytes.find(place[0]) }
+    order = home.map(found => orders[found])
     event = KeyEvent { key, code: "Key{place}" }
     expect order_for(event) == order
     expect order_for(KeyEvent { ..event, alt: true }) is none
