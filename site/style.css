@@ -312,6 +312,7 @@ body { background: var(--harbor) }
 
 .legend svg { stroke-width: 3 }
 .legend .cover { border-radius: 3px; background: repeating-linear-gradient(90deg, #7fa9bd 0 20%, #5f91ad 0 40%) }
+.legend .roof { background: repeating-conic-gradient(#7a63c4 0 45deg, #ece6fb 0 90deg) }
 .legend .stop { color: var(--shade) }
 .legend .turn { color: var(--shell) }
 .legend .join { background: #ffd45e; color: var(--ink) }

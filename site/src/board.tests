@@ -163,3 +163,37 @@ test "a sardine is drawn until it's eaten, and a hook while it's done up" {
   wait(1s)
   expect paint_at(tab, 3.5, 2.06).3 == 255
 }
+
+fn brightness(paint: (Int, Int, Int, Int)) -> Int { (3 * paint.0 + 6 * paint.1 + paint.2) / 10 }
+
+test "a tray stands out on an awning, and a hook's handle is clear of the crab's face" {
+  set_time_limit(2m)
+  tab = open_game()
+  tab.resize(1280, 800)
+  choose_level(tab, "The Last Tide")
+  press_all(tab, "right right e e 2 e")
+  wait(1s)
+
+  // These are between the tray's wires, over both of the awning's stripes.
+  for x in [2.84, 3.0, 3.3] {
+    tray = paint_at(tab, x, 1.72)
+    expect tray.3 == 255
+    expect 2 * brightness(tray) < brightness(paint_at(tab, x, 1.72, canvas: "#backdrop"))
+  }
+
+  // The handle is on the hose, and its dark disc is no longer just below the crab's eyes.
+  ink = (27, 43, 51, 255)
+  expect paint_at(tab, 5.0, 2.9) == ink and paint_at(tab, 5.0, 2.4) != ink
+  click_at(tab, 5.0, 3.0)
+  expect tab.is_visible("Hook the tray")
+}
+
+test "the key names each kind of cover by its own color" {
+  set_time_limit(2m)
+  tab = open_game()
+  tab.resize(1280, 800)
+  expect tab.texts(css(".legend li"))[..2] == [
+    "Blue awnings are cover. Only stop under cover.",
+    "Purple trays and parasols are cover too.",
+  ]
+}

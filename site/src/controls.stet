@@ -67,10 +67,13 @@ fn twist_spot(market: Market, turn: Turn) -> Point {
   center_of(crab.ahead().step(crab.facing.turned(turn)))
 }
 
+// It's on the hook, unless that's right under the crab's nose. Then it moves on to the tile ahead.
 fn hook_spot(market: Market, other: Int) -> Point {
   grip = market.grip() else panic("only what's held can be hooked")
   (from, to) = hook_ends(market, Hook.between(grip.held, other))
-  (from + to) / 2.0
+  (crab, ahead) = (center_of(market.crab.cell), center_of(market.crab.ahead()))
+  is_at_face = (from, to) == (crab, ahead) or (from, to) == (ahead, crab)
+  if is_at_face { ahead } else { (from + to) / 2.0 }
 }
 
 // The centers of the two tiles that a hook runs between.

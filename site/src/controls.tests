@@ -1,4 +1,6 @@
 import ./rules/chart
+import ./rules/crab { Crab }
+import ./rules/grid { Cell }
 import ./rules/levels
 
 const stall = """
@@ -35,5 +37,23 @@ test "every handle on every level's best route can be pressed" {
     expect handles(market).any(handle => handle.move == move and handle.is_allowed)
     for handle in handles(market) { expect move_at(market, handle.at) == handle.move }
     market = market.after(move)
+  }
+}
+
+test "no hook's handle is on the crab's face, whichever way it faces" {
+  var market = chart.read(". . . . .\n. . B . .\n. T T > .\n. . . . =")
+  market = Market.set_up(
+    market.floor.value,
+    Crab { cell: Cell { x: 2, y: 2 }, facing: each(Heading.all) },
+    market.things,
+    [],
+    [],
+  ) else panic("the tray is cover")
+  face = (center_of(market.crab.cell) * 3.0 + center_of(market.crab.ahead())) / 4.0
+  hooks = handles(market).filter(handle => handle.move is :hook(_))
+  expect hooks.size == if market.crab.facing is :up | :left { 1 } else { 0 }
+  for handle in hooks {
+    expect handle.at.distance_to(face) > handle.radius + 0.3
+    expect move_at(market, handle.at) == handle.move
   }
 }

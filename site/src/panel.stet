@@ -139,7 +139,8 @@ view Moves(market: Market) {
 // A key to the marks on the floor.
 view Legend() {
   <ul class="legend" aria-label="Key to the market">
-    <li><i class="cover"></i>"Blue shade is cover. Only stop there."</li>
+    <li><i class="cover"></i>"Blue awnings are cover. Only stop under cover."</li>
+    <li><i class="roof"></i>"Purple trays and parasols are cover too."</li>
     <li>
       <i class="stop"><Icon name={icons.chevron_right}/></i>"Press to scuttle there, in one move."
     </li>

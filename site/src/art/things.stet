@@ -93,19 +93,19 @@ fn draw_parasol(pen: Pen) {
   disc(pen, 0.0, 0.0, 0.045, "#4d3b8f")
 }
 
-// The tray stands on legs, and its shade shows through the wire.
+// It's a parasol's purple, since both are cover that moves, and dark, to stand out on an awning.
 fn draw_tray(pen: Pen, length: F64) {
   half = length / 2.0 - 0.11
-  slab(pen, 0.0, 0.0, half * 2.0, 0.76, 0.12, "#b9d3e255")
+  slab(pen, 0.0, 0.0, half * 2.0, 0.76, 0.12, "#3b2a78")
   for wire in 1..(length * 6.0).to_int_clamped() {
     x = -half + F64(wire) * half / (length * 3.0)
-    line(pen, [(x, -0.37), (x, 0.37)], 0.016, "#dfe9ee")
+    line(pen, [(x, -0.37), (x, 0.37)], 0.016, "#7a63c4")
   }
 
   pen.begin_path()
   pen.round_rect(-half, -0.38, half * 2.0, 0.76, 0.12)
-  stroke(pen, 0.085, "#40566a")
-  stroke(pen, 0.05, "#f1f6f8")
+  stroke(pen, 0.1, "#241850")
+  stroke(pen, 0.05, "#ece6fb")
   for tile in 0..length.to_int_clamped() { draw_lemon(pen, F64(tile) - (length - 1.0) / 2.0) }
 }
 
