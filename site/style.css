@@ -454,7 +454,11 @@ body { background: var(--harbor) }
       "panel" auto / minmax(0, 1fr);
     min-height: min-content;
   }
+}
 
+/* Whichever way it's held, a phone gets a tighter title and controls. */
+
+@media (max-width: 56rem) and (orientation: portrait), (max-height: 30rem) {
   .masthead { padding: 1.1rem 0.4rem 0.3rem 0.75rem; background-position-y: 0, 0, -1rem; }
   .masthead h1 { font-size: 1.35rem }
   .masthead h1 span { display: inline; font-size: 0.58rem; letter-spacing: 0.06em }
@@ -496,15 +500,14 @@ body { background: var(--harbor) }
   .scales .verdict { grid-column: auto; margin: 0; font-size: 0.8rem; line-height: 1.2; text-align: right }
 }
 
-/* A phone on its side has to scroll for the controls, so the market stays in view. */
+/* On a phone on its side, the controls go beside the market, which stays in view if they ever
+   need scrolling. */
 
 @media (max-height: 30rem) and (orientation: landscape) {
-  .game { grid-template-columns: minmax(0, 1fr) 20rem; height: auto; min-height: 100dvh }
+  .game { grid-template-columns: minmax(0, 1fr) 22rem; height: auto; min-height: 100dvh }
   .stage { position: sticky; top: 0; height: 100dvh }
-  .masthead h1 { font-size: 1.4rem }
-  .briefing { gap: 0.3rem; padding: 0.5rem 0 }
-  .note { min-height: 0; font-size: 0.8rem }
-  .panel { padding-inline: 0.75rem }
+  .briefing { padding-bottom: 0 }
+  .panel { gap: 0.3rem; padding-block: 0.3rem 0 }
 }
 
 @media (hover: none) and (pointer: coarse) {

@@ -1,7 +1,8 @@
-import test_tabs { css, wait }
+import test_tabs { css, open_blank_tab, wait }
 import ./player {
   choose_level, move_count, notice, open_game, paint_at, press_all, shows_crab_at, whereabouts,
 }
+import ./rules/levels
 
 with test_tabs
 
@@ -97,6 +98,26 @@ test "on a phone everything fits, and the market holds still when a hook's butto
   expect not tab.overflows_horizontally(css("html"))
   tools = tab.bounding_box(css(".tools"))
   expect before.height > 300.0 and tools.y + tools.height <= 700.0
+}
+
+test "on a phone on its side, the hooks' buttons and Undo are in view in every market" {
+  set_time_limit(2m)
+  tab = open_blank_tab()
+  if each(false, true) { tab.add_touch_screen() }
+  tab.resize(740, 360)
+  tab.set_frame_rate(10)
+  tab.visit("/")
+  for level in levels.all {
+    choose_level(tab, level.name)
+    undo = tab.bounding_box("Undo")
+    expect undo.y + undo.height <= 360.0
+  }
+
+  press_all(tab, "right right e e 2 e")
+  for label in ["Unhook the tray", "Hook the barrel", "Undo", "Markets"] {
+    box = tab.bounding_box(label)
+    expect box.y >= 0.0 and box.y + box.height <= 360.0 and box.x + box.width <= 740.0
+  }
 }
 
 test "pressing things at random breaks nothing" {
