@@ -122,6 +122,10 @@ pub action ask_for_hint() {
         @notice = words.trapped
         return
       }
+      some(:too_tangled) => {
+        @notice = words.too_tangled_to_hint
+        return
+      }
       some(:escape(route)) => {
         @hint = route[0]
         @notice = "Hint: {words.instruction(@position, route[0])}."

@@ -53,6 +53,7 @@ pub table not_restored(damage: Damage) -> Str {
 pub const not_saved = "This game couldn’t be saved, but you can play on."
 pub const only_sideways = "A crab only walks sideways. To turn, twist round something heavy."
 pub const trapped = "There’s no way out from here. Undo a move, or start over."
+pub const too_tangled_to_hint = "It’s too tangled from here to find a hint."
 pub const how_to_twist = "You’ve got hold of it. Press one of the round arrows to twist."
 
 // What to do, as an order such as "Scuttle right 3 tiles".

@@ -45,7 +45,9 @@ spec fn is_no_longer_than_the_market(market: Market, move: Move) -> Bool {
   }
 }
 
-pub type Answer = escape(List<Move>) | trapped
+pub type Answer = escape(List<Move>) | trapped | too_tangled
+
+const most_positions = 50_000
 
 // A search is done in slices, so that the page can go on drawing meanwhile. `waiting` has the cost
 // and the place of each visit that's still to be looked at.
@@ -81,11 +83,14 @@ pub fn Search.new(attempt: Attempt) -> Search {
 }
 
 // Looks at up to `count` more positions, and returns none if that doesn't settle it.
-pub fn Search.advance(edit self, count: Int) -> Answer? {
+pub fn Search.advance(edit self, count: Int, limit: Int = most_positions) -> Answer? {
   for _ in 0..count {
+    // A position may be waiting twice, so at least this many different ones have been looked at.
+    looked_at = @lowest_cost.size - @waiting.size
     (cost, at) = @waiting.pop(is_sooner) else return Answer.trapped
     from = copy @visits[at].market
     if from.is_escaped() { return Answer.escape(@route_to(at)) }
+    if looked_at >= limit { return Answer.too_tangled }
     for move in candidate_moves(from) {
       market = from.after(move) catch _ { continue }
       @offer(market, cost + 1, (at, move))

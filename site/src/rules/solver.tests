@@ -106,3 +106,17 @@ test "whatever has been played, no other move does better than the hint" {
   set_time_limit(120s)
   expect checked_score(Attempt(chart.read(larder, hooks: "Tp")), 3) == 4
 }
+
+fn answer_within(start: Market, limit: Int) -> Answer? {
+  var search = Search(Attempt(start))
+  search.advance(Int.max_value(), limit: limit)
+}
+
+test "a search only gives up once it has looked at as many positions as its limit" {
+  // This crab can stop in three places, and do nothing else.
+  start = chart.read(corner.replace("B", "#"))
+  expect answer_within(start, 3) == :trapped
+  expect answer_within(start, 2) == :too_tangled
+}
+
+expect most_positions == 50_000
