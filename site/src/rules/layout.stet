@@ -1,0 +1,176 @@
+// A plan that obeys the building rules, though it may still lack its crab or its steps.
+import ./bylaws { has_its_shape, is_a_line, is_walled_in, obeys_the_bylaws }
+import ./clutter { Kind, Thing, are_apart, are_fastened }
+import ./crab { Crab }
+import ./floor { Floor }
+import ./grid { Cell }
+import ./market { Market }
+import ./plan { Ground, Perch, Plan }
+
+pub const smallest_side = 5
+pub const largest_side = 10
+pub const most_things = 10
+
+pub type Fault =
+  | wrong_size
+  | broken_wall
+  | misplaced_steps
+  | crab_in_the_open
+  | too_many_things
+  | misshapen(Kind)
+  | tile_taken
+  | loose_hook
+  | untidy
+
+pub type Layout { pub readonly plan: Plan }
+  claim obeys_the_bylaws(@plan) and @plan.is_tidy()
+
+pub fn Layout.of(take plan: Plan) -> Layout fails Fault {
+  claim succeeds == (obeys_the_bylaws(plan) and plan.is_tidy())
+  claim if succeeds { result.plan == plan }
+
+  check_wall(plan)
+  if plan.steps is some(steps) and (steps.y != plan.rows.size - 1 or is_at_side(plan, steps.x)) {
+    fail Fault.misplaced_steps
+  }
+
+  if plan.crab is some(crab) and plan.ground_at(crab.cell) != :awning {
+    fail Fault.crab_in_the_open
+  }
+
+  if plan.things.size > most_things { fail Fault.too_many_things }
+  if plan.things.first_where(thing => not is_in_shape(thing)) is some(thing) {
+    fail Fault.misshapen(thing.kind)
+  }
+
+  is_on_open_floor =
+    plan.things.all(thing => thing.cells.all(cell => plan.ground_at(cell) == :open))
+  if not is_on_open_floor or not are_apart(plan.things) { fail Fault.tile_taken }
+  if not are_fastened(plan.things, plan.hooks) { fail Fault.loose_hook }
+  if not plan.is_tidy() { fail Fault.untidy }
+  Layout { plan }
+}
+
+fn is_at_side(plan: Plan, x: Int) -> Bool { x <= 0 or x >= plan.width - 1 }
+
+fn is_in_wall(width: Int, height: Int, x: Int, y: Int) -> Bool {
+  x == 0 or y == 0 or x == width - 1 or y == height - 1
+}
+
+fn check_size(width: Int, height: Int) fails Fault {
+  if not [width, height].all(side => smallest_side <= side <= largest_side) {
+    fail Fault.wrong_size
+  }
+}
+
+fn check_wall(plan: Plan) fails Fault {
+  claim succeeds == is_walled_in(plan)
+
+  check_size(plan.width, plan.rows.size)
+  for y, row in plan.rows {
+    if row.size != plan.width { fail Fault.wrong_size }
+    for x, ground in row {
+      if is_in_wall(plan.width, plan.rows.size, x, y) and ground != :counter {
+        fail Fault.broken_wall
+      }
+    }
+  }
+}
+
+fn is_in_shape(thing: Thing) -> Bool {
+  claim result == has_its_shape(thing)
+
+  cells = thing.cells
+  match thing.kind {
+    :tray => 2 <= cells.size <= 4 and is_line(cells) and is_straight(cells)
+    :hose => 2 <= cells.size <= 6 and is_line(cells)
+    else => cells.size == 1
+  }
+}
+
+fn is_straight(cells: [Cell]) -> Bool {
+  cells.all(cell => cell.x == cells[0].x) or cells.all(cell => cell.y == cells[0].y)
+}
+
+fn is_line(cells: [Cell]) -> Bool {
+  claim result == is_a_line(cells)
+
+  for at in 1..cells.size {
+    if not cells[at - 1].touches(cells[at]) { return false }
+    if cells[..at - 1].any(cell => cell == cells[at] or cell.touches(cells[at])) { return false }
+  }
+
+  true
+}
+
+pub fn Layout.empty(width: Int, height: Int) -> Layout fails Fault {
+  check_size(width, height)
+  rows = List.filled_by(height, y => List.filled_by(width, x => {
+    if is_in_wall(width, height, x, y) { Ground.counter } else { Ground.open }
+  }))
+
+  Layout.of(Plan { width, rows })
+}
+
+// The market has to be at its start, before any thing has been swung onto an awning.
+pub fn Layout.copy_of(market: Market) -> Layout fails Fault {
+  floor = market.floor.value
+  var plan = copy Layout.empty(floor.width, floor.height).plan
+  for cell in floor.counters { plan.rows[cell.y][cell.x] = :counter }
+  for cell in floor.awnings { plan.rows[cell.y][cell.x] = :awning }
+  for cell in market.sardines { plan.rows[cell.y][cell.x] = :sardine }
+  plan.things = market.things.map(thing => Thing { ..thing, cells: end_to_end(thing.cells) })
+  plan.hooks = market.hooks
+  plan.crab = Perch { cell: market.crab.cell, facing: market.crab.facing }
+  plan.steps = floor.steps
+  Layout.of(plan.with_things(plan.things))
+}
+
+// A chart gives a hose's tiles row by row.
+fn end_to_end(cells: [Cell]) -> List<Cell> {
+  var line = List<Cell>()
+  var next = cells.first_where(cell => cells.count(other => other.touches(cell)) < 2)
+  while next is some(cell) {
+    line.push(cell)
+    next = cells.first_where(other => other.touches(cell) and not line.has(other))
+  }
+
+  line
+}
+
+pub fn Layout.counters(self) -> List<Cell> {
+  @plan.cells_with(:counter).filter(cell => @plan.steps != cell)
+}
+
+// The position that play begins from.
+pub fn Layout.start(self) -> Market? {
+  claim (result is none) == (@plan.crab is none or @plan.steps is none)
+
+  // It's just what was built.
+  claim if result is some(market) {
+    floor = market.floor.value
+    (floor.width, floor.height) == (@plan.width, @plan.rows.size)
+      and @plan.steps == floor.steps
+      and @plan.crab == Perch { cell: market.crab.cell, facing: market.crab.facing }
+      and market.crab.sardines_eaten == 0
+      and market.things == @plan.things
+      and market.hooks == @plan.hooks
+      and every cell: Cell {
+        floor.counters.has(cell) == (@plan.ground_at(cell) == :counter and cell != floor.steps)
+          and floor.awnings.has(cell) == (@plan.ground_at(cell) == :awning)
+          and market.sardines.has(cell) == (@plan.ground_at(cell) == :sardine)
+      }
+  }
+
+  (perch, steps) = (try @plan.crab, try @plan.steps)
+  floor = Floor {
+    width: @plan.width,
+    height: @plan.rows.size,
+    counters: @counters(),
+    awnings: @plan.cells_with(:awning),
+    steps,
+  }
+
+  crab = Crab { cell: perch.cell, facing: perch.facing }
+  Market.set_up(floor, crab, @plan.things, @plan.hooks, @plan.cells_with(:sardine))
+}
