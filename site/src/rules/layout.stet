@@ -123,7 +123,8 @@ pub fn Layout.copy_of(market: Market) -> Layout fails Fault {
   plan.hooks = market.hooks
   plan.crab = Perch { cell: market.crab.cell, facing: market.crab.facing }
   plan.steps = floor.steps
-  Layout.of(plan.with_things(plan.things))
+  plan.set_things(copy plan.things)
+  Layout.of(plan)
 }
 
 // A chart gives a hose's tiles row by row.

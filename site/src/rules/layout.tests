@@ -38,7 +38,9 @@ test "an unchanged copy of each of the twenty has its original's par" {
 }
 
 fn with_thing(kind: Kind, pairs: [(Int, Int)]) -> Layout {
-  Layout.of(Layout.empty(10, 10).plan.with_things([Thing { kind, cells: tiles(pairs) }]))
+  var plan = copy Layout.empty(10, 10).plan
+  plan.set_things([Thing { kind, cells: tiles(pairs) }])
+  Layout.of(plan)
 }
 
 test "a hose may bend, but not branch, break, loop or double back" {

@@ -56,12 +56,14 @@ pub fn Plan.is_tidy(self) -> Bool {
     and is_rising(@hooks.map(hook => (hook.low, hook.high)))
 }
 
-// A tidy plan with these things. It keeps each hook whose two things are both among them.
-pub fn Plan.with_things(self, things: [Thing]) -> Plan {
+// Puts these things in place of the plan's own, and leaves it tidy. It keeps each hook whose two
+// things are both among them.
+pub fn Plan.set_things(edit self, take things: List<Thing>) {
   tidied = things.map(thing => from_first_end(thing)).sorted_by(thing => place_of(thing))
   places = @things.map(thing => tidied.find(from_first_end(thing)))
   hooks = @hooks.filter_map(hook => Hook.between(try places[hook.low], try places[hook.high]))
-  Plan { ..self, things: tidied, hooks: hooks.sorted_by(hook => (hook.low, hook.high)) }
+  @things = tidied
+  @hooks = hooks.sorted_by(hook => (hook.low, hook.high))
 }
 
 fn from_first_end(thing: Thing) -> Thing {
