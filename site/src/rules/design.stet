@@ -1,0 +1,57 @@
+// A named layout, and the code that stands for it in a link or in the browser's storage.
+import bytes { Bytes }
+import codec
+import crc
+import unicode
+import ./layout { Fault, Layout }
+import ./plan { Plan }
+
+pub const longest_name = 30
+
+// A letter can have any number of accents, and still be one character. Thirty of the longest emoji
+// take about half of this.
+const most_name_bytes = 2000
+
+pub type Name = Text where is_name(it)
+
+fn is_name(text: Str) -> Bool {
+  text.size <= most_name_bytes
+    and not unicode.trim(text).is_empty()
+    and unicode.grapheme_count(text) <= longest_name
+}
+
+pub data Design { name: Name, layout: Layout }
+
+// There's no par in here, since it couldn't be trusted.
+data Parcel is Bytes { name: Text, plan: Plan }
+
+// Without the checksum, a changed letter could give another market.
+data Wrapping is Bytes { parcel: List<u8>, checksum: u32 }
+
+pub type Flaw = damaged | bad_name | against_the_rules(Fault)
+
+pub fn Design.code(self) -> Text { wrap(Parcel { name: @name, plan: @layout.plan }) }
+
+fn wrap(contents: Parcel) -> Text {
+  parcel = bytes.encode(contents)
+  codec.base64_url(bytes.encode(Wrapping { parcel, checksum: crc.crc32(0, parcel) }))
+}
+
+// Whatever the code, the result is a Layout, and so obeys the building rules.
+pub fn Design.read(code: Str) -> Design fails Flaw {
+  parcel = unwrap(code) else fail Flaw.damaged
+  layout = Layout.of(parcel.plan) catch fault { fail Flaw.against_the_rules(fault) }
+  Design { name: Name.of(parcel.name) else fail Flaw.bad_name, layout }
+}
+
+fn unwrap(code: Str) -> Parcel? {
+  wrapping =
+    try bytes.try_decode<Wrapping>(try codec.from_base64_exact(code, codec.base64_url_safe))
+  if crc.crc32(0, wrapping.parcel) != wrapping.checksum { return none }
+  bytes.try_decode<Parcel>(wrapping.parcel)
+}
+
+// A code gives back exactly the market that was built.
+pub proof fn reads_back(design: Design) {
+  claim Design.read(design.code()) returns read and read == design
+}
