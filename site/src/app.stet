@@ -7,6 +7,7 @@ import ./game
 import ./help { Help }
 import ./narration
 import ./panel { Briefing, Panel }
+import ./picture { InWords }
 import ./results { EscapeCard, LevelList }
 import ./rules/scores { Scores }
 import ./saved
@@ -31,7 +32,7 @@ view Page() {
     <Briefing/>
     <div class="stage">
       <Board/>
-      <InWords/>
+      <InWords lines={narration.describe(game.position)} announcement={game.announcement}/>
       <p class="notice" role="status">{game.notice}</p>
       if game.position.is_escaped() { <EscapeCard on.browse={@popup = :level_list}/> }
     </div>
@@ -40,17 +41,6 @@ view Page() {
     if @popup == :help { <Help on.close={@popup = none}/> }
     <tooltips.Tooltips/>
   </main>
-}
-
-// What the canvas shows, for a screen reader. Only the announcement is read out unasked.
-view InWords() {
-  <section class="in-words sr-only" aria-label="The market in words">
-    <h3>"The market in words"</h3>
-    <ul>
-      for i, line in narration.describe(game.position) key i { <li>{line}</li> }
-    </ul>
-  </section>
-  <p class="announcement sr-only" role="status">{game.announcement}</p>
 }
 
 view Masthead() {

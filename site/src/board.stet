@@ -1,18 +1,14 @@
-// The two canvases that show the market: a still backdrop, and what moves in front of it.
+// The canvas that the game is played on.
 import browser
-import ./art/backdrop { draw_backdrop }
 import ./art/scene { Scene, draw_scene }
-import ./art/shapes { fresh_pen }
-import ./camera { Camera, Point }
+import ./camera { Point }
 import ./controls
 import ./game
+import ./picture { Picture }
 import ./words
 
-var size = (0.0, 0.0)
-var pixel_ratio = 1.0
-
-live floor = game.position.floor
-live view_of_market = Camera.fit(@floor.value, @size.0, @size.1)
+live site = game.position.floor.site()
+live view_of_market = picture.camera_on(@site)
 
 // A move is shown while the pointer is over it, and made when the pointer is let go. So a finger
 // can look before it leaps, and the crab can be dragged to where it should go.
@@ -50,11 +46,6 @@ fn let_go() {
   @pointer = none
 }
 
-fn measure(element: HTMLElement) {
-  @size = (F64(element.client_width), F64(element.client_height))
-  @pixel_ratio = min(window.device_pixel_ratio, 2.0)
-}
-
 fn paint_frames(canvas: HTMLCanvasElement) {
   var last_frame = await Window.next_frame()
   loop {
@@ -69,7 +60,7 @@ fn paint_frames(canvas: HTMLCanvasElement) {
       now / 1000.0
     }
 
-    pen = fresh_pen(canvas, @view_of_market, @pixel_ratio) else return
+    pen = picture.pen_on(canvas, @view_of_market) else return
     draw_scene(pen, Scene {
       market: game.position,
       last_motion: game.last_motion,
@@ -82,22 +73,7 @@ fn paint_frames(canvas: HTMLCanvasElement) {
 }
 
 pub view Board() {
-  task paint_backdrop {
-    restart on @view_of_market, @floor, @pixel_ratio
-
-    await next_draw()
-    pen = fresh_pen(document.element("canvas#backdrop"), @view_of_market, @pixel_ratio) else return
-    draw_backdrop(pen, @floor.value, @view_of_market)
-  }
-
-  <div
-    class="board"
-    on.mount={
-      measure(element)
-      ResizeObserver(_ => measure(element)).observe(element)
-    }
-  >
-    <canvas id="backdrop" aria-hidden="true"></canvas>
+  <Picture site={@site}>
     <canvas
       id="scene"
       role="img"
@@ -110,5 +86,5 @@ pub view Board() {
       on.pointerleave={if @pressing_id is none { let_go() }}
       on.mount={await paint_frames(element)}
     ></canvas>
-  </div>
+  </Picture>
 }

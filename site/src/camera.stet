@@ -1,5 +1,5 @@
 // Fits a market on the canvas. All drawing is in tiles, with each cell's center at whole numbers.
-import ./rules/floor { Floor }
+import ./rules/floor { Site }
 import ./rules/grid { Cell }
 
 pub data Point { x: F64, y: F64 }
@@ -30,8 +30,8 @@ const columns_to_spare = 0.9
 // The sizes are in CSS pixels, and `origin` is where the center of the top left cell falls.
 pub data Camera { width: F64, height: F64, tile: F64, origin: Point }
 
-pub fn Camera.fit(floor: Floor, width: F64, height: F64) -> Camera {
-  (columns, rows) = (F64(floor.width), F64(floor.height) + rows_of_water)
+pub fn Camera.fit(site: Site, width: F64, height: F64) -> Camera {
+  (columns, rows) = (F64(site.width), F64(site.height) + rows_of_water)
   tile = min(width / (columns - columns_to_spare), height / rows).clamp(1.0, largest_tile)
   origin = Point { x: width - (columns - 1.0) * tile, y: height - (rows - 1.0) * tile } / 2.0
   Camera { width, height, tile, origin }
@@ -43,8 +43,8 @@ pub fn Camera.top_left(self) -> Point { @point_at(0.0, 0.0) }
 pub fn Camera.bottom_right(self) -> Point { @point_at(@width, @height) }
 
 test "the market is centered, with room below it for the harbor" {
-  floor = Floor { width: 8, height: 6, counters: [], awnings: [], steps: Cell { x: 1, y: 5 } }
-  camera = Camera.fit(floor, 1000.0, 355.0)
+  site = Site { width: 8, height: 6, counters: [], awnings: [], steps: Cell { x: 1, y: 5 } }
+  camera = Camera.fit(site, 1000.0, 355.0)
   expect camera.tile.is_near(50.0, 0.001)
   expect camera.point_at(301.0, 1.0).cell() == Cell { x: 0, y: 0 }
   expect camera.point_at(699.0, 299.0).cell() == Cell { x: 7, y: 5 }

@@ -1,6 +1,6 @@
 // Works out which move a key or a press on the market means.
 import ./camera { Point, center_of }
-import ./rules/clutter { Hook }
+import ./rules/clutter { Hook, Thing }
 import ./rules/grid { Heading, Turn }
 import ./rules/market { Market, Move }
 import ./rules/solver
@@ -70,16 +70,15 @@ fn twist_spot(market: Market, turn: Turn) -> Point {
 // It's on the hook, unless that's right under the crab's nose. Then it moves on to the tile ahead.
 fn hook_spot(market: Market, other: Int) -> Point {
   grip = market.grip() else panic("only what's held can be hooked")
-  (from, to) = hook_ends(market, Hook.between(grip.held, other))
+  (from, to) = hook_ends(market.things, Hook.between(grip.held, other))
   (crab, ahead) = (center_of(market.crab.cell), center_of(market.crab.ahead()))
   is_at_face = (from, to) == (crab, ahead) or (from, to) == (ahead, crab)
   if is_at_face { ahead } else { (from + to) / 2.0 }
 }
 
 // The centers of the two tiles that a hook runs between.
-pub fn hook_ends(market: Market, hook: Hook) -> (Point, Point) {
-  (from, to) = market.things[hook.low].contact(market.things[hook.high])
-    else panic("hooked things always touch")
+pub fn hook_ends(things: [Thing], hook: Hook) -> (Point, Point) {
+  (from, to) = things[hook.low].contact(things[hook.high]) else panic("hooked things always touch")
   (center_of(from), center_of(to))
 }
 

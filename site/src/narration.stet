@@ -1,40 +1,58 @@
 // The market and its changes in words, for someone who can't see the canvas.
 import ./rules/clutter { Hook, Thing }
+import ./rules/floor { Site }
 import ./rules/grid { Cell }
 import ./rules/market { Market, Move }
 import ./words
 
-// Each line is short, so that a listener can skip to the one that they want.
 pub fn describe(market: Market) -> List<Text> {
-  floor = market.floor.value
-  (right, bottom) = (floor.width - 1, floor.height - 1)
+  crab = "{words.position(market)} It weighs {words.crab_weight(market)}, and {holding(market)}."
+  describe_pieces(market.floor.site(), crab, market.things, market.hooks, market.sardines)
+}
+
+// Each line is short, so that a listener can skip to the one that they want.
+pub fn describe_pieces(
+  site: Site,
+  crab: Str,
+  things: [Thing],
+  hooks: [Hook],
+  sardines: [Cell],
+) -> List<Text> {
+  (right, bottom) = (site.width - 1, site.height - 1)
   var lines: List<Text> = [
     "Columns go from 0 on the left to {right}, and rows from 0 at the top to {bottom}.",
-    "{words.position(market)} It weighs {words.crab_weight(market)}, and {holding(market)}.",
-    "The steps are at {place([floor.steps])}.",
+    crab,
+    if site.steps is some(steps) {
+      "The steps are at {place([steps])}."
+    } else {
+      "There are no steps."
+    },
   ]
 
-  for at, thing in market.things {
+  for at, thing in things {
     opening = "A {thing.kind.name} of {thing.pounds()} lb"
-    lines.push("{opening} is at {place(thing.cells)}. {hooks_on(market, at)}")
+    lines.push("{opening} is at {place(thing.cells)}. {hooks_on(things, hooks, at)}")
   }
 
-  for cell in market.sardines { lines.push("A sardine is at {place([cell])}.") }
-  for row in rows_of(floor.awnings) { lines.push("Awnings cover {row}.") }
+  for cell in sardines { lines.push("A sardine is at {place([cell])}.") }
+  for row in rows_of(site.awnings) { lines.push("Awnings cover {row}.") }
 
   // The last row stops things as a counter does, but it's drawn as the harbor wall.
-  for row in rows_of(floor.counters.filter(cell => cell.y != bottom)) {
+  for row in rows_of(site.counters.filter(cell => cell.y != bottom)) {
     lines.push("Counters fill {row}.")
   }
 
-  lines.push("The harbor wall fills {place(floor.counters.filter(cell => cell.y == bottom))}.")
+  lines.push("The harbor wall fills {place(site.counters.filter(cell => cell.y == bottom))}.")
   lines
 }
 
-fn hooks_on(market: Market, at: Int) -> Text {
-  others = market.neighbors(at).filter(other => market.hooks.has(Hook.between(at, other)))
-  if others.is_empty() { return "It has no hooks." }
-  "It’s hooked {others.map(other => "to the {located(market.things[other])}").join(", and ")}."
+fn hooks_on(things: [Thing], hooks: [Hook], at: Int) -> Text {
+  var others = List<Text>()
+  for other_at, other in things {
+    if hooks.has(Hook.between(at, other_at)) { others.push("to the {located(other)}") }
+  }
+
+  if others.is_empty() { "It has no hooks." } else { "It’s hooked {others.join(", and ")}." }
 }
 
 pub type Change = move(Move) | undo | redo | start_over
@@ -102,10 +120,10 @@ fn holding(market: Market) -> Text {
   "holds {grip.pounds} lb: {names[0]}{rest}"
 }
 
-fn located(thing: Thing) -> Text { "{thing.kind.name} at {place(thing.cells)}" }
+pub fn located(thing: Thing) -> Text { "{thing.kind.name} at {place(thing.cells)}" }
 
 // Such as "column 3, rows 2 and 3", or "row 3, columns 6 and 7; row 4, column 6".
-fn place(cells: [Cell]) -> Text {
+pub fn place(cells: [Cell]) -> Text {
   if cells.first() is some(first) and cells.all(cell => cell.x == first.x) {
     return "column {first.x}, {numbered("row", cells.map(cell => cell.y))}"
   }

@@ -28,7 +28,7 @@ pub fn notice(tab: BrowserTab) -> Text { tab.texts(css(".notice")).join("") }
 pub fn pixel(tab: BrowserTab, x: F64, y: F64) -> (F64, F64) {
   number = tab.texts(css(".level-number"))[0].to_int() else panic("no level is shown")
   box = tab.bounding_box(css("#scene"))
-  camera = Camera.fit(levels.all[number - 1].start().floor.value, box.width, box.height)
+  camera = Camera.fit(levels.all[number - 1].start().floor.site(), box.width, box.height)
   (camera.origin.x + x * camera.tile, camera.origin.y + y * camera.tile)
 }
 

@@ -2,19 +2,19 @@
 import browser
 import ../camera { Camera, Point, center_of }
 import ../motion { angle_of }
-import ../rules/floor { Floor }
+import ../rules/floor { Site }
 import ../rules/grid { Cell, Heading }
 import ./shapes { Pen, disc, line, noise, placed, slab }
 import ./produce { draw_produce }
 
-pub fn draw_backdrop(pen: Pen, floor: Floor, camera: Camera) {
+pub fn draw_backdrop(pen: Pen, site: Site, camera: Camera) {
   draw_street(pen, camera)
-  draw_paving(pen, floor)
-  for cell in floor.awnings { draw_awning(pen, floor, cell) }
-  draw_counters(pen, floor.counters.filter(cell => cell.y < floor.height - 1))
-  draw_sea(pen, F64(floor.height) - 0.5, camera)
-  draw_quay(pen, F64(floor.height - 1), camera)
-  placed(pen, center_of(floor.steps), 0.0, () => draw_steps(pen))
+  draw_paving(pen, site)
+  for cell in site.awnings { draw_awning(pen, site, cell) }
+  draw_counters(pen, site.counters.filter(cell => cell.y < site.height - 1))
+  draw_sea(pen, F64(site.height) - 0.5, camera)
+  draw_quay(pen, F64(site.height - 1), camera)
+  if site.steps is some(steps) { placed(pen, center_of(steps), 0.0, () => draw_steps(pen)) }
 }
 
 fn draw_street(pen: Pen, camera: Camera) {
@@ -29,11 +29,11 @@ fn draw_street(pen: Pen, camera: Camera) {
   }
 }
 
-fn draw_paving(pen: Pen, floor: Floor) {
-  (width, height) = (F64(floor.width - 1), F64(floor.height - 1))
+fn draw_paving(pen: Pen, site: Site) {
+  (width, height) = (F64(site.width - 1), F64(site.height - 1))
   slab(pen, width / 2.0, height / 2.0, width, height, 0.0, "#d9bd8b")
-  for row in 1..floor.height - 1 {
-    for column in 1..floor.width - 1 {
+  for row in 1..site.height - 1 {
+    for column in 1..site.width - 1 {
       (x, y) = (F64(column), F64(row))
       lightness = 82.0 + 2.5 * F64((row + column) % 2) + 2.0 * noise(x, y, 2)
       slab(pen, x, y, 0.96, 0.96, 0.06, "hsl(41 76% {lightness}%)")
@@ -46,7 +46,7 @@ fn draw_paving(pen: Pen, floor: Floor) {
 }
 
 // An awning is drawn as the striped shade that it casts, so that it hides nothing.
-fn draw_awning(pen: Pen, floor: Floor, cell: Cell) {
+fn draw_awning(pen: Pen, site: Site, cell: Cell) {
   placed(pen, center_of(cell), 0.0, () => {
     slab(pen, 0.0, 0.0, 1.0, 1.0, 0.0, "#7fa9bd")
     for x in [-0.25, 0.25] { slab(pen, x, 0.0, 0.25, 1.0, 0.0, "#5f91ad") }
@@ -56,7 +56,7 @@ fn draw_awning(pen: Pen, floor: Floor, cell: Cell) {
   })
 
   for heading in Heading.all {
-    if floor.awnings.has(cell.step(heading)) { continue }
+    if site.awnings.has(cell.step(heading)) { continue }
     placed(pen, center_of(cell), angle_of(heading), () => draw_fringe(pen))
   }
 }

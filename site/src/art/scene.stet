@@ -78,7 +78,7 @@ fn draw_clutter(pen: Pen, pose: Pose) {
   }
 
   for hook in market.hooks {
-    (from, to) = hook_ends(market, hook)
+    (from, to) = hook_ends(market.things, hook)
     draw_hook(pen, pose.place(hook.low, from), pose.place(hook.high, to))
   }
 }

@@ -5,6 +5,13 @@ import ./grid { Cell }
 // Counters run all the way round a market, apart from the steps.
 pub data Floor { width: Int, height: Int, counters: List<Cell>, awnings: List<Cell>, steps: Cell }
 
+// A floor as it's drawn and described. In the workshop, it may have no steps yet.
+pub data Site { width: Int, height: Int, counters: List<Cell>, awnings: List<Cell>, steps: Cell? }
+
+pub fn Floor.site(self) -> Site {
+  Site { width: @width, height: @height, counters: @counters, awnings: @awnings, steps: @steps }
+}
+
 // The steps have a canopy of their own, so they're cover too.
 pub fn Floor.is_covered(self, things: [Thing], cell: Cell) -> Bool {
   claim result

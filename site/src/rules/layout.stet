@@ -2,7 +2,7 @@
 import ./bylaws { has_its_shape, is_a_line, is_walled_in, obeys_the_bylaws }
 import ./clutter { Kind, Thing, are_apart, are_fastened }
 import ./crab { Crab }
-import ./floor { Floor }
+import ./floor { Floor, Site }
 import ./grid { Cell }
 import ./market { Market }
 import ./plan { Ground, Perch, Plan }
@@ -139,8 +139,14 @@ fn end_to_end(cells: [Cell]) -> List<Cell> {
   line
 }
 
-pub fn Layout.counters(self) -> List<Cell> {
-  @plan.cells_with(:counter).filter(cell => @plan.steps != cell)
+pub fn Layout.site(self) -> Site {
+  Site {
+    width: @plan.width,
+    height: @plan.rows.size,
+    counters: @plan.cells_with(:counter).filter(cell => @plan.steps != cell),
+    awnings: @plan.cells_with(:awning),
+    steps: @plan.steps,
+  }
 }
 
 // The position that play begins from.
@@ -164,14 +170,8 @@ pub fn Layout.start(self) -> Market? {
   }
 
   (perch, steps) = (try @plan.crab, try @plan.steps)
-  floor = Floor {
-    width: @plan.width,
-    height: @plan.rows.size,
-    counters: @counters(),
-    awnings: @plan.cells_with(:awning),
-    steps,
-  }
-
+  Site { width, height, counters, awnings, .. } = @site()
+  floor = Floor { width, height, counters, awnings, steps }
   crab = Crab { cell: perch.cell, facing: perch.facing }
   Market.set_up(floor, crab, @plan.things, @plan.hooks, @plan.cells_with(:sardine))
 }

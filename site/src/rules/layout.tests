@@ -22,7 +22,7 @@ test "a floor has 5 to 10 tiles each way" {
   for (width, height) in [(side, 7), (7, side)] {
     if side is 5 | 10 {
       layout = Layout.empty(width, height)
-      expect layout.counters().size == 2 * (side + 7) - 4 and layout.start() is none
+      expect layout.site().counters.size == 2 * (side + 7) - 4 and layout.start() is none
     } else {
       expect Layout.empty(width, height) fails :wrong_size
     }
