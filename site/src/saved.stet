@@ -1,6 +1,6 @@
 // What the browser remembers between visits.
-import page { Storage }
 import storage
+import ./locker
 import ./rules/attempt { Attempt }
 import ./rules/kept { Damage }
 import ./rules/levels { Level }
@@ -27,28 +27,13 @@ const game_prefix = "sideways.game."
 
 fn game_key(level: Level) -> Text { game_prefix + level.name }
 
-// A game that the browser refused lasts until the page is closed, or another tab saves a later one
-// in place of `stored`.
-type Unsaved { text: Text?, stored: Text? }
-var unsaved = Map<Text, Unsaved>()
-
 // Returns false if the browser wouldn't save it.
 pub fn keep_game(level: Level, game: Attempt) -> Bool {
-  (key, text) = (game_key(level), kept.text_of(game))
-  if Storage.set(:local, key, text) {
-    _ = @unsaved.swap_remove(key)
-    return true
-  }
-
-  @unsaved[key] = Unsaved { text, stored: Storage.get(:local, key) }
-  false
+  locker.put(game_key(level), kept.text_of(game))
 }
 
 pub fn kept_game(level: Level) -> Attempt fails Damage {
-  key = game_key(level)
-  stored = Storage.get(:local, key)
-  text = if @unsaved.get(key) is some(held) and held.stored == stored { held.text } else { stored }
-  kept.restore(level.start(), text)
+  kept.restore(level.start(), locker.get(game_key(level)))
 }
 
 // The markets that would open at a half-played game. It's for a view in which none can be played,
