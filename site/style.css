@@ -443,6 +443,46 @@ body { background: var(--harbor) }
 
 .help p { margin: 0 }
 
+.to-workshop { margin-top: 0.75rem; background: #fdeab4 }
+
+.game dialog.question { width: min(26rem, 100vw - 1.5rem) }
+.question h2 { margin: 0 0 0.75rem; font-size: 1.5rem }
+.sides { display: grid; grid-template-columns: 1fr 1fr; gap: 0.25rem 0.75rem }
+.sides small { grid-column: 1 / -1; color: var(--faint-ink) }
+
+/* The workshop */
+
+#draft { touch-action: none; cursor: crosshair; outline-offset: -3px }
+
+.drawing-board input { min-width: 0; background: #fffdf6; font-weight: 600 }
+
+.pieces {
+  display: grid;
+  grid-template-columns: repeat(5, 1fr);
+  gap: 0.3rem;
+}
+
+.pieces button {
+  position: relative;
+  display: grid;
+  justify-items: center;
+  min-width: 0;
+  padding: 0.2rem 0;
+  border: 1px solid var(--rule);
+  border-radius: var(--radius);
+  background: #fffdf6;
+  font-size: 0.75rem;
+  line-height: 1.2;
+}
+
+.pieces button:hover { background: #fdeab4 }
+.pieces [aria-pressed="true"] { border-color: var(--shell); background: #fdeab4; box-shadow: inset 0 0 0 1px var(--shell) }
+.pieces canvas { width: 2.2rem; height: 2.2rem }
+.pieces kbd { position: absolute; inset: 0.1rem 0 auto auto; border: none; background: none; box-shadow: none }
+
+.advice { min-height: 2lh; margin: 0; font-weight: 600 }
+.keys { margin: auto 0 0; color: var(--faint-ink); font-size: 0.8rem }
+
 /* On a phone, the market goes between the level's title and the controls. */
 
 @media (max-width: 56rem) and (orientation: portrait) {
@@ -487,6 +527,13 @@ body { background: var(--harbor) }
   .hooks svg { display: none }
   .legend { display: none }
   .tools { margin-top: 0 }
+
+  .drawing-board { grid-template-columns: auto 1fr }
+  .pieces { grid-template-columns: repeat(7, 1fr); gap: 0.2rem }
+  .pieces button { padding: 0.1rem 0; border-radius: 6px; font-size: 0.62rem }
+  .pieces canvas { width: 1.9rem; height: 1.9rem }
+  .pieces kbd, .keys { display: none }
+  .advice { min-height: 0; font-size: 0.72rem; line-height: 1.2 }
 }
 
 /* Where height is short, the scales are just their two figures and the verdict. */

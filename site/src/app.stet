@@ -6,6 +6,7 @@ import ./commands
 import ./game
 import ./help { Help }
 import ./narration
+import ./navigation
 import ./panel { Briefing, Panel }
 import ./picture { InWords }
 import ./results { EscapeCard, LevelList }
@@ -13,6 +14,9 @@ import ./rules/scores { Scores }
 import ./saved
 import ./sound
 import ./speaker { Speaker, WebAudio }
+import ./workshop/new_market { NewMarket }
+import ./workshop/orders
+import ./workshop/workshop { Workshop }
 
 with Speaker = WebAudio {}
 
@@ -22,25 +26,43 @@ claim never uses Scores.record except [saved.record_escape]
 // Every note goes through the one function that knows whether the sound is off.
 claim never uses Speaker.play except [sound.play]
 
-type Popup = level_list | help
+type Popup = level_list | help | new_market
 
 var popup: Popup? = none
 
+fn press(event: KeyEvent) {
+  match navigation.screen {
+    :game => commands.press(event)
+    :workshop => orders.press(event)
+  }
+}
+
 view Page() {
-  <main class="game light" on.keydown={commands.press(event)}>
+  <main class="game light" on.keydown={press(event)}>
     <Masthead/>
-    <Briefing/>
-    <div class="stage">
-      <Board/>
-      <InWords lines={narration.describe(game.position)} announcement={game.announcement}/>
-      <p class="notice" role="status">{game.notice}</p>
-      if game.position.is_escaped() { <EscapeCard on.browse={@popup = :level_list}/> }
-    </div>
-    <Panel/>
-    if @popup == :level_list { <LevelList on.close={@popup = none}/> }
-    if @popup == :help { <Help on.close={@popup = none}/> }
+    match navigation.screen {
+      :game => <Game/>
+      :workshop => <Workshop/>
+    }
+    match @popup {
+      some(:level_list) => <LevelList on.close={@popup = none} on.build={@popup = :new_market}/>
+      some(:new_market) => <NewMarket on.close={@popup = none}/>
+      some(:help) => <Help on.close={@popup = none}/>
+      none => {}
+    }
     <tooltips.Tooltips/>
   </main>
+}
+
+view Game() {
+  <Briefing/>
+  <div class="stage">
+    <Board/>
+    <InWords lines={narration.describe(game.position)} announcement={game.announcement}/>
+    <p class="notice" role="status">{game.notice}</p>
+    if game.position.is_escaped() { <EscapeCard on.browse={@popup = :level_list}/> }
+  </div>
+  <Panel/>
 }
 
 view Masthead() {

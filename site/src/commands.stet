@@ -32,14 +32,16 @@ const other_hooks: List<Command<Order>> = List.filled_by(8, i => Command {
   keys: "{i + 2}",
 })
 
+fn order_for(event: KeyEvent) -> Order? { pick(event, listed + unlisted + other_hooks) }
+
 // The listener isn't told the key's place, since with Ctrl it would go by that even for a Latin
 // letter such as à.
-fn order_for(event: KeyEvent) -> Order? {
+pub fn pick<T: Copy>(event: KeyEvent, commands: [Command<T>]) -> T? {
   meant = KeyEvent { ..event, key: key_meant(event), code: "" }
 
   // No shortcut here is a sequence, so there's nothing to remember from one key to the next.
   var listener = shortcuts.Listener()
-  listener.press(meant, listed + unlisted + other_hooks)
+  listener.press(meant, commands)
 }
 
 // The top row's 1 to 9, and the letters of other alphabets, go by their place on a US keyboard.

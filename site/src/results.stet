@@ -2,6 +2,8 @@
 import icons { Icon }
 import widgets/dialog
 import ./game
+import ./navigation
+import ./own_markets { OwnMarkets }
 import ./rules/attempt { pearls_for }
 import ./rules/levels
 import ./saved
@@ -65,7 +67,7 @@ pub view EscapeCard(on.browse) {
   </section>
 }
 
-pub view LevelList(on.close) {
+pub view LevelList(on.close, on.build) {
   live under_way = saved.games_under_way()
 
   <dialog.Dialog class="level-list" aria-label="Markets" on.close={on.close()}>
@@ -77,6 +79,9 @@ pub view LevelList(on.close) {
       </button>
     </header>
     <ScoresWarning/>
+    <button class="to-workshop" on.click={on.build()}>
+      <Icon name={icons.hammer}/>"Workshop: build a market"
+    </button>
     for chapter in levels.chapters key chapter.name {
       <h3>{chapter.name}</h3>
       <div class="chapter">
@@ -87,7 +92,7 @@ pub view LevelList(on.close) {
             aria-current={if index == game.level_index { "true" } else { "false" }}
             autofocus={index == game.level_index}
             on.click={
-              if index != game.level_index or game.position.is_escaped() { game.open_level(index) }
+              navigation.play_level(index)
               on.close()
             }
           >
@@ -99,5 +104,6 @@ pub view LevelList(on.close) {
         }
       </div>
     }
+    <OwnMarkets on.close={on.close()}/>
   </dialog.Dialog>
 }

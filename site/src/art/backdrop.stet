@@ -10,7 +10,7 @@ import ./produce { draw_produce }
 pub fn draw_backdrop(pen: Pen, site: Site, camera: Camera) {
   draw_street(pen, camera)
   draw_paving(pen, site)
-  for cell in site.awnings { draw_awning(pen, site, cell) }
+  for cell in site.awnings { draw_awning(pen, site.awnings, cell) }
   draw_counters(pen, site.counters.filter(cell => cell.y < site.height - 1))
   draw_sea(pen, F64(site.height) - 0.5, camera)
   draw_quay(pen, F64(site.height - 1), camera)
@@ -46,7 +46,7 @@ fn draw_paving(pen: Pen, site: Site) {
 }
 
 // An awning is drawn as the striped shade that it casts, so that it hides nothing.
-fn draw_awning(pen: Pen, site: Site, cell: Cell) {
+pub fn draw_awning(pen: Pen, awnings: [Cell], cell: Cell) {
   placed(pen, center_of(cell), 0.0, () => {
     slab(pen, 0.0, 0.0, 1.0, 1.0, 0.0, "#7fa9bd")
     for x in [-0.25, 0.25] { slab(pen, x, 0.0, 0.25, 1.0, 0.0, "#5f91ad") }
@@ -56,7 +56,7 @@ fn draw_awning(pen: Pen, site: Site, cell: Cell) {
   })
 
   for heading in Heading.all {
-    if site.awnings.has(cell.step(heading)) { continue }
+    if awnings.has(cell.step(heading)) { continue }
     placed(pen, center_of(cell), angle_of(heading), () => draw_fringe(pen))
   }
 }
@@ -66,7 +66,7 @@ fn draw_fringe(pen: Pen) {
   line(pen, [(-0.45, -0.45), (0.45, -0.45)], 0.022, "#e6f1f4")
 }
 
-fn draw_counters(pen: Pen, cells: [Cell]) {
+pub fn draw_counters(pen: Pen, cells: [Cell]) {
   placed(
     pen,
     Point { x: 0.06, y: 0.09 },
@@ -124,7 +124,7 @@ fn draw_quay(pen: Pen, y: F64, camera: Camera) {
   }
 }
 
-fn draw_steps(pen: Pen) {
+pub fn draw_steps(pen: Pen) {
   for i, color in ["#f3e2b8", "#d9d6b0", "#b3c9ae", "#84b8aa", "#56a9a6", "#349fa4"] {
     y = -0.38 + 0.24 * F64(i)
     slab(pen, 0.0, y, 0.9, 0.24, 0.0, color)

@@ -80,6 +80,14 @@ fn swept_cells(market: Market, sweep: Sweep) -> List<Cell> {
     .filter(cell => sweep.hits(cell))
 }
 
+// The workshop's cursor, and the tiles of the edit that's under way.
+pub fn draw_cursor(pen: Pen, cursor: Cell, marked: [Cell]) {
+  for cell in marked { tint(pen, cell, highlight) }
+  slab(pen, F64(cursor.x), F64(cursor.y), 0.96, 0.96, 0.1, "transparent")
+  stroke(pen, 0.11, ink)
+  stroke(pen, 0.06, chalk)
+}
+
 // Crosses out the tiles that a move was refused for.
 pub fn draw_objection(pen: Pen, reason: Refusal) {
   cells: List<Cell> = match reason {

@@ -20,7 +20,7 @@ pub data Scene {
   seconds: F64,
 }
 
-const shadow_offset = Point { x: 0.04, y: 0.06 }
+pub const shadow_offset = Point { x: 0.04, y: 0.06 }
 const objection_seconds = 1.3
 
 pub fn draw_scene(pen: Pen, scene: Scene) {

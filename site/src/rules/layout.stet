@@ -112,6 +112,10 @@ pub fn Layout.empty(width: Int, height: Int) -> Layout fails Fault {
   Layout.of(Plan { width, rows })
 }
 
+pub fn Layout.smallest() -> Layout {
+  Layout.empty(smallest_side, smallest_side) catch _ { panic("that size is allowed") }
+}
+
 // The market has to be at its start, before any thing has been swung onto an awning.
 pub fn Layout.copy_of(market: Market) -> Layout fails Fault {
   floor = market.floor.value

@@ -25,6 +25,14 @@ pub fn Bench.new(take design: Design) -> Bench {
   Bench { design, history: undo.History<Design>.new() }
 }
 
+// Goes on with a design that was changed elsewhere, which Undo can't take back.
+pub fn Bench.take_up(edit self, take design: Design) {
+  @design = design
+  @history.clear()
+  @cancel()
+  if not @has_tile(@cursor) { @cursor = Cell { x: 1, y: 1 } }
+}
+
 pub fn Bench.pick_up(edit self, tool: Tool) {
   @tool = tool
   @cancel()

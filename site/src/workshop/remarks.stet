@@ -5,6 +5,7 @@ import ../rules/design { Design, Flaw }
 import ../rules/grid { Cell }
 import ../rules/layout { Fault, Layout }
 import ../rules/plan { Ground }
+import ./bench { Tool }
 
 pub table refusal(fault: Fault) -> Str {
   :wrong_size       => "A floor has 5 to 10 tiles each way, counting its wall."
@@ -23,6 +24,27 @@ pub table refusal(fault: Fault) -> Str {
 pub const bad_name = "A name has 1 to 30 characters."
 pub const nothing_to_remove = "There’s nothing there to remove."
 pub const not_saved = "This market couldn’t be saved, and only lasts until the page is closed."
+
+pub fn advice(tool: Tool) -> Text {
+  match tool {
+    :lay(ground) => "Press open floor for {one(ground)}, or drag for several."
+    :add(:tray) => "Press a tray’s two ends, or drag from one to the other."
+    :add(:hose) => "Drag a hose, or press its start, each bend, and its end twice."
+    :add(kind) => "Press open floor for a {kind.name}."
+    :crab => "Press an awning for the crab. Press the crab to turn it."
+    :steps => "Press the bottom row for the steps."
+    :hook => "Press two things that touch, to hook or unhook them."
+    :remove => "Press a piece to remove it, or drag over several."
+  }
+}
+
+pub fn begun(tool: Tool, cells: [Cell]) -> Text {
+  match tool {
+    :add(:hose) => "Laying a hose at {place(cells)}. Press its end again to finish."
+    :add(_) => "Laying a tray from {place(cells)}. Press its other end."
+    else => "Hooking from {place(cells)}. Press the other thing."
+  }
+}
 
 pub fn flaw(found: Flaw) -> Text {
   match found {

@@ -1,0 +1,82 @@
+// What the workshop's page tests share.
+import test_tabs { BrowserTab, css }
+import ./camera { Camera }
+import ./rules/layout { Layout }
+
+pub fn start_floor(tab: BrowserTab, name: Str, side: Int) {
+  tab.click("Markets")
+  tab.click("Workshop: build a market")
+  tab.type("Width", "{side}")
+  tab.type("Height", "{side}")
+  tab.type("Name it", name)
+  tab.click("Start building")
+}
+
+// `source` is an option, such as "6. Two Crates".
+pub fn start_copy(tab: BrowserTab, source: Str) {
+  tab.click("Markets")
+  tab.click("Workshop: build a market")
+  tab.type("Start from", source)
+  tab.click("Start building")
+}
+
+pub fn in_words(tab: BrowserTab) -> List<Text> { tab.texts(css(".in-words li")) }
+
+pub fn announced(tab: BrowserTab) -> Text { tab.texts(css(".announcement")).join("") }
+
+// Where a place in the market is on the workshop's canvas, in pixels.
+pub fn spot(tab: BrowserTab, x: F64, y: F64) -> (F64, F64) {
+  numbers = in_words(tab)[0]
+    .replace(",", "")
+    .replace(".", "")
+    .words()
+    .list()
+    .filter_map(word => word.to_int())
+  box = tab.bounding_box(css("#draft"))
+  camera = Camera.fit(Layout.empty(numbers[1] + 1, numbers[3] + 1).site(), box.width, box.height)
+  (camera.origin.x + x * camera.tile, camera.origin.y + y * camera.tile)
+}
+
+fn point_to_tile(tab: BrowserTab, tile: (Int, Int)) {
+  (across, down) = spot(tab, F64(tile.0), F64(tile.1))
+  tab.point_at(css("#draft"), across, down)
+}
+
+// Picks up a tool, and clicks each of these tiles.
+pub fn place(tab: BrowserTab, tool: Str, tiles: [(Int, Int)]) {
+  tab.click(tool)
+  for tile in tiles {
+    point_to_tile(tab, tile)
+    tab.pointer_down()
+    tab.pointer_up()
+  }
+}
+
+pub fn tap_tile(tab: BrowserTab, tile: (Int, Int)) {
+  (across, down) = spot(tab, F64(tile.0), F64(tile.1))
+  tab.finger_down(css("#draft"), across, down)
+  tab.finger_up()
+}
+
+// Picks up a tool, and drags it through these tiles.
+pub fn stroke(tab: BrowserTab, tool: Str, tiles: [(Int, Int)]) {
+  tab.click(tool)
+  for at, tile in tiles {
+    point_to_tile(tab, tile)
+    if at == 0 { tab.pointer_down() }
+  }
+
+  tab.pointer_up()
+}
+
+pub const quick_dip_pieces: List<(Text, List<(Int, Int)>)> = [
+  ("Awning", [(3, 1), (3, 2), (1, 3), (2, 3)]),
+  ("Barrel", [(2, 2)]),
+  ("Crab", [(1, 3)]),
+  ("Steps", [(3, 4)]),
+]
+
+pub fn build_quick_dip(tab: BrowserTab) {
+  start_floor(tab, "Quick Dip", 5)
+  for (tool, tiles) in quick_dip_pieces { place(tab, tool, tiles) }
+}

@@ -1,0 +1,53 @@
+// Your own markets. All that's kept for one is under keys that begin with its id, so that no save,
+// in any tab, can touch another's.
+import storage
+import uuid { Uuid }
+import ./locker
+import ./rules/design { Design }
+
+const prefix = "sideways.own."
+
+pub fn key_of(id: Uuid, part: Str) -> Text { "{prefix}{id}.{part}" }
+
+// `design` is none if the market can't be read.
+pub data Entry { key id: Uuid, design: Design?, is_saved: Bool }
+
+// These are in the order that they were added.
+pub var markets = read_all()
+
+live other_tabs = storage.watch(prefix, on.outside_change: @markets = read_all())
+
+fn read_all() -> Map<Uuid, Entry> {
+  ids = locker.keys(prefix)
+    .filter_map(key => uuid.parse(try key[prefix.size..].strip_suffix(".market")))
+  Map.of(ids.filter_map(id => read(id)), entry => (entry.id, entry))
+}
+
+fn read(id: Uuid) -> Entry? {
+  key = key_of(id, "market")
+  code = try locker.get(key)
+  design: Design? = Design.read(code) catch _ { none }
+  Entry { id, design, is_saved: locker.is_saved(key) }
+}
+
+// Reads one market again, in case another tab has only just changed it.
+pub fn refresh(id: Uuid) {
+  if read(id) is some(entry) {
+    @markets[id] = entry
+  } else {
+    @markets.retain((key, _) => key != id)
+  }
+}
+
+pub fn design_of(id: Uuid) -> Design? { @markets.get(id)?.design }
+
+pub fn add(design: Design) -> Uuid {
+  id = uuid.v7_after(@markets.keys().last(), Clock.now(), Random.bytes(16))
+  save(id, design)
+  id
+}
+
+pub fn save(id: Uuid, design: Design) {
+  _ = locker.put(key_of(id, "market"), design.code())
+  refresh(id)
+}

@@ -1,0 +1,68 @@
+// The workshop's screen.
+import browser
+import icons { Icon }
+import ../art/draft { draw_tool }
+import ../art/shapes { fresh_pen }
+import ../camera { Camera, Point }
+import ../picture { InWords }
+import ../shelf
+import ./bench { Tool }
+import ./drafting
+import ./easel { Easel }
+import ./orders
+import ./remarks
+
+pub view Workshop() {
+  <section class="briefing drawing-board" aria-label="Workshop">
+    <h2><Icon name={icons.hammer}/>"Workshop"</h2>
+    <input
+      aria-label="Name"
+      dir="auto"
+      value={drafting.typed_name}
+      on.input={drafting.type_name(value)}
+      on.change={drafting.finish_name()}
+    />
+    if shelf.markets.get(drafting.id)?.is_saved == false {
+      <p class="alert warning" role="alert">{remarks.not_saved}</p>
+    }
+  </section>
+  <div class="stage">
+    <Easel key={drafting.id}/>
+    <InWords lines={remarks.describe(drafting.layout)} announcement={drafting.announcement}/>
+    <p class="notice" role="status">{drafting.notice}</p>
+  </div>
+  <section class="panel toolbench" aria-label="Tools">
+    <div class="pieces">
+      for tool in orders.tools key tool.label {
+        <button
+          class="plain"
+          aria-label={tool.label}
+          aria-pressed={tool.id == drafting.bench.tool}
+          aria-keyshortcuts={tool.keys}
+          on.click={drafting.pick_up(tool.id)}
+        >
+          <canvas aria-hidden="true" on.mount={paint_tool(element, tool.id)}></canvas>
+          {tool.label}<kbd>{tool.keys.upper_ascii()}</kbd>
+        </button>
+      }
+    </div>
+    <p class="advice" role="status">{remarks.advice(drafting.bench.tool)}</p>
+    <p class="keys">
+      "The arrows move over the tiles, and Enter or Space presses one. Delete removes a piece, "
+      "Escape cancels, Z undoes and Y redoes."
+    </p>
+    <div class="tools">
+      <button class="ghost" disabled={not drafting.bench.can_undo()} on.click={drafting.act(:undo)}>
+        <Icon name={icons.undo_2}/>"Undo"
+      </button>
+      <button class="ghost" disabled={not drafting.bench.can_redo()} on.click={drafting.act(:redo)}>
+        <Icon name={icons.redo_2}/>"Redo"
+      </button>
+    </div>
+  </section>
+}
+
+fn paint_tool(canvas: HTMLCanvasElement, tool: Tool) {
+  camera = Camera { width: 48.0, height: 48.0, tile: 40.0, origin: Point { x: 24.0, y: 24.0 } }
+  draw_tool(fresh_pen(canvas, camera, 2.0) else return, tool)
+}
