@@ -456,6 +456,9 @@ body { background: var(--harbor) }
 
 .drawing-board input { min-width: 0; background: #fffdf6; font-weight: 600 }
 
+.finding { grid-column: 1 / -1; margin: 0; color: var(--faint-ink); font-weight: 600 }
+.finding.has-par { color: #1c6b3c }
+
 .pieces {
   display: grid;
   grid-template-columns: repeat(5, 1fr);

@@ -1,5 +1,5 @@
 // What the workshop's page tests share.
-import test_tabs { BrowserTab, css }
+import test_tabs { BrowserTab, becomes_true, css }
 import ./camera { Camera }
 import ./rules/layout { Layout }
 
@@ -23,6 +23,14 @@ pub fn start_copy(tab: BrowserTab, source: Str) {
 pub fn in_words(tab: BrowserTab) -> List<Text> { tab.texts(css(".in-words li")) }
 
 pub fn announced(tab: BrowserTab) -> Text { tab.texts(css(".announcement")).join("") }
+
+pub fn finding(tab: BrowserTab) -> Text { tab.texts(css(".finding")).join("") }
+
+// What the workshop says once it has finished thinking.
+pub fn verdict(tab: BrowserTab) -> Text {
+  expect becomes_true(1m, () => finding(tab) != "Checking…")
+  finding(tab)
+}
 
 // Where a place in the market is on the workshop's canvas, in pixels.
 pub fn spot(tab: BrowserTab, x: F64, y: F64) -> (F64, F64) {

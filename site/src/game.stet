@@ -7,7 +7,7 @@ import ./rules/attempt { Attempt }
 import ./rules/grid { Heading }
 import ./rules/levels
 import ./rules/market { Market, Move }
-import ./rules/solver { Search }
+import ./rules/solver { Search, positions_per_slice }
 import ./saved
 import ./sound
 import ./timeline { Timeline }
@@ -106,9 +106,6 @@ fn resume() {
 
   @current = Timeline(attempt)
 }
-
-// This many positions take a few milliseconds, so the page stays smooth while it thinks.
-const positions_per_slice = 60
 
 pub action ask_for_hint() {
   skip if running

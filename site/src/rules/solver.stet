@@ -49,6 +49,9 @@ pub type Answer = escape(List<Move>) | trapped | too_tangled
 
 const most_positions = 50_000
 
+// This many positions take a few milliseconds, so the page stays smooth while it thinks.
+pub const positions_per_slice = 60
+
 // A search is done in slices, so that the page can go on drawing meanwhile. `waiting` has the cost
 // and the place of each visit that's still to be looked at.
 pub type Search {

@@ -6,6 +6,7 @@ import ../art/shapes { fresh_pen }
 import ../camera { Camera, Point }
 import ../picture { InWords }
 import ../shelf
+import ../verdicts
 import ./bench { Tool }
 import ./drafting
 import ./easel { Easel }
@@ -13,6 +14,14 @@ import ./orders
 import ./remarks
 
 pub view Workshop() {
+  live verdict = verdicts.of(drafting.layout)
+
+  task check {
+    restart on drafting.layout
+
+    _ = await verdicts.work_out(copy drafting.layout)
+  }
+
   <section class="briefing drawing-board" aria-label="Workshop">
     <h2><Icon name={icons.hammer}/>"Workshop"</h2>
     <input
@@ -22,6 +31,9 @@ pub view Workshop() {
       on.input={drafting.type_name(value)}
       on.change={drafting.finish_name()}
     />
+    <p class="finding" class.has-par={@verdict is some(:playable(_))} role="status">
+      {remarks.verdict(@verdict)}
+    </p>
     if shelf.markets.get(drafting.id)?.is_saved == false {
       <p class="alert warning" role="alert">{remarks.not_saved}</p>
     }
