@@ -70,6 +70,8 @@ body { background: var(--harbor) }
 
 .notice:empty { opacity: 0 }
 
+.checking { display: grid; place-items: center; color: #fff8e6 }
+
 /* The title, under the edge of an awning */
 
 .masthead {
@@ -124,6 +126,9 @@ body { background: var(--harbor) }
   margin: 0;
   font-size: 1.35rem;
 }
+
+.briefing h2 svg { flex: none }
+.briefing .title { min-width: 0; overflow-wrap: anywhere }
 
 .level-number {
   flex: none;
@@ -423,7 +428,7 @@ body { background: var(--harbor) }
 .chapter button:hover { background: #fdeab4 }
 .chapter [aria-current="true"] { border-color: var(--shell) }
 
-.chapter .under-way {
+.under-way {
   position: absolute;
   inset: -0.35rem 0.3rem auto auto;
   padding: 0 0.4rem;
@@ -444,6 +449,29 @@ body { background: var(--harbor) }
 .help p { margin: 0 }
 
 .to-workshop { margin-top: 0.75rem; background: #fdeab4 }
+
+.own-markets { display: grid; gap: 0.45rem; margin: 0; padding: 0; list-style: none; outline: none }
+
+.own-markets li {
+  position: relative;
+  display: flex;
+  flex-wrap: wrap;
+  gap: 0.3rem 0.75rem;
+  align-items: center;
+  margin: 0;
+  padding: 0.5rem 0.6rem;
+  border: 1px solid var(--rule);
+  border-radius: var(--radius);
+  background: #fffdf6;
+}
+
+.own-markets [aria-current="true"] { border-color: var(--shell) }
+.own-markets .about { flex: 1 1 12rem; min-width: 0; overflow: hidden }
+.own-markets .name { font-weight: 600; overflow-wrap: anywhere }
+.own-markets p { display: flex; gap: 0.5rem; align-items: center; margin: 0; color: var(--faint-ink); font-size: 0.8rem }
+.own-markets .alert { flex: 1 0 100%; padding: 0.3rem 0.6rem }
+.own-markets .row { --gap: 0.15rem }
+.own-markets button { padding-inline: 0.5rem; font-size: 0.8rem }
 
 .game dialog.question { width: min(26rem, 100vw - 1.5rem) }
 .question h2 { margin: 0 0 0.75rem; font-size: 1.5rem }

@@ -1,5 +1,6 @@
 // A puzzle in which a crab, which can only walk sideways, twists its way out of a fish market.
 import icons { Icon }
+import widgets/dialog
 import widgets/tooltips
 import ./board { Board }
 import ./commands
@@ -33,6 +34,7 @@ var popup: Popup? = none
 fn press(event: KeyEvent) {
   match navigation.screen {
     :game => commands.press(event)
+    :checking => {}
     :workshop => orders.press(event)
   }
 }
@@ -42,6 +44,7 @@ view Page() {
     <Masthead/>
     match navigation.screen {
       :game => <Game/>
+      :checking => <div class="stage checking"><p role="status">"Checking the market…"</p></div>
       :workshop => <Workshop/>
     }
     match @popup {
@@ -50,6 +53,7 @@ view Page() {
       some(:help) => <Help on.close={@popup = none}/>
       none => {}
     }
+    if navigation.problem is some(problem) { <Problem text={problem}/> }
     <tooltips.Tooltips/>
   </main>
 }
@@ -63,6 +67,18 @@ view Game() {
     if game.position.is_escaped() { <EscapeCard on.browse={@popup = :level_list}/> }
   </div>
   <Panel/>
+}
+
+view Problem(text: Str) {
+  <dialog.AlertDialog
+    class="question"
+    aria-label="That market can’t be opened"
+    on.close={navigation.dismiss_problem()}
+  >
+    <h2>"That market can’t be opened"</h2>
+    <p role="alert">{text}</p>
+    <button class="primary" on.click={navigation.dismiss_problem()}>"Close"</button>
+  </dialog.AlertDialog>
 }
 
 view Masthead() {

@@ -1,5 +1,5 @@
 // What the workshop's page tests share.
-import test_tabs { BrowserTab, becomes_true, css }
+import test_tabs { BrowserTab, becomes_true, css, wait }
 import ./camera { Camera }
 import ./rules/layout { Layout }
 
@@ -87,4 +87,30 @@ pub const quick_dip_pieces: List<(Text, List<(Int, Int)>)> = [
 pub fn build_quick_dip(tab: BrowserTab) {
   start_floor(tab, "Quick Dip", 5)
   for (tool, tiles) in quick_dip_pieces { place(tab, tool, tiles) }
+}
+
+pub fn tally(tab: BrowserTab) -> List<Text> { tab.texts(css(".tally dd")) }
+
+// Presses a button in the list of markets, such as "Edit Quick Dip".
+pub fn choose(tab: BrowserTab, label: Str) {
+  tab.click("Markets")
+  tab.click(label)
+  wait(200ms)
+}
+
+// Your markets as the open list gives them, each with its pearls, its mark and its verdict.
+pub fn rows(tab: BrowserTab) -> List<Text> {
+  expect becomes_true(1m, () => not tab.texts(css(".own-markets .state")).has("Checking…"))
+  List.filled_by(tab.count(css(".own-markets li")), at => {
+    row = ".own-markets li:nth-child({at + 1})"
+    pearls = "*".repeat(tab.count(css("{row} .won")))
+    tab.texts(css("{row} :is(.name, .under-way, .state)")).join(" | ") + pearls
+  })
+}
+
+pub fn listed(tab: BrowserTab) -> List<Text> {
+  tab.click("Markets")
+  found = rows(tab)
+  tab.press("escape")
+  found
 }

@@ -5,16 +5,16 @@ import ./motion { Motion }
 import ./narration { Change }
 import ./rules/attempt { Attempt }
 import ./rules/grid { Heading }
-import ./rules/levels
 import ./rules/market { Market, Move }
 import ./rules/solver { Search, positions_per_slice }
 import ./saved
 import ./sound
 import ./timeline { Timeline }
+import ./venue { Venue }
 import ./words
 
-pub var level_index = saved.last_level_index()
-var current = Timeline(Attempt(levels.all[@level_index].start()))
+pub var venue = Venue.level(0)
+var current = Timeline(Attempt(@venue.start()))
 
 // What the page has to say about the last thing that the player did.
 pub var notice = ""
@@ -28,13 +28,11 @@ pub var hint: Move? = none
 // The move whose button the pointer is resting on.
 pub var considered: Move? = none
 
-pub live level = levels.all[@level_index]
+pub live target = @venue.target()
 pub live position = @current.now.market
 pub live move_count = @current.now.moves().size
 pub live can_undo = @current.can_undo()
 pub live can_redo = @current.can_redo()
-
-task open_last_market { resume() }
 
 pub fn play(move: Move) {
   if @position.is_escaped() { return }
@@ -49,7 +47,9 @@ pub fn play(move: Move) {
   changed(:move(move), before)
   @last_motion = Motion { from: before, move }
   sound.moved(before, move, @position)
-  if @current.now.market.is_escaped() { saved.record_escape(@level, @current.now) }
+  if @current.now.market.is_escaped() and not saved.record_escape(@venue, @current.now) {
+    @notice = words.score_not_saved
+  }
 }
 
 pub fn scuttle(heading: Heading) {
@@ -86,22 +86,17 @@ pub fn put_back() {
 pub fn start_over() {
   if @move_count == 0 { return }
   before = copy @position
-  @current.step_to(Attempt(@level.start()))
+  @current.step_to(Attempt(@venue.start()))
   changed(:start_over, before)
 }
 
-pub fn open_level(index: Int) {
-  @level_index = index
-  resume()
-  saved.remember_level(@level.name)
-}
-
 // This saves nothing, since another tab may be playing here, and the one that moved last is kept.
-fn resume() {
+pub fn open(take next: Venue) {
+  @venue = next
   settle()
-  attempt = saved.kept_game(@level) catch damage {
+  attempt = saved.kept_game(@venue) catch damage {
     @notice = words.not_restored(damage)
-    Attempt(@level.start())
+    Attempt(@venue.start())
   }
 
   @current = Timeline(attempt)
@@ -136,7 +131,7 @@ pub action ask_for_hint() {
 fn changed(change: Change, before: Market) {
   settle()
   @announcement = narration.announce(change, before, @position, @move_count)
-  if not saved.keep_game(@level, @current.now) { @notice = words.not_saved }
+  if not saved.keep_game(@venue, @current.now) { @notice = words.not_saved }
 }
 
 // Clears whatever was about the position before this one.

@@ -4,23 +4,33 @@ import ./controls
 import ./game
 import ./results { ScoresWarning }
 import ./rules/grid { Heading, Turn }
+import ./rules/levels
 import ./rules/market { Market, Move }
 import ./saved
+import ./shelf
 import ./words
 
 pub view Briefing() {
-  live best = saved.scores.best(game.level)
+  live best = saved.scores_for(game.venue)?.best(game.target)
 
   <section class="briefing">
     <h2>
-      <span class="level-number">"{game.level_index + 1}"</span>
-      <span class="title">{game.level.name}</span>
+      match game.venue {
+        :level(index) => {
+          <span class="level-number">"{index + 1}"</span>
+          <span class="title">{levels.all[index].name}</span>
+        }
+        :own(id, _) => {
+          <Icon name={icons.hammer}/>
+          <bdi class="title">{shelf.design_of(id)?.name else "Your market"}</bdi>
+        }
+      }
     </h2>
     <dl class="tally">
-      <div class.over={game.move_count > game.level.par}>
+      <div class.over={game.move_count > game.target.par}>
         <dt>"Moves"</dt><dd>"{game.move_count}"</dd>
       </div>
-      <div><dt>"Par"</dt><dd>"{game.level.par}"</dd></div>
+      <div><dt>"Par"</dt><dd>"{game.target.par}"</dd></div>
       <div>
         <dt>"Your best"</dt>
         <dd>
@@ -28,8 +38,10 @@ pub view Briefing() {
         </dd>
       </div>
     </dl>
-    <p class="note">{game.level.note}</p>
-    <ScoresWarning/>
+    <p class="note">
+      if game.venue is :level(index) { {levels.all[index].note} } else { {words.own_note} }
+    </p>
+    if saved.scores_for(game.venue) is none { <ScoresWarning/> }
   </section>
 }
 

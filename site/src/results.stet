@@ -7,19 +7,24 @@ import ./own_markets { OwnMarkets }
 import ./rules/attempt { pearls_for }
 import ./rules/levels
 import ./saved
+import ./venue { Venue }
 
-view Pearls(count: Int) {
+pub view Pearls(count: Int) {
   <span class="pearls" role="img" aria-label="{count} of 3 pearls">
     for pearl in 0..3 { <i class.won={pearl < count}></i> }
   </span>
 }
 
 pub view ScoresWarning() {
-  if saved.are_scores_unreadable {
-    <p class="alert warning" role="alert">
-      "Your saved scores couldn’t be read, so pearls may be missing."
-    </p>
-  }
+  <p class="alert warning" role="alert">
+    "Your saved scores couldn’t be read, so pearls may be missing."
+  </p>
+}
+
+pub view UnderWay(venue: Venue) {
+  live kept_game = saved.game_in(venue)
+
+  if @kept_game.is_under_way { <small class="under-way">"Under way"</small> }
 }
 
 // The card can appear under the finger that made the last move, and the browser sends that finger's
@@ -28,8 +33,9 @@ const time_to_arrive = 700ms
 
 pub view EscapeCard(on.browse) {
   var is_arriving = true
-  live spare = game.move_count - game.level.par
-  live is_last = game.level_index == levels.all.size - 1
+  live spare = game.move_count - game.target.par
+  live is_last = game.venue == :level(levels.all.size - 1)
+  live moves = game.move_count.with_noun("move", "moves")
 
   task arrive {
     await sleep(time_to_arrive)
@@ -37,7 +43,7 @@ pub view EscapeCard(on.browse) {
   }
 
   <section class="escape" class.arriving={@is_arriving} aria-label="Escaped">
-    <Pearls count={pearls_for(game.move_count, game.level.par)}/>
+    <Pearls count={pearls_for(game.move_count, game.target.par)}/>
     <h2>
       if @is_last {
         "Out to sea at last!"
@@ -49,27 +55,25 @@ pub view EscapeCard(on.browse) {
     </h2>
     <p>
       if @spare == 0 {
-        "{game.move_count} moves, and it can’t be done in fewer."
+        "{@moves}, and it can’t be done in fewer."
       } else {
-        "{game.move_count} moves. There’s a way to do it in {game.level.par}."
+        "{@moves}. There’s a way to do it in {game.target.par}."
       }
     </p>
     <div class="row">
       <button on.click={game.start_over()}>"Play again"</button>
-      if @is_last {
-        <button class="primary" autofocus on.click={on.browse()}>"See your pearls"</button>
-      } else {
-        <button class="primary" autofocus on.click={game.open_level(game.level_index + 1)}>
+      if game.venue is :level(index) and not @is_last {
+        <button class="primary" autofocus on.click={navigation.play_level(index + 1)}>
           "Next market"
         </button>
+      } else {
+        <button class="primary" autofocus on.click={on.browse()}>"See your pearls"</button>
       }
     </div>
   </section>
 }
 
 pub view LevelList(on.close, on.build) {
-  live under_way = saved.games_under_way()
-
   <dialog.Dialog class="level-list" aria-label="Markets" on.close={on.close()}>
     <header class="dialog-top">
       <h2>"Markets"</h2>
@@ -78,7 +82,7 @@ pub view LevelList(on.close, on.build) {
         <Icon name={icons.x}/>
       </button>
     </header>
-    <ScoresWarning/>
+    if saved.are_scores_unreadable { <ScoresWarning/> }
     <button class="to-workshop" on.click={on.build()}>
       <Icon name={icons.hammer}/>"Workshop: build a market"
     </button>
@@ -87,10 +91,11 @@ pub view LevelList(on.close, on.build) {
       <div class="chapter">
         for level in chapter.levels key level.name {
           index = levels.all.find(level) else continue
+          is_current = navigation.screen == :game and game.venue == :level(index)
           <button
             class="plain"
-            aria-current={if index == game.level_index { "true" } else { "false" }}
-            autofocus={index == game.level_index}
+            aria-current={if is_current { "true" } else { "false" }}
+            autofocus={is_current}
             on.click={
               navigation.play_level(index)
               on.close()
@@ -98,8 +103,8 @@ pub view LevelList(on.close, on.build) {
           >
             <b>"{index + 1}"</b>
             <span class="name">{level.name}</span>
-            <Pearls count={saved.scores.pearls(level)}/>
-            if @under_way.markets.has(level) { <small class="under-way">"Under way"</small> }
+            <Pearls count={saved.scores.pearls(level.target())}/>
+            <UnderWay venue={:level(index)}/>
           </button>
         }
       </div>

@@ -1,16 +1,19 @@
 // Your own markets. All that's kept for one is under keys that begin with its id, so that no save,
 // in any tab, can touch another's.
+import json
 import storage
 import uuid { Uuid }
 import ./locker
 import ./rules/design { Design }
+import ./rules/scores { Scores }
 
-const prefix = "sideways.own."
+pub const prefix = "sideways.own."
 
 pub fn key_of(id: Uuid, part: Str) -> Text { "{prefix}{id}.{part}" }
 
-// `design` is none if the market can't be read.
-pub data Entry { key id: Uuid, design: Design?, is_saved: Bool }
+// `design` and `bests` are none if they can't be read. There's a best for each layout that the
+// market has been escaped in.
+pub data Entry { key id: Uuid, design: Design?, bests: Scores?, is_saved: Bool }
 
 // These are in the order that they were added.
 pub var markets = read_all()
@@ -27,7 +30,13 @@ fn read(id: Uuid) -> Entry? {
   key = key_of(id, "market")
   code = try locker.get(key)
   design: Design? = Design.read(code) catch _ { none }
-  Entry { id, design, is_saved: locker.is_saved(key) }
+  bests = if locker.get(key_of(id, "bests")) is some(text) {
+    json.try_decode<Scores>(text)
+  } else {
+    some(Scores())
+  }
+
+  Entry { id, design, bests, is_saved: locker.is_saved(key) }
 }
 
 // Reads one market again, in case another tab has only just changed it.
@@ -50,4 +59,11 @@ pub fn add(design: Design) -> Uuid {
 pub fn save(id: Uuid, design: Design) {
   _ = locker.put(key_of(id, "market"), design.code())
   refresh(id)
+}
+
+// This returns false if the browser wouldn't save them.
+pub fn save_bests(id: Uuid, bests: Scores) -> Bool {
+  is_saved = locker.put(key_of(id, "bests"), json.encode(bests))
+  refresh(id)
+  is_saved
 }

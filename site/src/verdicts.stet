@@ -9,13 +9,24 @@ var known = Map<Layout, Verdict>()
 pub fn of(layout: Layout) -> Verdict? { @known.get(layout) }
 
 pub fn work_out(layout: Layout) -> Verdict {
-  var check = Check(layout)
-  loop {
-    if of(layout) is some(verdict) { return verdict }
-    if check.advance(positions_per_slice) is some(verdict) {
-      @known[layout] = verdict
-    } else {
-      await sleep(1ms)
-    }
+  (await think(layout, Int.max_value())) else panic("a check gives up long before this")
+}
+
+// The quick ones go first, so that a tangled one can't keep them waiting.
+pub fn work_out_all(layouts: [Layout]) {
+  for slices in [20, Int.max_value()] {
+    for layout in layouts { _ = await think(layout, slices) }
   }
+}
+
+fn think(layout: Layout, slices: Int) -> Verdict? {
+  if of(layout) is some(verdict) { return verdict }
+  var check = Check(layout)
+  for _ in 0..slices {
+    if check.advance(positions_per_slice) is some(verdict) { @known[layout] = verdict }
+    if of(layout) is some(verdict) { return verdict }
+    await sleep(1ms)
+  }
+
+  none
 }

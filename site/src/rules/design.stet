@@ -32,6 +32,9 @@ pub type Flaw = damaged | bad_name | against_the_rules(Fault)
 
 pub fn Design.code(self) -> Text { wrap(Parcel { name: @name, plan: @layout.plan }) }
 
+// This tells one layout from another, whatever their names.
+pub fn layout_code(layout: Layout) -> Text { wrap(Parcel { name: "", plan: layout.plan }) }
+
 fn wrap(contents: Parcel) -> Text {
   parcel = bytes.encode(contents)
   codec.base64_url(bytes.encode(Wrapping { parcel, checksum: crc.crc32(0, parcel) }))

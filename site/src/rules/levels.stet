@@ -1,6 +1,7 @@
 // The markets, in the order that they're played. chart.stet explains the letters.
 import ./chart
 import ./market { Market }
+import ./scores { Target }
 
 // `par` is the fewest moves that escape. Saved scores and games go by `name`, so renaming a level
 // loses them. A kept game is played again on the chart, so changing that can spoil one.
@@ -9,6 +10,8 @@ pub data Level { name: Text, note: Text, par: Int, chart: Text, hooks: Text = ""
 pub fn Level.start(self) -> Market {
   chart.read(@chart, hooks: @hooks) catch _ { panic("a level's chart can't be read") }
 }
+
+pub fn Level.target(self) -> Target { Target { name: @name, par: @par } }
 
 pub data Chapter { name: Text, levels: List<Level> }
 

@@ -1,7 +1,9 @@
 // The fewest moves in which the player has escaped from each level, by the level's name.
 import json { Json }
 import ./attempt { pearls_for }
-import ./levels { Level }
+
+// What a score is kept under, and the fewest moves that it could be.
+pub data Target { name: Text, par: Int }
 
 // The figures come from the browser's storage and could be anything, so only `best` gives one out.
 pub type Scores { fewest_moves: Map<Text, Int> = Map() }
@@ -9,7 +11,7 @@ pub Scores is Json
 
 pub fn Scores.new() -> Scores { Scores {} }
 
-pub fn Scores.best(self, level: Level) -> Int? {
+pub fn Scores.best(self, level: Target) -> Int? {
   // No escape takes fewer moves than par. Any other figure counts.
   claim every moves: Int {
     (result == moves) == (@fewest_moves.get(level.name) == moves and moves >= level.par)
@@ -19,7 +21,7 @@ pub fn Scores.best(self, level: Level) -> Int? {
   if moves >= level.par { moves } else { none }
 }
 
-pub fn Scores.record(edit self, level: Level, moves: Int) {
+pub fn Scores.record(edit self, level: Target, moves: Int) {
   spec before = old self
   claim @fewest_moves.get(level.name) == min(moves, before.best(level) else moves)
 
@@ -39,7 +41,7 @@ pub fn Scores.record(edit self, level: Level, moves: Int) {
   @fewest_moves[level.name] = min(moves, @best(level) else moves)
 }
 
-pub fn Scores.pearls(self, level: Level) -> Int {
+pub fn Scores.pearls(self, level: Target) -> Int {
   claim result == if @best(level) is some(best) { Int(pearls_for(best, level.par)) } else { 0 }
 
   moves = @best(level) else return 0

@@ -4,6 +4,7 @@ import icons { Icon }
 import ../art/draft { draw_tool }
 import ../art/shapes { fresh_pen }
 import ../camera { Camera, Point }
+import ../navigation
 import ../picture { InWords }
 import ../shelf
 import ../verdicts
@@ -69,6 +70,13 @@ pub view Workshop() {
       </button>
       <button class="ghost" disabled={not drafting.bench.can_redo()} on.click={drafting.act(:redo)}>
         <Icon name={icons.redo_2}/>"Redo"
+      </button>
+      <button
+        class="primary"
+        disabled={@verdict is not some(:playable(_))}
+        on.click={navigation.play_own(drafting.id)}
+      >
+        <Icon name={icons.play}/>"Play"
       </button>
     </div>
   </section>
