@@ -468,10 +468,11 @@ body { background: var(--harbor) }
 .own-markets [aria-current="true"] { border-color: var(--shell) }
 .own-markets .about { flex: 1 1 12rem; min-width: 0; overflow: hidden }
 .own-markets .name { font-weight: 600; overflow-wrap: anywhere }
-.own-markets p { display: flex; gap: 0.5rem; align-items: center; margin: 0; color: var(--faint-ink); font-size: 0.8rem }
-.own-markets .alert { flex: 1 0 100%; padding: 0.3rem 0.6rem }
+.own-markets .about p { display: flex; gap: 0.5rem; align-items: center; margin: 0; color: var(--faint-ink); font-size: 0.8rem }
+.own-markets li > .alert { margin: 0; padding: 0.3rem 0.6rem; font-size: 0.8rem }
+.own-markets .row ~ .alert { flex: 1 0 100% }
 .own-markets .row { --gap: 0.15rem }
-.own-markets button { padding-inline: 0.5rem; font-size: 0.8rem }
+.own-markets .row button, .own-markets li > button { padding-inline: 0.5rem; font-size: 0.8rem }
 
 .game dialog.question { width: min(26rem, 100vw - 1.5rem) }
 .question h2 { margin: 0 0 0.75rem; font-size: 1.5rem }

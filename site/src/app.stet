@@ -13,6 +13,7 @@ import ./picture { InWords }
 import ./results { EscapeCard, LevelList }
 import ./rules/scores { Scores }
 import ./saved
+import ./shelf
 import ./sound
 import ./speaker { Speaker, WebAudio }
 import ./workshop/new_market { NewMarket }
@@ -23,6 +24,9 @@ with Speaker = WebAudio {}
 
 // No handler has another way to record a score, so each is of an attempt that reached the steps.
 claim never uses Scores.record except [saved.record_escape]
+
+// A market is only deleted once you've said yes.
+claim before shelf.delete(_) { dialog.confirm returned true }
 
 // Every note goes through the one function that knows whether the sound is off.
 claim never uses Speaker.play except [sound.play]
@@ -54,6 +58,7 @@ view Page() {
       none => {}
     }
     if navigation.problem is some(problem) { <Problem text={problem}/> }
+    <dialog.ConfirmDialog/>
     <tooltips.Tooltips/>
   </main>
 }

@@ -1,7 +1,10 @@
 // The part of the list that has your own markets.
+import unicode
+import uuid { Uuid }
+import widgets/dialog
 import ./navigation
 import ./results { Pearls, UnderWay }
-import ./rules/design { Design }
+import ./rules/design { Design, Name }
 import ./shelf { Entry }
 import ./venue { Venue }
 import ./verdicts
@@ -22,12 +25,18 @@ pub view OwnMarkets(on.close) {
     for entry in shelf.markets.values() {
       if entry.design is some(design) {
         <Row entry={entry} design={design} on.close={on.close()}/>
+      } else {
+        <li>
+          <p class="about alert warning" role="alert">"One of your markets can’t be read."</p>
+          <Delete id={entry.id} name="the unreadable market"/>
+        </li>
       }
     }
   </ul>
 }
 
 view Row(entry: Entry, design: Design, on.close) {
+  var is_renaming = false
   live verdict = verdicts.of(design.layout)
   live is_current = navigation.own_id == entry.id
 
@@ -66,6 +75,65 @@ view Row(entry: Entry, design: Design, on.close) {
       >
         "Edit"
       </button>
+      <button class="ghost" aria-label="Rename {design.name}" on.click={@is_renaming = true}>
+        "Rename"
+      </button>
+      <Delete id={entry.id} name={design.name}/>
     </div>
+    if not entry.is_saved {
+      <p class="alert warning" role="alert">{remarks.not_saved}</p>
+    }
+    if entry.bests is none {
+      <p class="alert warning" role="alert">"Your best here couldn’t be read."</p>
+    }
+    if @is_renaming {
+      <Rename id={entry.id} name={design.name} on.close={@is_renaming = false}/>
+    }
   </li>
+}
+
+view Rename(id: Uuid, name: Str, on.close) {
+  var typed: Text = name
+  var is_refused = false
+
+  fn rename() {
+    chosen = Name.of(unicode.trim(@typed))
+    @is_refused = chosen is none
+    shelf.rename(id, chosen else return)
+    on.close()
+  }
+
+  <dialog.Dialog class="question" aria-label="Rename the market" on.close={on.close()}>
+    <h2>"Rename the market"</h2>
+    <form on.submit={rename()}>
+      <label>"New name" <input dir="auto" value={edit @typed}/></label>
+      if @is_refused {
+        <p class="alert warning" role="alert">{remarks.bad_name}</p>
+      }
+      <footer>
+        <button type="button" on.click={on.close()}>"Cancel"</button>
+        <button class="primary">"Rename"</button>
+      </footer>
+    </form>
+  </dialog.Dialog>
+}
+
+view Delete(id: Uuid, name: Str) {
+  <button class="ghost" aria-label="Delete {name}" on.click={ask_to_delete(id, name)}>
+    "Delete"
+  </button>
+}
+
+action ask_to_delete(id: Uuid, name: Text) {
+  skip if running
+
+  detail = "Its best and its kept game go with it. This can’t be undone."
+  if await dialog.confirm(
+    "Delete {name}?",
+    detail: detail,
+    accept: "Delete it",
+    is_destructive: true,
+  ) {
+    shelf.delete(id)
+  }
 }

@@ -4,10 +4,10 @@ import json
 import storage
 import uuid { Uuid }
 import ./locker
-import ./rules/design { Design }
+import ./rules/design { Design, Name }
 import ./rules/scores { Scores }
 
-pub const prefix = "sideways.own."
+const prefix = "sideways.own."
 
 pub fn key_of(id: Uuid, part: Str) -> Text { "{prefix}{id}.{part}" }
 
@@ -58,6 +58,18 @@ pub fn add(design: Design) -> Uuid {
 
 pub fn save(id: Uuid, design: Design) {
   _ = locker.put(key_of(id, "market"), design.code())
+  refresh(id)
+}
+
+// It starts from the latest design, so that it can't take back another tab's edit.
+pub fn rename(id: Uuid, name: Name) {
+  refresh(id)
+  save(id, Design { ..(design_of(id) else return), name })
+}
+
+// Its bests and kept games go too.
+pub fn delete(id: Uuid) {
+  for key in locker.keys(key_of(id, "")) { _ = locker.put(key, none) }
   refresh(id)
 }
 
