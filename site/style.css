@@ -476,6 +476,7 @@ body { background: var(--harbor) }
 
 .game dialog.question { width: min(26rem, 100vw - 1.5rem) }
 .question h2 { margin: 0 0 0.75rem; font-size: 1.5rem }
+.question .outcome { min-height: 1lh; margin: 0.75rem 0; font-weight: 600 }
 .sides { display: grid; grid-template-columns: 1fr 1fr; gap: 0.25rem 0.75rem }
 .sides small { grid-column: 1 / -1; color: var(--faint-ink) }
 

@@ -1,5 +1,6 @@
 // A puzzle in which a crab, which can only walk sideways, twists its way out of a fish market.
 import icons { Icon }
+import router
 import widgets/dialog
 import widgets/tooltips
 import ./board { Board }
@@ -13,6 +14,7 @@ import ./picture { InWords }
 import ./results { EscapeCard, LevelList }
 import ./rules/scores { Scores }
 import ./saved
+import ./sharing { ShareDialog }
 import ./shelf
 import ./sound
 import ./speaker { Speaker, WebAudio }
@@ -34,6 +36,15 @@ claim never uses Speaker.play except [sound.play]
 type Popup = level_list | help | new_market
 
 var popup: Popup? = none
+
+task follow_links {
+  restart on router.fragment()
+
+  if router.fragment() == "" { return }
+  @popup = none
+  sharing.close()
+  navigation.open_link(router.fragment())
+}
 
 fn press(event: KeyEvent) {
   match navigation.screen {
@@ -58,6 +69,7 @@ view Page() {
       none => {}
     }
     if navigation.problem is some(problem) { <Problem text={problem}/> }
+    <ShareDialog/>
     <dialog.ConfirmDialog/>
     <tooltips.Tooltips/>
   </main>

@@ -1,12 +1,14 @@
 // Which screen is showing, and the ways from one to another.
+import router
 import uuid { Uuid }
 import ./game
 import ./rules/design { Design }
-import ./saved
+import ./saved { Place }
 import ./shelf
 import ./venue { Venue }
 import ./verdicts
 import ./workshop/drafting
+import ./workshop/remarks
 
 // One of your own markets is checked before it opens, which can take a moment.
 pub type Screen = game | checking | workshop
@@ -26,11 +28,7 @@ pub live own_id: Uuid? = match (@screen, game.venue) {
 }
 
 task open_last_place {
-  match saved.last_place() {
-    :level(index) => show(:level(index))
-    :playing(id) => play_own(id)
-    :building(id) => build(id)
-  }
+  if router.fragment() == "" { go(:place(saved.last_place())) }
 }
 
 // It may have been deleted in this tab or another.
@@ -40,16 +38,59 @@ task leave_a_deleted_market {
   show(:level(0))
 }
 
-pub fn play_level(index: Int) {
-  play_own.stop()
-  show(:level(index))
-  saved.remember(:level(index))
-}
+pub fn play_level(index: Int) { go(:place(:level(index))) }
+pub fn play_own(id: Uuid) { go(:place(:playing(id))) }
+pub fn build(id: Uuid) { go(:place(:building(id))) }
+pub fn open_link(fragment: Str) { go(:link(fragment)) }
 
-// One that has no par opens in the workshop, which says why.
-pub action play_own(id: Uuid) {
+type Goal = place(Place) | link(fragment: Text)
+
+// Going anywhere drops a check that's under way, so no market opens late.
+action go(goal: Goal) {
   restart if running
 
+  @problem = none
+  match goal {
+    :place(place) => await open_place(place)
+    :link(fragment) => if await admit(fragment) is some(id) {
+      await open_own(id)
+    } else if @screen == :checking {
+      await open_place(saved.last_place())
+    }
+  }
+
+  // If the link stayed in the address, a reload would bring back a market that had been deleted.
+  if router.fragment() != "" { router.replace("/") }
+}
+
+// Puts a link's market among your own, or else says why not.
+fn admit(fragment: Text) -> Uuid? {
+  design = Design.from_fragment(fragment) catch flaw {
+    @problem = "This link added nothing. {remarks.flaw(flaw)}"
+    return none
+  }
+
+  if verdicts.of(design.layout) is none { @screen = :checking }
+  verdict = await verdicts.work_out(design.layout)
+  if verdict is :playable(_) { return shelf.find_or_add(design) }
+  @problem = "This link added nothing. Its market has no par. {remarks.verdict(verdict)}"
+  none
+}
+
+fn open_place(place: Place) {
+  match place {
+    :level(index) => {
+      show(:level(index))
+      saved.remember(place)
+    }
+    :playing(id) => await open_own(id)
+    :building(id) => show_workshop(id)
+  }
+}
+
+// One that has no par opens in the workshop, which says why. It's read again after the check, since
+// another tab may have changed it meanwhile.
+fn open_own(id: Uuid) {
   loop {
     layout = (read_own(id) else return).layout
     match verdicts.of(layout) {
@@ -64,11 +105,6 @@ pub action play_own(id: Uuid) {
       }
     }
   }
-}
-
-pub fn build(id: Uuid) {
-  play_own.stop()
-  show_workshop(id)
 }
 
 fn show_workshop(id: Uuid) {

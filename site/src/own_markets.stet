@@ -5,6 +5,7 @@ import widgets/dialog
 import ./navigation
 import ./results { Pearls, UnderWay }
 import ./rules/design { Design, Name }
+import ./sharing
 import ./shelf { Entry }
 import ./venue { Venue }
 import ./verdicts
@@ -77,6 +78,14 @@ view Row(entry: Entry, design: Design, on.close) {
       </button>
       <button class="ghost" aria-label="Rename {design.name}" on.click={@is_renaming = true}>
         "Rename"
+      </button>
+      <button
+        class="ghost"
+        aria-label="Share {design.name}"
+        disabled={@verdict is not some(:playable(_))}
+        on.click={if @verdict is some(:playable(playable)) { sharing.share(design.name, playable) }}
+      >
+        "Share"
       </button>
       <Delete id={entry.id} name={design.name}/>
     </div>

@@ -109,7 +109,7 @@ test "a market with no way out is kept and listed, but can't be played" {
   build_quick_dip(tab)
   place(tab, "Remove", [(2, 2)])
   place(tab, "Crate", [(2, 2)])
-  expect tab.is_disabled("Play")
+  expect tab.is_disabled("Play") and tab.is_disabled("Share")
   press_all(tab, "z z")
   expect verdict(tab) == "The par is 3." and tab.is_enabled("Play")
   press_all(tab, "y y")
@@ -119,6 +119,7 @@ test "a market with no way out is kept and listed, but can't be played" {
   expect tab.has_text(css(".in-words"), "A crate of 2 lb is at column 2, row 2.")
   tab.click("Markets")
   expect rows(tab) == ["Quick Dip | There’s no way out."] and tab.is_disabled("Play Quick Dip")
+  expect tab.is_disabled("Share Quick Dip")
 }
 
 test "a copy with the same name and layout shares nothing with its original" {

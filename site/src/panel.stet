@@ -9,6 +9,7 @@ import ./rules/market { Market, Move }
 import ./saved
 import ./shelf
 import ./words
+import ./workshop/remarks
 
 pub view Briefing() {
   live best = saved.scores_for(game.venue)?.best(game.target)
@@ -42,6 +43,9 @@ pub view Briefing() {
       if game.venue is :level(index) { {levels.all[index].note} } else { {words.own_note} }
     </p>
     if saved.scores_for(game.venue) is none { <ScoresWarning/> }
+    if game.venue is :own(id, _) and shelf.markets.get(id)?.is_saved == false {
+      <p class="alert warning" role="alert">{remarks.not_saved}</p>
+    }
   </section>
 }
 

@@ -5,11 +5,11 @@ import ./rules/levels
 import ./rules/market { Market, Move }
 import ./words
 
-pub fn open_game() -> BrowserTab {
-  tab = open_blank_tab()
+pub fn open_game(address: Str = "/", browser: Str = "tab") -> BrowserTab {
+  tab = open_blank_tab(browser: browser)
   tab.resize(960, 600)
   tab.set_frame_rate(10)
-  tab.visit("/")
+  tab.visit(address)
   wait(200ms)
   tab
 }

@@ -56,6 +56,11 @@ pub fn add(design: Design) -> Uuid {
   id
 }
 
+pub fn find_or_add(design: Design) -> Uuid {
+  @markets = read_all()
+  @markets.values().first_where(entry => entry.design == design)?.id else add(design)
+}
+
 pub fn save(id: Uuid, design: Design) {
   _ = locker.put(key_of(id, "market"), design.code())
   refresh(id)

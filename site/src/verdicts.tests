@@ -33,7 +33,7 @@ test "a copy of the last market has its par" {
 }
 
 // It has over 200,000 positions, and no escape.
-fn build_tangle(tab: BrowserTab) {
+pub fn build_tangle(tab: BrowserTab) {
   start_floor(tab, "Tangle", 10)
   place(tab, "Counter", [(8, 8)])
   place(tab, "Tray", [(3, 3), (5, 3), (3, 6), (4, 6)])

@@ -54,7 +54,15 @@ fn unwrap(code: Str) -> Parcel? {
   bytes.try_decode<Parcel>(wrapping.parcel)
 }
 
-// A code gives back exactly the market that was built.
+// What follows the # in a link.
+pub fn Design.fragment(self) -> Text { "market={@code()}" }
+
+pub fn Design.from_fragment(fragment: Str) -> Design fails Flaw {
+  Design.read(fragment.strip_prefix("market=") else fail Flaw.damaged)
+}
+
+// The storage and a link each give back exactly the market that was built.
 pub proof fn reads_back(design: Design) {
   claim Design.read(design.code()) returns read and read == design
+  claim Design.from_fragment(design.fragment()) returns opened and opened == design
 }

@@ -6,6 +6,7 @@ import ../art/shapes { fresh_pen }
 import ../camera { Camera, Point }
 import ../navigation
 import ../picture { InWords }
+import ../sharing
 import ../shelf
 import ../verdicts
 import ./bench { Tool }
@@ -70,6 +71,18 @@ pub view Workshop() {
       </button>
       <button class="ghost" disabled={not drafting.bench.can_redo()} on.click={drafting.act(:redo)}>
         <Icon name={icons.redo_2}/>"Redo"
+      </button>
+      <button
+        class="ghost"
+        disabled={@verdict is not some(:playable(_))}
+        on.click={
+          drafting.finish_name()
+          if @verdict is some(:playable(playable)) {
+            sharing.share(drafting.bench.design.name, playable)
+          }
+        }
+      >
+        <Icon name={icons.share_2}/>"Share"
       </button>
       <button
         class="primary"
