@@ -241,7 +241,10 @@ body { background: var(--harbor) }
 }
 
 .pan small {
-  display: block;
+  display: -webkit-box;
+  -webkit-box-orient: vertical;
+  -webkit-line-clamp: 2;
+  overflow: hidden;
   color: var(--faint-ink);
   font-size: 0.75rem;
   line-height: 1.15;
@@ -556,7 +559,7 @@ body { background: var(--harbor) }
 
   /* The row keeps its height when it's empty, so that the market doesn't jump about. */
   .hooks { flex-wrap: nowrap; height: 2.5rem; overflow-x: auto }
-  .hooks button { flex: 1; height: 100%; min-height: 0; padding-block: 0; line-height: 1.1; white-space: normal }
+  .hooks button { flex: 1 0 6.5rem; height: 100%; min-height: 0; padding-block: 0; line-height: 1.1; white-space: normal }
   .hooks svg { display: none }
   .legend { display: none }
   .tools { margin-top: 0 }
@@ -576,7 +579,7 @@ body { background: var(--harbor) }
   .scales::before, .beam { display: none }
   .pan { height: auto; translate: none }
   .pan b { width: 3.8rem; padding: 0; border-bottom-width: 3px; border-radius: 0 0 0.6rem 0.6rem; background: none; font-size: 0.95rem }
-  .pan small { width: 3.8rem; overflow: hidden; text-overflow: ellipsis; white-space: nowrap }
+  .pan small { display: block; width: 3.8rem; overflow: hidden; text-overflow: ellipsis; white-space: nowrap }
   .scales .verdict { grid-column: auto; margin: 0; font-size: 0.8rem; line-height: 1.2; text-align: right }
 }
 

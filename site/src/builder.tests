@@ -1,7 +1,10 @@
 // What the workshop's page tests share.
 import test_tabs { BrowserTab, becomes_true, css, wait }
-import ./camera { Camera }
-import ./rules/layout { Layout }
+import ./player { pixel }
+import ./rules/design { forged }
+import ./rules/plan { Plan }
+
+pub fn address_of(name: Str, plan: Plan) -> Text { "/#market={forged(name, plan)}" }
 
 pub fn start_floor(tab: BrowserTab, name: Str, side: Int) {
   tab.click("Markets")
@@ -32,21 +35,8 @@ pub fn verdict(tab: BrowserTab) -> Text {
   finding(tab)
 }
 
-// Where a place in the market is on the workshop's canvas, in pixels.
-pub fn spot(tab: BrowserTab, x: F64, y: F64) -> (F64, F64) {
-  numbers = in_words(tab)[0]
-    .replace(",", "")
-    .replace(".", "")
-    .words()
-    .list()
-    .filter_map(word => word.to_int())
-  box = tab.bounding_box(css("#draft"))
-  camera = Camera.fit(Layout.empty(numbers[1] + 1, numbers[3] + 1).site(), box.width, box.height)
-  (camera.origin.x + x * camera.tile, camera.origin.y + y * camera.tile)
-}
-
 fn point_to_tile(tab: BrowserTab, tile: (Int, Int)) {
-  (across, down) = spot(tab, F64(tile.0), F64(tile.1))
+  (across, down) = pixel(tab, F64(tile.0), F64(tile.1), canvas: "#draft")
   tab.point_at(css("#draft"), across, down)
 }
 
@@ -61,7 +51,7 @@ pub fn place(tab: BrowserTab, tool: Str, tiles: [(Int, Int)]) {
 }
 
 pub fn tap_tile(tab: BrowserTab, tile: (Int, Int)) {
-  (across, down) = spot(tab, F64(tile.0), F64(tile.1))
+  (across, down) = pixel(tab, F64(tile.0), F64(tile.1), canvas: "#draft")
   tab.finger_down(css("#draft"), across, down)
   tab.finger_up()
 }

@@ -1,5 +1,7 @@
 import test_tabs { BrowserTab, becomes_true, css, wait }
+import ./builder { address_of }
 import ./player { choose_level, move_count, notice, obey, open_game, paint_at, press_all }
+import ./rules/layout { charted }
 
 with test_tabs
 
@@ -70,4 +72,26 @@ test "following the hints through the last market escapes in par" {
   wait(1s)
   tab.click("See your pearls")
   expect tab.is_visible("3 of 60 pearls")
+}
+
+// The steps are one move away, but a twist eats the sardine, and leaves the crab in a maze.
+const pocket = """
+  # # # # # # # # # #
+  # : : : : : : : : #
+  # : : : : : : : : #
+  # : : C s : : : : #
+  # : : : : : h : : #
+  # : : U U : h # # #
+  # : : : : : : : % #
+  # : z A p : # B < #
+  # : : : : : # # . #
+  # # # # # # # # = #
+  """
+
+test "a hint that gives up says so" {
+  set_time_limit(3m)
+  tab = open_game(address: address_of("Pocket", charted(pocket, hooks: "Ap Cs").plan))
+  expect hint(tab) == "Hint: Scuttle down 2 tiles."
+  tab.press("q")
+  expect hint(tab) == "It’s too tangled from here to find a hint."
 }

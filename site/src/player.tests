@@ -1,7 +1,7 @@
 // What the page tests share: ways to read the page, and to find a tile on its canvas.
 import test_tabs { BrowserTab, css, open_blank_tab, wait }
 import ./camera { Camera }
-import ./rules/levels
+import ./rules/floor { Site }
 import ./rules/market { Market, Move }
 import ./words
 
@@ -24,17 +24,29 @@ pub fn move_count(tab: BrowserTab) -> Text { tab.texts(css(".tally dd"))[0] }
 
 pub fn notice(tab: BrowserTab) -> Text { tab.texts(css(".notice")).join("") }
 
-// Where a place in the market is on the canvas, in pixels.
-pub fn pixel(tab: BrowserTab, x: F64, y: F64) -> (F64, F64) {
-  number = tab.texts(css(".level-number"))[0].to_int() else panic("no level is shown")
-  box = tab.bounding_box(css("#scene"))
-  camera = Camera.fit(levels.all[number - 1].start().floor.site(), box.width, box.height)
+// Where a place in the market is on a canvas, in pixels. The market's size is read from its words.
+pub fn pixel(tab: BrowserTab, x: F64, y: F64, canvas: Str = "#scene") -> (F64, F64) {
+  numbers = numbers_in(tab.texts(css(".in-words li:first-child"))[0])
+  site = Site {
+    width: numbers[1] + 1,
+    height: numbers[3] + 1,
+    counters: [],
+    awnings: [],
+    steps: none,
+  }
+
+  box = tab.bounding_box(css(canvas))
+  camera = Camera.fit(site, box.width, box.height)
   (camera.origin.x + x * camera.tile, camera.origin.y + y * camera.tile)
+}
+
+fn numbers_in(text: Str) -> List<Int> {
+  text.replace(",", "").replace(".", "").words().list().filter_map(word => word.to_int())
 }
 
 // The strength of the red, green and blue that are painted at a place, and how opaque they are.
 pub fn paint_at(tab: BrowserTab, x: F64, y: F64, canvas: Str = "#scene") -> (Int, Int, Int, Int) {
-  (across, down) = pixel(tab, x, y)
+  (across, down) = pixel(tab, x, y, canvas: canvas)
   color = tab.color_at(css(canvas), across, down)
   (Int(color.r), Int(color.g), Int(color.b), Int(color.a))
 }

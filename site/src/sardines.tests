@@ -1,9 +1,11 @@
 // A sardine changes the crab's weight for good, so the player always has to be able to see it.
-import test_tabs { BrowserTab, wait }
+import test_tabs { BrowserTab, css, wait }
+import ./builder { address_of }
 import ./player { choose_level, follow, open_game, paint_at }
 import ./rules/clutter { Hook, Thing }
 import ./rules/crab { Crab }
 import ./rules/grid { Cell }
+import ./rules/layout { charted }
 import ./rules/levels
 import ./rules/market { Market, Move }
 import ./rules/solver
@@ -87,4 +89,32 @@ test "a sardine and its label look the same under anything that can be swung ove
     for (x, y, before) in solid { expect paint_at(tab, x, y) == before }
     tab.close()
   }
+}
+
+const feast = """
+  # # # # # # # # # #
+  # . > . . . . . . #
+  # . % . . . . . . #
+  # . % . . . . . . #
+  # . % . . . . . . #
+  # . % . . . . . . #
+  # . % . . . . . . #
+  # . % . . . . . . #
+  # . : . . . . . . #
+  # # = # # # # # # #
+  """
+
+test "a crab that has eaten many sardines doesn't hide the tiles beside it" {
+  set_time_limit(2m)
+  tab = open_game(address: address_of("Feast", charted(feast).plan))
+  tab.press("down")
+  wait(1s)
+  expect tab.texts(css(".pan.own b")) == ["15½ lb"]
+  expect paint_at(tab, 2.0, 8.0).3 == 255
+  for y in [7.25, 7.3, 7.35] {
+    for x in [1.7, 1.8, 1.9] { expect paint_at(tab, x, y).3 < 100 }
+  }
+
+  tab.press("down")
+  expect tab.is_visible("1 move, and it can’t be done in fewer.")
 }

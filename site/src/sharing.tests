@@ -1,7 +1,7 @@
 import test_tabs { BrowserTab, becomes_true, css, role, wait }
-import ./builder { choose, in_words, listed, place, start_copy, tally, verdict }
+import ./builder { address_of, choose, in_words, listed, place, start_copy, tally, verdict }
 import ./player { choose_level, open_game, press_all }
-import ./rules/design { eleven_wide, forged, with_gap }
+import ./rules/design { eleven_wide, with_gap }
 import ./rules/edits { at, edited }
 import ./rules/layout { charted, quick_dip }
 import ./rules/levels
@@ -58,8 +58,6 @@ test "a link opens just that market in a fresh browser, and adds it only once" {
   choose_level(friend, "Two Crates")
   expect tally(friend) == ["0", "4", "–"]
 }
-
-fn address_of(name: Str, plan: Plan) -> Text { "/#market={forged(name, plan)}" }
 
 test "a link with the same name or the same layout, but not both, is another market" {
   set_time_limit(3m)

@@ -74,13 +74,13 @@ pub fn instruction(market: Market, move: Move) -> Text {
   }
 }
 
-// Two neighbors of one kind are told apart by where they lie.
+// Two neighbors of one kind are told apart by where they lie, and more by their columns and rows.
 fn name_among_neighbors(market: Market, held: Int, other: Int) -> Text {
   kind = market.things[other].kind
-  twin = market.neighbors(held)
-      .first_where(near => near != other and market.things[near].kind == kind)
-    else return kind.name
-  (own, twins) = (market.things[other].cells[0], market.things[twin].cells[0])
+  alike = market.neighbors(held).filter(near => near != other and market.things[near].kind == kind)
+  own = market.things[other].cells[0]
+  if alike.size > 1 { return "{kind.name} at {own.x}, {own.y}" }
+  twins = market.things[alike.first() else return kind.name].cells[0]
   side = if own.y != twins.y {
     if own.y < twins.y { "upper" } else { "lower" }
   } else if own.x < twins.x {

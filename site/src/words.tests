@@ -12,6 +12,12 @@ test "a hook's name says whether it's done up, and which of two crates it leads 
   expect instruction(market, :hook(3)) == "Unhook the right crate"
 }
 
+test "three neighbors of one kind each have a name of their own" {
+  market = chart.read(". c .\nd p e\n. ^ =")
+  expect [0, 1, 3].map(other => instruction(market, :hook(other)))
+    == ["Hook the crate at 1, 0", "Hook the crate at 0, 1", "Hook the crate at 2, 1"]
+}
+
 fn excuse(market: Market, move: Move) -> Text {
   _ = market.after(move) catch reason { return refusal(market, reason) }
   "allowed"

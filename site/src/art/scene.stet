@@ -111,7 +111,8 @@ fn swung(pen: Pen, pose: Pose, thing: Int, draw: fn()) {
 }
 
 fn draw_posed_crab(pen: Pen, pose: Pose, seconds: F64) {
-  size = 1.0 + 0.11 * F64(pose.market.crab.sardines_eaten)
+  // A market of your own can have dozens of sardines, so it stops growing before it hides much.
+  size = 1.0 + 0.11 * F64(min(pose.market.crab.sardines_eaten, 2))
   stride = if pose.market.is_escaped() { seconds } else { pose.stride }
   placed(pen, pose.crab, pose.angle, () => {
     draw_crab(pen, Posture { size, stride, reach: pose.reach, wrench: pose.wrench }, seconds)

@@ -1,6 +1,6 @@
 import test_tabs { BrowserTab, css, role, wait }
 import ../builder {
-  announced, build_quick_dip, in_words, place, spot, start_copy, start_floor, stroke, tap_tile,
+  announced, build_quick_dip, in_words, place, start_copy, start_floor, stroke, tap_tile,
 }
 import ../player { choose_level, notice, open_game, paint_at, press_all }
 import ../rules/layout { charted, quick_dip }
@@ -111,12 +111,11 @@ test "a copy is drawn as its original is in play" {
   start_copy(tab, "20. The Last Tide")
   wait(200ms)
   for at, (x, y) in pieces[..] + floor {
-    (across, down) = spot(tab, x, y)
-    color = tab.color_at(css(if at < pieces.size { "#draft" } else { "#backdrop" }), across, down)
+    color = paint_at(tab, x, y, canvas: if at < pieces.size { "#draft" } else { "#backdrop" })
 
     // In play a tray is painted a second time, faintly, which can round its red down by one.
-    red = if at == 0 and color.r == in_play[0].0 + 1 { color.r - 1 } else { color.r }
-    expect (red, color.g, color.b, color.a) == in_play[at]
+    red = if at == 0 and color.0 == in_play[0].0 + 1 { color.0 - 1 } else { color.0 }
+    expect (red, color.1, color.2, color.3) == in_play[at]
   }
 }
 
