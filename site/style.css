@@ -451,7 +451,14 @@ body { background: var(--harbor) }
 
 .help p { margin: 0 }
 
-.to-workshop { margin-top: 0.75rem; background: #fdeab4 }
+/* The way to the workshop stays in view, however far the list is scrolled. */
+.game .level-list { padding-top: 0; scroll-padding-top: 7rem }
+.level-list .dialog-top { position: sticky; top: 0; z-index: 1; flex-wrap: wrap; row-gap: 0.25rem; padding-block: 1rem 0.4rem; background: var(--paper) }
+.to-workshop { background: #fdeab4 }
+
+@media (max-width: 36rem) {
+  .to-workshop { order: 1; flex: 1 0 100% }
+}
 
 .own-markets { display: grid; gap: 0.45rem; margin: 0; padding: 0; list-style: none; outline: none }
 

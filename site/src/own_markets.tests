@@ -78,6 +78,9 @@ test "Quick Dip is built and played by touch on a phone, where everything is in 
 
   expect_pearls_after_reload(tab)
   expect not tab.overflows_horizontally(css("dialog"))
+  for label in ["Workshop: build a market", "Close", "Edit Quick Dip"] {
+    expect 0.0 <= tab.bounding_box(label).y < 600.0
+  }
 }
 
 test "a changed market starts afresh, and finds its best and game again if it's changed back" {

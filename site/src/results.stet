@@ -77,15 +77,15 @@ pub view LevelList(on.close, on.build) {
   <dialog.Dialog class="level-list" aria-label="Markets" on.close={on.close()}>
     <header class="dialog-top">
       <h2>"Markets"</h2>
+      <button class="to-workshop" on.click={on.build()}>
+        <Icon name={icons.hammer}/>"Workshop: build a market"
+      </button>
       <p class="total">"{saved.total_pearls} of {3 * levels.all.size} pearls"</p>
       <button class="ghost icon" aria-label="Close" on.click={on.close()}>
         <Icon name={icons.x}/>
       </button>
     </header>
     if saved.are_scores_unreadable { <ScoresWarning/> }
-    <button class="to-workshop" on.click={on.build()}>
-      <Icon name={icons.hammer}/>"Workshop: build a market"
-    </button>
     for chapter in levels.chapters key chapter.name {
       <h3>{chapter.name}</h3>
       <div class="chapter">
