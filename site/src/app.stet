@@ -7,6 +7,7 @@ import ./board { Board }
 import ./commands
 import ./game
 import ./help { Help }
+import ./locker
 import ./narration
 import ./navigation
 import ./panel { Briefing, Panel }
@@ -26,6 +27,9 @@ with Speaker = WebAudio {}
 
 // No handler has another way to record a score, so each is of an attempt that reached the steps.
 claim never uses Scores.record except [saved.record_escape]
+
+// Each of these claims that it only writes under its own market's keys.
+claim never uses locker.put except [shelf.save, shelf.save_bests, shelf.delete, saved.keep_game]
 
 // A market is only deleted once you've said yes.
 claim before shelf.delete(_) { dialog.confirm returned true }

@@ -26,6 +26,8 @@ pub fn is_saved(key: Str) -> Bool { get(key) == Storage.get(:local, key) }
 
 // These are sorted.
 pub fn keys(prefix: Str) -> List<Text> {
+  claim every key in result { key.starts_with(prefix) }
+
   stored = Storage.keys(:local)
   (stored + @unsaved.keys().filter(key => not stored.has(key)))
     .filter(key => key.starts_with(prefix) and get(key) is not none)

@@ -56,6 +56,13 @@ fn game_key(venue: Venue) -> Text {
 
 // Returns false if the browser wouldn't save it.
 pub fn keep_game(venue: Venue, game: Attempt) -> Bool {
+  claim before locker.put(key, _) {
+    match venue {
+      :level(index) => key == "sideways.game.{levels.all[index].name}"
+      :own(id, _) => key.starts_with(shelf.key_of(id, ""))
+    }
+  }
+
   locker.put(game_key(venue), kept.text_of(game))
 }
 

@@ -11,6 +11,11 @@ const prefix = "sideways.own."
 
 pub fn key_of(id: Uuid, part: Str) -> Text { "{prefix}{id}.{part}" }
 
+// No key belongs to two markets.
+pub proof fn keys_are_apart(id: Uuid, other: Uuid, key: Str) {
+  claim if key.starts_with(key_of(id, "")) and key.starts_with(key_of(other, "")) { id == other }
+}
+
 // `design` and `bests` are none if they can't be read. There's a best for each layout that the
 // market has been escaped in.
 pub data Entry { key id: Uuid, design: Design?, bests: Scores?, is_saved: Bool }
@@ -62,6 +67,8 @@ pub fn find_or_add(design: Design) -> Uuid {
 }
 
 pub fn save(id: Uuid, design: Design) {
+  claim before locker.put(key, _) { key.starts_with(key_of(id, "")) }
+
   _ = locker.put(key_of(id, "market"), design.code())
   refresh(id)
 }
@@ -74,12 +81,16 @@ pub fn rename(id: Uuid, name: Name) {
 
 // Its bests and kept games go too.
 pub fn delete(id: Uuid) {
+  claim before locker.put(key, _) { key.starts_with(key_of(id, "")) }
+
   for key in locker.keys(key_of(id, "")) { _ = locker.put(key, none) }
   refresh(id)
 }
 
 // This returns false if the browser wouldn't save them.
 pub fn save_bests(id: Uuid, bests: Scores) -> Bool {
+  claim before locker.put(key, _) { key.starts_with(key_of(id, "")) }
+
   is_saved = locker.put(key_of(id, "bests"), json.encode(bests))
   refresh(id)
   is_saved

@@ -28,12 +28,12 @@ pub spec fn is_walled_in(plan: Plan) -> Bool {
   }
 }
 
-spec fn has_one_piece_to_a_tile(plan: Plan) -> Bool {
+pub spec fn has_one_piece_to_a_tile(plan: Plan) -> Bool {
   every at, thing in plan.things {
-    every cell in thing.cells {
-      plan.ground_at(cell) == :open
-        and every other_at, other in plan.things { at == other_at or not other.cells.has(cell) }
-    }
+    (every cell in thing.cells { plan.ground_at(cell) == :open })
+      and every other_at, other in plan.things {
+        at == other_at or every cell in thing.cells { not other.cells.has(cell) }
+      }
   }
 }
 

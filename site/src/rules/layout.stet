@@ -1,5 +1,7 @@
 // A plan that obeys the building rules, though it may still lack its crab or its steps.
-import ./bylaws { has_its_shape, is_a_line, is_walled_in, obeys_the_bylaws }
+import ./bylaws {
+  has_its_shape, has_one_piece_to_a_tile, is_a_line, is_walled_in, obeys_the_bylaws,
+}
 import ./clutter { Kind, Thing, are_apart, are_fastened }
 import ./crab { Crab }
 import ./floor { Floor, Site }
@@ -43,9 +45,7 @@ pub fn Layout.of(take plan: Plan) -> Layout fails Fault {
     fail Fault.misshapen(thing.kind)
   }
 
-  is_on_open_floor =
-    plan.things.all(thing => thing.cells.all(cell => plan.ground_at(cell) == :open))
-  if not is_on_open_floor or not are_apart(plan.things) { fail Fault.tile_taken }
+  if not has_room_for_things(plan) { fail Fault.tile_taken }
   if not are_fastened(plan.things, plan.hooks) { fail Fault.loose_hook }
   if not plan.is_tidy() { fail Fault.untidy }
   Layout { plan }
@@ -75,6 +75,13 @@ fn check_wall(plan: Plan) fails Fault {
       }
     }
   }
+}
+
+fn has_room_for_things(plan: Plan) -> Bool {
+  claim result == has_one_piece_to_a_tile(plan)
+
+  are_apart(plan.things)
+    and plan.things.all(thing => thing.cells.all(cell => plan.ground_at(cell) == :open))
 }
 
 fn is_in_shape(thing: Thing) -> Bool {

@@ -40,7 +40,16 @@ pub fn Plan.cells_with(self, ground: Ground) -> List<Cell> {
 
   var cells = List<Cell>()
   for y, row in @rows {
+    invariant every cell: Cell {
+      cells.has(cell) == (cell.y < y and @ground_at(cell) == ground)
+    }
+
     for x, found in row {
+      invariant every cell: Cell {
+        cells.has(cell)
+          == ((cell.y < y or (cell.y == y and cell.x < x)) and @ground_at(cell) == ground)
+      }
+
       if found == ground { cells.push(Cell { x, y }) }
     }
   }
