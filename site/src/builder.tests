@@ -35,7 +35,7 @@ pub fn verdict(tab: BrowserTab) -> Text {
   finding(tab)
 }
 
-fn point_to_tile(tab: BrowserTab, tile: (Int, Int)) {
+pub fn point_to_tile(tab: BrowserTab, tile: (Int, Int)) {
   (across, down) = pixel(tab, F64(tile.0), F64(tile.1), canvas: "#draft")
   tab.point_at(css("#draft"), across, down)
 }

@@ -108,8 +108,7 @@ fn open_own(id: Uuid) {
 }
 
 fn show_workshop(id: Uuid) {
-  design = read_own(id) else return
-  if @screen != :workshop or id != drafting.id { drafting.open(id, design) }
+  drafting.open(id, read_own(id) else return)
   @screen = :workshop
   saved.remember(:building(id))
 }

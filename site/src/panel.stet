@@ -2,6 +2,7 @@
 import icons { Icon }
 import ./controls
 import ./game
+import ./navigation
 import ./results { ScoresWarning }
 import ./rules/grid { Heading, Turn }
 import ./rules/levels
@@ -40,7 +41,13 @@ pub view Briefing() {
       </div>
     </dl>
     <p class="note">
-      if game.venue is :level(index) { {levels.all[index].note} } else { {words.own_note} }
+      match game.venue {
+        :level(index) => "{levels.all[index].note}"
+        :own(id, _) => {
+          "This is one of your markets, so its pearls don’t count toward the total. "
+          <button class="link" on.click={navigation.build(id)}>"Edit it"</button>
+        }
+      }
     </p>
     if saved.scores_for(game.venue) is none { <ScoresWarning/> }
     if game.venue is :own(id, _) and shelf.markets.get(id)?.is_saved == false {

@@ -50,7 +50,6 @@ pub table not_restored(damage: Damage) -> Str {
   :against_the_rules => "Your game here couldn’t be restored: its moves break the rules."
 }
 
-pub const own_note = "This is one of your markets, so its pearls don’t count toward the total."
 pub const not_saved = "This game couldn’t be saved, but you can play on."
 pub const score_not_saved = "This score couldn’t be saved."
 pub const only_sideways = "A crab only walks sideways. To turn, twist round something heavy."

@@ -29,7 +29,6 @@ pub fn Bench.new(take design: Design) -> Bench {
 pub fn Bench.take_up(edit self, take design: Design) {
   @design = design
   @history.clear()
-  @cancel()
   if not @has_tile(@cursor) { @cursor = Cell { x: 1, y: 1 } }
 }
 
@@ -109,7 +108,8 @@ pub fn Bench.start_drag(edit self) { @trail = [@cursor] }
 // A drag that ends where it began is a press. Any other is one edit, however many tiles it covers.
 pub fn Bench.end_drag(edit self) fails Fault {
   trail = replace(edit @trail, [])
-  if trail.size <= 1 { return @press() }
+  if trail.is_empty() { return }
+  if trail.size == 1 { return @press() }
   match @tool {
     :lay(ground) => return @make_each(trail.map(cell => Edit.lay(ground, cell)))
     :remove => return @make_each(trail.map(cell => Edit.remove(cell)))

@@ -23,12 +23,15 @@ pub var announcement = ""
 
 pub live layout = @bench.design.layout
 
+// Coming back to the same market, as after trying it out, keeps its Undo.
 pub fn open(market: Uuid, design: Design) {
+  say("")
+  @bench.cancel()
+  if market == @id and design == @bench.design { return }
   @id = market
   @bench = Bench(design)
   @last_seen = design
   @typed_name = design.name
-  say("")
 }
 
 // If the market has been changed elsewhere, that's taken up. Undo starts afresh, since it would

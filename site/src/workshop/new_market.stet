@@ -11,7 +11,7 @@ import ./remarks
 const first_name = "My market"
 
 // The markets that can be copied, each under the value of its option.
-live sources = {
+fn copyable() -> Map<Text, Design> {
   var found = Map<Text, Design>()
   for index, level in levels.all {
     layout = Layout.copy_of(level.start()) catch _ { panic("the twenty obey the building rules") }
@@ -27,6 +27,7 @@ pub view NewMarket(on.close) {
   var width = 8
   var height = 7
   var problem = ""
+  live sources = copyable()
 
   // Until a name is typed, it follows the market that's being copied.
   var typed_name: Text? = none

@@ -1,6 +1,7 @@
 import test_tabs { BrowserTab, css, role, wait }
 import ../builder {
-  announced, build_quick_dip, in_words, place, start_copy, start_floor, stroke, tap_tile,
+  announced, build_quick_dip, in_words, place, point_to_tile, start_copy, start_floor, stroke,
+  tap_tile,
 }
 import ../player { choose_level, notice, open_game, paint_at, press_all }
 import ../rules/layout { charted, quick_dip }
@@ -84,11 +85,15 @@ test "the keys lay a hose and a tray, hook them and remove them, and Escape canc
   expect in_words(tab).any(line => line.ends_with("It’s hooked to the {hose}."))
 }
 
-test "a drag that's let go outside the market changes nothing" {
+test "a drag that's let go outside the market, or after Escape, changes nothing" {
   set_time_limit(2m)
   tab = open_game()
   start_floor(tab, "Drags", 5)
   stroke(tab, "Awning", [(1, 1), (3, 1), (5, 1)])
+  point_to_tile(tab, (1, 1))
+  tab.pointer_down()
+  tab.press("escape")
+  tab.pointer_up()
   expect tab.is_disabled("Undo")
   stroke(tab, "Awning", [(1, 1), (3, 1)])
   expect announced(tab) == "Placed awnings at row 1, columns 1 to 3."
@@ -152,4 +157,22 @@ test "a tap on the picture doesn't lose a name that's being typed" {
   tab.type("Name", "Second")
   tap_tile(tab, (1, 1))
   expect tab.value("Name") == "Second" and in_words(tab).has("Awnings cover row 1, column 1.")
+}
+
+test "Undo still works after the market has been tried out" {
+  set_time_limit(2m)
+  tab = open_game()
+  build_quick_dip(tab)
+  tab.click("Play")
+  tab.press("right")
+  tab.click("Edit it")
+  tab.click("Undo")
+  expect in_words(tab).has("There are no steps.")
+}
+
+test "pressing things at random in the workshop breaks nothing" {
+  set_time_limit(3m)
+  tab = open_game()
+  start_copy(tab, "14. Washing Down")
+  tab.run_random_steps(40)
 }
