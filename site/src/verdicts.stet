@@ -15,7 +15,10 @@ pub fn work_out(layout: Layout) -> Verdict {
 // The quick ones go first, so that a tangled one can't keep them waiting.
 pub fn work_out_all(layouts: [Layout]) {
   for slices in [20, Int.max_value()] {
-    for layout in layouts { _ = await think(layout, slices) }
+    for layout in layouts.filter(other => of(other) is none) {
+      _ = await think(layout, slices)
+      await sleep(1ms)
+    }
   }
 }
 
