@@ -40,10 +40,6 @@ pub fn Plan.cells_with(self, ground: Ground) -> List<Cell> {
 
   var cells = List<Cell>()
   for y, row in @rows {
-    invariant every cell: Cell {
-      cells.has(cell) == (cell.y < y and @ground_at(cell) == ground)
-    }
-
     for x, found in row {
       invariant every cell: Cell {
         cells.has(cell)
