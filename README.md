@@ -7,7 +7,8 @@ the pivots and the shade that you need, and get out in par for three pearls.
 
 Press the marks on the floor, or point at one to see what it would do. By keyboard, the arrows
 scuttle, Q and E twist, the number keys work the hooks, Z undoes and H gives a hint. The browser
-remembers your best scores, which market you're in, and each market's half-played game.
+remembers your best scores, which market you're in, and each market's half-played game. In the
+workshop you can build markets of your own, learn their par, and send them to a friend.
 
 It's written in Stet, whose pages are experimental, and it has only been tried in Chromium.
 
@@ -20,6 +21,12 @@ It's written in Stet, whose pages are experimental, and it has only been tried i
 
 It's reached from the list of markets. A new market starts as an empty floor, or as a copy of the start
 of any market, your own included.
+
+Pick a tool, and press tiles on the picture. A tray takes its two ends, a hose its start, each bend and
+its end twice, and a hook its two things. Pressing the crab turns it. A drag does the same as those
+presses, or covers many tiles with awnings, counters or sardines, or clears them, as one edit. By
+keyboard, each tool has a letter, the arrows move over the tiles, Enter or Space presses one, Delete
+removes a piece, Escape cancels, and Z and Y undo and redo.
 
 **The building rules.** An edit that would break one is refused with the reason, and changes nothing.
 
@@ -43,11 +50,18 @@ move from 50,000 different positions, and so does Hint. Only a market with a par
 - A par is never saved or sent. It's worked out again on each visit, before the market opens.
 - A best and a kept game belong to one market and the layout that they were played on. A changed market
   starts afresh, a renamed one keeps both, and one that's changed back finds them again.
-- If a market can't be saved or read, the page says so, and the rest still work.
+- If a market can't be saved or read, the page says so, and the rest still work. One that can't be saved
+  lasts until the page is closed, and is tried again at its next edit. One that can't be read can be deleted.
+- A reload comes back to the market that you were playing or building. If the one that you were playing
+  no longer has a par, it opens in the workshop. If it's deleted, in any tab, market 1 takes its place.
+- Two tabs that build one market follow each other's edits. A change from elsewhere clears Undo, which
+  would erase it. A tab that's playing goes on in the layout that it opened.
 
 **Sharing.** A link holds the whole market. Opening it checks the market, adds it to yours unless one
 has that name and layout already, and opens it for play. A link that's damaged, breaks the building
-rules or has no par adds nothing, and the page says why.
+rules or has no par adds nothing, and the page says why. The market follows `#market=`, in Stet's binary
+format with a checksum, and is taken out of the address once it has been dealt with. To make a link for a
+plan that breaks the rules, use `forged` in rules/design.tests.
 
 ## Kept games and scores
 
@@ -76,7 +90,8 @@ row's 1 to 9 always go by place. Punctuation goes by place only in Q's, where it
 ## Screen readers
 
 Each move, Undo, Redo and Start over is announced: what moved and where it ended, a hook's change, a
-sardine eaten or put back, what the crab now holds, and the count. So are refusals and hints.
+sardine eaten or put back, what the crab now holds, and the count. So are refusals and hints. In the
+workshop, so is each edit, Undo, Redo and verdict, and the tile that an arrow moves to.
 
 Under the heading "The market in words" is all that the picture shows, by column and row, counted from
 0 at the top left. The last row is called the harbor wall, as it's drawn. Neither this nor the
@@ -128,8 +143,8 @@ These are about the score and the page:
   hook costs one, a scuttle costs one at most, and a refusal costs nothing. No scuttles in a row are
   charged where one, or none, would have done the same.
 - A half-played game that's written as text and restored is the very same game, with the same count.
-  That takes it that no scuttle was longer than the market, which the walls see to. The walls are
-  only tested.
+  That takes it that no scuttle was longer than the market, which the walls see to. The twenty's
+  walls are only tested.
 - Whatever the text, a game that's restored begins at that market's start, so its count is of legal
   moves that lead from there to the crab.
 - Taking back a kept move removes just the last counted one, and gives the position before it.
@@ -142,6 +157,23 @@ These are about the score and the page:
 - The code that draws the tags asks for one for each thing, with the weight that the rules give it.
   A sardine's label is "+2".
 
+These are about the workshop, in the words of rules/bylaws.stet:
+
+- Whatever an edit, a link or the storage holds, a layout that's accepted obeys the building rules. Any
+  plan that obeys them, and lists its pieces in the one standard order, is accepted. Putting an edited
+  plan in that order, the reason that a refusal gives, and the rule for names are only tested.
+- A layout that has its crab and steps starts with just the tiles, things, hooks and crab that were built.
+- A market only gets a par along with that many legal moves from its start to the steps. That's checked
+  on every call, by playing the search's route again. That no shorter route exists is only tested, and
+  so are "no way out" and the limit of 50,000 positions.
+- The text that's saved for a market, and the part of a link after its #, each read back as the very same
+  name and layout. Getting that text into the address and out again is only tested, and so is that
+  damage is noticed.
+- Saving or deleting one of your markets, or saving its best or its game, only writes under that market's
+  own keys, and no key belongs to two of them. That the page names the right market, and that a best and
+  a game go by the layout, is only tested.
+- A press that's refused leaves the market as it was, and no market is deleted without a yes.
+
 ### Where the proofs stop
 
 - They say nothing about a call that panics, as one would if a coordinate overflowed.
@@ -152,7 +184,7 @@ These are about the score and the page:
 - They end at the rules' answer. That the page asks for the move that you meant, and shows and saves
   the right figures under the right market, is only tested. So is that what's drawn can be seen. The
   claims about saving and drawing also rest on Stet's experimental model of a page.
-- They don't cover the browser's storage, so that each change is saved, and is read back for the right
+- They don't cover what the browser's storage does, so that each change is saved, and is read back for the right
   market, is only tested. So are the keys, and all the words for a screen reader.
 
 A market's starting position is checked when its chart is read, and the page panics if it breaks a rule.
@@ -178,22 +210,38 @@ A market's starting position is checked when its chart is read, and the page pan
 - The market in words and the announcements, which are read back into tiles and compared with the
   position on random rambles. In The Last Tide, the words are also compared with the canvas. No real
   screen reader has been tried.
-- The letter and number keys of ten keyboards. A test's browser only has a US one, so these key
-  events are made by the test. A script also plays the built site with Russian and French keys.
+- The letter and number keys of eleven keyboards. A test's browser only has a US one, so these key
+  events are made by the test. A script also plays the built site with Russian, French, Greek and
+  Hebrew keys.
 - That moves and refusals play notes with the sound on, and none with it off. Nothing checks what the
   notes sound like.
+- Your markets' pars, against a plain search, on random edits of fifteen of the twenty. Also that a copy
+  of each of the twenty has its original's par.
+- Random edits against a plain record, that a layout is the same whatever order it's built in, and that
+  each edit's announcement names the tiles that it changed.
+- The workshop's page, by mouse, by keys alone and by touch at 360x640. Also renaming, deleting, two tabs,
+  full and damaged storage, and links, with one cut off or changed at each of its letters.
+- A script gives the built site a link of a megabyte, a tangle of ten things and a list of 1,001 markets.
+  The tangle takes about six seconds to give up on, and the page answers meanwhile.
 
 ## The code
 
 | In site/src | |
 |-|-|
 | rules/ | The game, with no page in it. Start at market.stet. rulebook.stet has the words for its claims, levels.stet has the markets, as text charts, and kept.stet turns a game into text and back |
-| game.stet, timeline.stet, saved.stet | The state, Undo and Redo, and what's kept between visits |
+| rules/, for the workshop | plan.stet and layout.stet have a market as it's built, and bylaws.stet the words for their claims. edits.stet changes one, check.stet finds its par, and design.stet turns it into text and back |
+| workshop/ | The workshop's screen. bench.stet says what a press means, drafting.stet has the state, and remarks.stet the words |
+| game.stet, timeline.stet, venue.stet | The state of play, Undo and Redo, and the market that it's in |
+| navigation.stet, verdicts.stet, sharing.stet | Which screen shows, the checks that run meanwhile, and links |
+| saved.stet, shelf.stet, locker.stet | What's kept between visits, your own markets, and the storage under both |
 | controls.stet, commands.stet | What a press or a key means |
 | motion.stet, camera.stet, art/ | Where things are partway through a move, and how they're painted |
-| app.stet, board.stet, panel.stet, results.stet, help.stet | The views |
+| app.stet, picture.stet, board.stet, panel.stet, results.stet, own_markets.stet, help.stet | The views |
 | words.stet, narration.stet | What the page says, and what it tells a screen reader |
 | sound.stet, speaker.stet | Its noises |
 
 It uses Stet's look, icons, dialogs, tooltips, shortcuts and undo. It leaves out toasts, since a refusal
-or a hint belongs to one position: it has to stay until the crab moves, and go as soon as it does.
+or a hint belongs to one position: it has to stay until the crab moves, and go as soon as it does. It
+leaves out data_table, since "Your markets" is a list of cards with no columns to sort. It leaves out
+`storage.records`, so that a market is kept in the same store as its bests and games, and is deleted
+with them.
