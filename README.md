@@ -17,6 +17,13 @@ It's written in Stet, whose pages are experimental, and it has only been tried i
     stet prove
     stet release        # writes the site to site/dist
 
+## An open question
+
+**What should a twist do when both sides weigh the same?** The crab's weight was asked for "to the half
+pound", but a crab of 2 lb would tie with a crate, and the brief says that every twist turns the lighter
+side. That rule is kept, so the weights are 1½, 2½ and so on up to 9½ lb, and whole pounds are refused.
+They could be allowed once there's a rule for a tie.
+
 ## The workshop
 
 It's reached from the list of markets. A new market starts as an empty floor, or as a copy of the start
@@ -28,12 +35,18 @@ presses, or covers many tiles with awnings, counters or sardines, or clears them
 keyboard, each tool has a letter, the arrows move over the tiles, Enter or Space presses one, Delete
 removes a piece, Escape cancels, and Z and Y undo and redo.
 
+The − and + beside the verdict take a pound off the crab's starting weight, or add one, and each press is
+an edit. A new floor starts at 3½ lb, and a copy has its original's weight. It can be chosen before
+there's a crab, and stays when the crab is moved, turned or removed. The crab is drawn the same size
+whatever it starts at.
+
 **The building rules.** An edit that would break one is refused with the reason, and changes nothing.
 
 - A floor is 5 to 10 tiles each way, counting its wall. The wall is unbroken but for the steps, which
   go in the bottom row, off the corners.
 - An inner tile has open floor, a counter, an awning, a sardine or one thing. So a piece never
   replaces another, which has to be removed first. The crab starts under an awning, facing any way.
+- The crab starts at 1½ to 9½ lb, and never at a whole number of pounds.
 - There are ten things at most. A tray is straight, of 2 to 4 tiles. A hose is a line of 2 to 6 tiles
   that never branches or touches itself side to side.
 - Things that touch may start hooked. Removing a thing removes its hooks.
@@ -49,7 +62,10 @@ move from 50,000 different positions, and so does Hint. Only a market with a par
 - They play like the twenty, but don't count toward the 60 pearls.
 - A par is never saved or sent. It's worked out again on each visit, before the market opens.
 - A best and a kept game belong to one market and the layout that they were played on. A changed market
-  starts afresh, a renamed one keeps both, and one that's changed back finds them again.
+  starts afresh, a renamed one keeps both, and one that's changed back finds them again. The crab's
+  weight is part of the layout.
+- The twenty have a 3½ lb crab, and so does any market or link from before its weight could be chosen.
+  Those keep their bests and kept games.
 - If a market can't be saved or read, the page says so, and the rest still work. One that can't be saved
   lasts until the page is closed, and is tried again at its next edit. One that can't be read can be deleted.
 - A reload comes back to the market that you were playing or building. If the one that you were playing
@@ -99,8 +115,8 @@ announcements can be seen on the page.
 
 ## Where the brief was silent
 
-- **A tie can't happen.** The crab weighs 3½ lb, and everything else weighs whole pounds. A sardine
-  that it crosses adds 2 lb, which is this page's own idea.
+- **A tie can't happen.** The crab's weight always ends in a half, and everything else weighs whole
+  pounds. A sardine that it crosses adds 2 lb, which is this page's own idea.
 - **Loose things block a sweep too.** The brief only names fixed ones, but a twist never shoves or
   passes through what it isn't turning. The crab itself fits under trays and parasols, and over hoses.
   A sardine blocks nothing, and stays in view if something is swung onto it.
