@@ -476,7 +476,9 @@ body { background: var(--harbor) }
 }
 
 .own-markets [aria-current="true"] { border-color: var(--shell) }
-.own-markets .about { flex: 1 1 12rem; min-width: 0; overflow: hidden }
+
+/* The padding leaves room for a won pearl's rim and shadow, which lie outside its box. */
+.own-markets .about { flex: 1 1 12rem; min-width: 0; margin: -0.2rem; padding: 0.2rem; overflow: hidden }
 .own-markets .name { font-weight: 600; overflow-wrap: anywhere }
 .own-markets .about p { display: flex; gap: 0.5rem; align-items: center; margin: 0; color: var(--faint-ink); font-size: 0.8rem }
 .own-markets li > .alert { margin: 0; padding: 0.3rem 0.6rem; font-size: 0.8rem }

@@ -1,10 +1,11 @@
 // Your own markets play like the twenty, and each keeps its own best and game.
 import test_tabs { BrowserTab, becomes_true, css, open_blank_tab, wait }
 import ./builder {
-  build_quick_dip, choose, listed, place, quick_dip_pieces, rows, start_copy, tally, tap_tile,
-  verdict,
+  address_of, build_quick_dip, choose, listed, place, quick_dip_pieces, rows, start_copy, tally,
+  tap_tile, verdict,
 }
 import ./player { choose_level, move_count, notice, open_game, press_all, whereabouts }
+import ./rules/layout { charted, quick_dip }
 
 with test_tabs
 
@@ -186,4 +187,19 @@ test "the market that you were playing is checked again before it opens" {
   choose_level(tab, "Roundabout")
   wait(1s)
   expect tab.texts(css(".briefing .title")) == ["Roundabout"]
+}
+
+test "a won pearl's rim and shadow are inside the part of its row that's cut to size" {
+  set_time_limit(2m)
+  tab = open_game(address: address_of("Quick Dip", charted(quick_dip).plan))
+  press_all(tab, "right q down")
+  tab.click("Markets")
+  expect rows(tab) == ["Quick Dip | The par is 3.***"]
+  for width in [960, 360] {
+    tab.resize(width, 640)
+    edge = tab.bounding_box(css(".own-markets .about"))
+    for pearl in tab.bounding_boxes(css(".own-markets .won")) {
+      expect pearl.x - 2.0 >= edge.x and pearl.y + pearl.height + 4.0 <= edge.y + edge.height
+    }
+  }
 }
