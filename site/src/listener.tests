@@ -39,7 +39,9 @@ pub fn tiles_of(lines: [Text], opening: Str) -> List<Cell> {
   in_order(lines.filter(line => line.starts_with(opening)).flat_map(line => places(line)[0]))
 }
 
-fn weight_of(market: Market) -> Text { "{3 + 2 * market.crab.sardines_eaten}½ lb" }
+fn weight_of(market: Market) -> Text {
+  "{market.crab.starting_half_pounds / 2 + 2 * market.crab.sardines_eaten}½ lb"
+}
 
 fn load_of(market: Market) -> Text {
   grip = market.grip() else return "holds nothing"

@@ -3,10 +3,22 @@ import ./rulebook { is_in_lane, steps_right }
 
 pub const sardine_pounds = 2
 
-pub data Crab { cell: Cell, facing: Heading, sardines_eaten: Int = 0 }
+// The crab has an odd half pound and all else weighs whole pounds, so there's always a lighter side.
+pub type OddHalves = Int where it % 2 == 1
 
-// The crab starts at 3½ pounds and all else weighs whole pounds, so there's always a lighter side.
-pub fn Crab.half_pounds(self) -> Int { 7 + 2 * sardine_pounds * @sardines_eaten }
+// The twenty markets' crab weighs 3½ pounds.
+pub const usual_half_pounds = 7
+
+pub data Crab {
+  cell: Cell,
+  facing: Heading,
+  starting_half_pounds: OddHalves = usual_half_pounds,
+  sardines_eaten: Int = 0,
+}
+
+pub fn Crab.half_pounds(self) -> Int {
+  @starting_half_pounds + 2 * sardine_pounds * @sardines_eaten
+}
 
 // The cell that its claws reach.
 pub fn Crab.ahead(self) -> Cell {

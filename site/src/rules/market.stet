@@ -243,7 +243,7 @@ fn Market.with_crab_moved(self, cell: Cell, facing: Heading, take uneaten: List<
   proved require @floor.is_covered(@things, cell) and not @floor.is_solid(@things, cell)
 
   sardines_eaten = @crab.sardines_eaten + @sardines.size - uneaten.size
-  Market { ..self, crab: Crab { cell, facing, sardines_eaten }, sardines: uneaten }
+  Market { ..self, crab: Crab { ..@crab, cell, facing, sardines_eaten }, sardines: uneaten }
 }
 
 fn Market.refuse_if_load_is_hit(self, grip: Grip, turn: Turn) fails Refusal {

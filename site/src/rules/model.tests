@@ -71,7 +71,8 @@ fn walked(market: Market, path: [Cell], end: Cell, facing: Heading) -> Model? {
 
   sardines_eaten = market.crab.sardines_eaten + market.sardines.count(cell => path.has(cell))
   sardines = market.sardines.filter(cell => not path.has(cell))
-  Model { ..model_of(market), crab: Crab { cell: end, facing, sardines_eaten }, sardines }
+  crab = Crab { ..market.crab, cell: end, facing, sardines_eaten }
+  Model { ..model_of(market), crab, sardines }
 }
 
 fn is_linked(hooks: [Hook], from: Int, to: Int, depth: Int) -> Bool {
@@ -100,7 +101,7 @@ fn twisted(market: Market, held: Int, pinched: Cell, sign: Int) -> Model? {
     if is_carried[at] { load += weight(thing) } else { in_the_way.extend(thing.cells) }
   }
 
-  if load > 3.5 + 2.0 * F64(crab.sardines_eaten) {
+  if load > F64(crab.starting_half_pounds) / 2.0 + 2.0 * F64(crab.sardines_eaten) {
     var path = List<Cell>()
     for cell in brushed(crab.cell, pinched, sign) { path.push(cell) }
     return walked(market, path, landing(crab.cell, pinched, sign), bearing(crab.facing, sign).0)
@@ -168,20 +169,35 @@ fn compare_moves(market: Market) -> List<Move> {
   allowed
 }
 
+fn ramble_from(market: Market, edit rng: random.Rng) {
+  var ramble = copy market
+  for _ in 0..25 {
+    if ramble.is_escaped() { break }
+    allowed = compare_moves(ramble)
+    if allowed.is_empty() { break }
+    ramble = ramble.after(allowed[rng.below(allowed.size)])
+  }
+}
+
 test "the rules agree with the model along each level's best route, and on rambles from it" {
   set_time_limit(120s)
   number = each(0..levels.all.size)
   var rng = random.new(u64(number)), market = levels.all[number].start()
   :escape(route) = solver.solve(market) else panic("the level has no way out")
   for move in route {
-    var ramble = copy market
-    for _ in 0..25 {
-      if ramble.is_escaped() { break }
-      allowed = compare_moves(ramble)
-      if allowed.is_empty() { break }
-      ramble = ramble.after(allowed[rng.below(allowed.size)])
-    }
-
+    ramble_from(market, edit rng)
     market = market.after(move)
+  }
+}
+
+test "the rules agree with the model on rambles by a crab of each weight" {
+  set_time_limit(120s)
+  number = each(0..levels.all.size)
+  var rng = random.new(u64(number))
+  start = levels.all[number].start()
+  for pounds in 1..=9 {
+    crab = Crab { ..start.crab, starting_half_pounds: 2 * pounds + 1 }
+    market = Market.set_up(start.floor.value, crab, start.things, start.hooks, start.sardines)
+    ramble_from(market else panic("only the weight has changed"), edit rng)
   }
 }
