@@ -1,10 +1,10 @@
 // Each market keeps its own game, through a reload or a visit to another.
 import test_tabs { BrowserTab, css, wait }
-import ./player { choose_level, move_count, notice, open_game, paint_at, press_all, whereabouts }
+import ./player {
+  choose_level, move_count, notice, open_game, paint_at, press_all, scales, whereabouts,
+}
 
 with test_tabs
-
-fn scales(tab: BrowserTab) -> List<Text> { tab.texts(css(".pan b")) }
 
 // It looks away from the tile's middle, where a scuttle's handle may be.
 fn shows_tray_at(tab: BrowserTab, x: F64, y: F64) -> Bool {

@@ -22,6 +22,8 @@ pub fn whereabouts(tab: BrowserTab) -> Text { tab.attribute(css("#scene"), "aria
 
 pub fn move_count(tab: BrowserTab) -> Text { tab.texts(css(".tally dd"))[0] }
 
+pub fn scales(tab: BrowserTab) -> List<Text> { tab.texts(css(".pan b")) }
+
 pub fn notice(tab: BrowserTab) -> Text { tab.texts(css(".notice")).join("") }
 
 // Where a place in the market is on a canvas, in pixels. The market's size is read from its words.

@@ -1,7 +1,7 @@
 import test_tabs { BrowserTab, becomes_true, css, role, wait }
 import ./builder { address_of, choose, in_words, listed, place, start_copy, tally, verdict }
 import ./player { choose_level, open_game, press_all }
-import ./rules/design { eleven_wide, with_gap }
+import ./rules/design { eleven_wide, quick_dip_at, with_gap }
 import ./rules/edits { at, edited }
 import ./rules/layout { charted, quick_dip }
 import ./rules/levels
@@ -91,6 +91,12 @@ test "a link that's damaged, breaks the rules or has no par adds nothing, and sa
     (
       address_of("Wide", eleven_wide()),
       "{broken} A floor has 5 to 10 tiles each way, counting its wall.",
+    ),
+    (address_of("Tiny", quick_dip_at(1)), "{broken} The crab has to start at 1½ to 9½ lb."),
+    (address_of("Huge", quick_dip_at(21)), "{broken} The crab has to start at 1½ to 9½ lb."),
+    (
+      address_of("Even", quick_dip_at(4)),
+      "{broken} The crab can’t weigh whole pounds, or it could tie with its load.",
     ),
     (address_of("x".repeat(31), basket.plan), "{broken} A name has 1 to 30 characters."),
     (address_of("Out of the Basket", basket.plan), "Its market has no par. There’s no way out."),

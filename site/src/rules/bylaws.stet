@@ -10,6 +10,7 @@ pub spec fn obeys_the_bylaws(plan: Plan) -> Bool {
       steps.y == plan.rows.size - 1 and 1 <= steps.x <= plan.width - 2
     })
     and (if plan.crab is some(crab) { plan.ground_at(crab.cell) == :awning })
+    and (any pounds in 1..=9 { plan.crab_half_pounds == 2 * pounds + 1 })
     and plan.things.size <= 10
     and (every thing in plan.things { has_its_shape(thing) })
     and has_one_piece_to_a_tile(plan)

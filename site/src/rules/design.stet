@@ -3,8 +3,10 @@ import bytes { Bytes }
 import codec
 import crc
 import unicode
+import ./clutter { Hook, Thing }
+import ./grid { Cell }
 import ./layout { Fault, Layout }
-import ./plan { Plan }
+import ./plan { Ground, Perch, Plan }
 
 pub const longest_name = 30
 
@@ -25,6 +27,19 @@ pub data Design { name: Name, layout: Layout }
 // There's no par in here, since it couldn't be trusted.
 data Parcel is Bytes { name: Text, plan: Plan }
 
+// The form that was written before the crab's weight could be chosen. It reads as a Parcel whose
+// crab has the usual weight.
+data FirstParcel is Bytes { name: Text, plan: FirstPlan }
+
+data FirstPlan {
+  width: Int,
+  rows: List<List<Ground>>,
+  things: List<Thing>,
+  hooks: List<Hook>,
+  crab: Perch?,
+  steps: Cell?,
+}
+
 // Without the checksum, a changed letter could give another market.
 data Wrapping is Bytes { parcel: List<u8>, checksum: u32 }
 
@@ -36,8 +51,17 @@ pub fn Design.code(self) -> Text { wrap(Parcel { name: @name, plan: @layout.plan
 pub fn layout_code(layout: Layout) -> Text { wrap(Parcel { name: "", plan: layout.plan }) }
 
 fn wrap(contents: Parcel) -> Text {
-  parcel = bytes.encode(contents)
+  parcel = pack(contents)
   codec.base64_url(bytes.encode(Wrapping { parcel, checksum: crc.crc32(0, parcel) }))
+}
+
+// Bests and kept games are stored under a layout's code, so that must never change. The first form
+// is still written wherever it says the same.
+fn pack(contents: Parcel) -> List<u8> {
+  Plan { width, rows, things, hooks, crab, steps, .. } = contents.plan
+  plan = FirstPlan { width, rows, things, hooks, crab, steps }
+  first = bytes.encode(FirstParcel { name: contents.name, plan })
+  if bytes.try_decode<Parcel>(first) == contents { first } else { bytes.encode(contents) }
 }
 
 // Whatever the code, the result is a Layout, and so obeys the building rules.

@@ -28,8 +28,23 @@ test "a market is written in this form, which later versions have to go on readi
   expect design.code() == code and Design.read(code) == design
 }
 
+pub fn quick_dip_at(crab_half_pounds: Int) -> Plan {
+  Plan { ..charted(quick_dip).plan, crab_half_pounds }
+}
+
+test "a market with another weight is written in this form, which has to stay as it is too" {
+  code = [
+    "goersbgbLbS0nliZgt8w2XBJUXVpY2sgRGlwh2c2r5kBnRqeTtEj5Jj7YGVlwI9CwI9CwI9CwI9CwI9CZcCPQsCX",
+    "F8CXF8D2RcCPQmXAj0LAlxfAlxfA9kXAj0JlwI9CwPZFwPZFwJcXwI9CZcCPQsCPQsCPQsCPQsCPQoKLrfiyAwQD",
+    "oQL4ElA7oQKLrfiyAgLA7YeCH9tp9MBjSIKLrfiyAQMF",
+  ].join("")
+
+  design = Design { name: "Quick Dip", layout: Layout.of(quick_dip_at(3)) }
+  expect design.code() == code and Design.read(code) == design
+}
+
 test "a code that's cut off, lengthened or changed anywhere is damaged" {
-  code = Design { name: "Quick Dip", layout: charted(quick_dip) }.code()
+  code = Design { name: "Quick Dip", layout: Layout.of(quick_dip_at(each(7, 3))) }.code()
   for at in 0..code.size {
     expect Design.read(code[..at]) fails :damaged
     expect Design.read("{code[..=at]}A{code[at + 1..]}") fails :damaged
@@ -43,6 +58,8 @@ test "a code that's cut off, lengthened or changed anywhere is damaged" {
 test "a code with a true checksum still has to obey the building rules" {
   expect Design.read(forged("Gap", with_gap())) fails :against_the_rules(:broken_wall)
   expect Design.read(forged("Wide", eleven_wide())) fails :against_the_rules(:wrong_size)
+  expect Design.read(forged("Big", quick_dip_at(21))) fails :against_the_rules(:weight_out_of_range)
+  expect Design.read(forged("Even", quick_dip_at(4))) fails :against_the_rules(:whole_pounds)
   expect Design.read(forged("", charted(quick_dip).plan)) fails :bad_name
 }
 

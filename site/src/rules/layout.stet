@@ -12,12 +12,16 @@ import ./plan { Ground, Perch, Plan }
 pub const smallest_side = 5
 pub const largest_side = 10
 pub const most_things = 10
+const fewest_half_pounds = 3
+const most_half_pounds = 19
 
 pub type Fault =
   | wrong_size
   | broken_wall
   | misplaced_steps
   | crab_in_the_open
+  | weight_out_of_range
+  | whole_pounds
   | too_many_things
   | misshapen(Kind)
   | tile_taken
@@ -40,6 +44,7 @@ pub fn Layout.of(take plan: Plan) -> Layout fails Fault {
     fail Fault.crab_in_the_open
   }
 
+  check_weight(plan.crab_half_pounds)
   if plan.things.size > most_things { fail Fault.too_many_things }
   if plan.things.first_where(thing => not is_in_shape(thing)) is some(thing) {
     fail Fault.misshapen(thing.kind)
@@ -61,6 +66,12 @@ fn check_size(width: Int, height: Int) fails Fault {
   if not [width, height].all(side => smallest_side <= side <= largest_side) {
     fail Fault.wrong_size
   }
+}
+
+// A crab of whole pounds could tie with its load, and a twist needs a lighter side.
+fn check_weight(half_pounds: Int) fails Fault {
+  if not (fewest_half_pounds <= half_pounds <= most_half_pounds) { fail Fault.weight_out_of_range }
+  if half_pounds % 2 == 0 { fail Fault.whole_pounds }
 }
 
 fn check_wall(plan: Plan) fails Fault {
@@ -133,6 +144,7 @@ pub fn Layout.copy_of(market: Market) -> Layout fails Fault {
   plan.things = market.things.map(thing => Thing { ..thing, cells: end_to_end(thing.cells) })
   plan.hooks = market.hooks
   plan.crab = Perch { cell: market.crab.cell, facing: market.crab.facing }
+  plan.crab_half_pounds = market.crab.half_pounds()
   plan.steps = floor.steps
   plan.set_things(copy plan.things)
   Layout.of(plan)
@@ -170,6 +182,7 @@ pub fn Layout.start(self) -> Market? {
     (floor.width, floor.height) == (@plan.width, @plan.rows.size)
       and @plan.steps == floor.steps
       and @plan.crab == Perch { cell: market.crab.cell, facing: market.crab.facing }
+      and market.crab.half_pounds() == @plan.crab_half_pounds
       and market.crab.sardines_eaten == 0
       and market.things == @plan.things
       and market.hooks == @plan.hooks
@@ -183,6 +196,11 @@ pub fn Layout.start(self) -> Market? {
   (perch, steps) = (try @plan.crab, try @plan.steps)
   Site { width, height, counters, awnings, .. } = @site()
   floor = Floor { width, height, counters, awnings, steps }
-  crab = Crab { cell: perch.cell, facing: perch.facing }
+  crab = Crab {
+    cell: perch.cell,
+    facing: perch.facing,
+    starting_half_pounds: @plan.crab_half_pounds,
+  }
+
   Market.set_up(floor, crab, @plan.things, @plan.hooks, @plan.cells_with(:sardine))
 }

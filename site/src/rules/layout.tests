@@ -29,6 +29,23 @@ test "a floor has 5 to 10 tiles each way" {
   }
 }
 
+test "the crab starts at 1½ to 9½ lb, and never at whole pounds" {
+  plan = charted(quick_dip).plan
+  for crab_half_pounds in [3, 5, 7, 9, 11, 13, 15, 17, 19] {
+    layout = Layout.of(Plan { ..plan, crab_half_pounds })
+    start = layout.start() else panic("Quick Dip is finished")
+    expect start.crab.half_pounds() == crab_half_pounds and Layout.copy_of(start) == layout
+  }
+
+  for crab_half_pounds in [4, 6, 8, 10, 12, 14, 16, 18] {
+    expect Layout.of(Plan { ..plan, crab_half_pounds }) fails :whole_pounds
+  }
+
+  for crab_half_pounds in [Int.min_value(), -7, 0, 1, 2, 20, 21, Int.max_value()] {
+    expect Layout.of(Plan { ..plan, crab_half_pounds }) fails :weight_out_of_range
+  }
+}
+
 test "an unchanged copy of each of the twenty has its original's par" {
   set_time_limit(2m)
   level = each(levels.all)
@@ -84,6 +101,7 @@ test "whatever a plan's pieces are, checking it never panics" (wild: Plan) {
     Plan { ..sound, hooks: wild.hooks },
     Plan { ..sound, crab: wild.crab },
     Plan { ..sound, steps: wild.steps },
+    Plan { ..sound, crab_half_pounds: wild.crab_half_pounds },
   ] {
     _ = Layout.of(plan).start() catch _ { none }
   }

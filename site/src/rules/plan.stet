@@ -1,6 +1,7 @@
 // A market as its builder draws it. A Plan may come from anywhere and hold anything, so only one
 // that has become a Layout can be trusted.
 import ./clutter { Hook, Thing }
+import ./crab { usual_half_pounds }
 import ./grid { Cell, Heading }
 
 pub type Ground = open | counter | awning | sardine
@@ -9,7 +10,7 @@ pub type Ground = open | counter | awning | sardine
 pub data Perch { cell: Cell, facing: Heading }
 
 // The steps are set into the wall, so their tile's ground is still a counter. A tray's or a hose's
-// cells go from one end to the other.
+// cells go from one end to the other. The crab's weight is there even while the crab isn't.
 pub data Plan {
   width: Int,
   rows: List<List<Ground>>,
@@ -17,6 +18,7 @@ pub data Plan {
   hooks: List<Hook> = [],
   crab: Perch? = none,
   steps: Cell? = none,
+  crab_half_pounds: Int = usual_half_pounds,
 }
 
 // This is none outside the market.

@@ -8,17 +8,19 @@ import ../rules/plan { Ground }
 import ./bench { Tool }
 
 pub table refusal(fault: Fault) -> Str {
-  :wrong_size       => "A floor has 5 to 10 tiles each way, counting its wall."
-  :broken_wall      => "The wall has to be unbroken, apart from the steps."
-  :misplaced_steps  => "The steps go in the bottom row, off the corners."
-  :crab_in_the_open => "The crab has to start under an awning."
-  :too_many_things  => "A market has ten things at most."
-  :misshapen(:tray) => "A tray is straight, and has 2 to 4 tiles."
-  :misshapen(:hose) => "A hose is a line of 2 to 6 tiles, and never branches or touches itself."
-  :misshapen(_)     => "Only a tray or a hose has more or less than one tile."
-  :tile_taken       => "A piece needs open floor, inside the wall, with nothing else on it."
-  :loose_hook       => "A hook joins two things that lie side by side."
-  :untidy           => "Its pieces are out of order."
+  :wrong_size          => "A floor has 5 to 10 tiles each way, counting its wall."
+  :broken_wall         => "The wall has to be unbroken, apart from the steps."
+  :misplaced_steps     => "The steps go in the bottom row, off the corners."
+  :crab_in_the_open    => "The crab has to start under an awning."
+  :weight_out_of_range => "The crab has to start at 1½ to 9½ lb."
+  :whole_pounds        => "The crab can’t weigh whole pounds, or it could tie with its load."
+  :too_many_things     => "A market has ten things at most."
+  :misshapen(:tray)    => "A tray is straight, and has 2 to 4 tiles."
+  :misshapen(:hose)    => "A hose is a line of 2 to 6 tiles, and never branches or touches itself."
+  :misshapen(_)        => "Only a tray or a hose has more or less than one tile."
+  :tile_taken          => "A piece needs open floor, inside the wall, with nothing else on it."
+  :loose_hook          => "A hook joins two things that lie side by side."
+  :untidy              => "Its pieces are out of order."
 }
 
 pub const bad_name = "A name has 1 to 30 characters."
