@@ -1,10 +1,13 @@
 // Everything that the page says about a position or a move.
 import ./rules/clutter { Hook }
+import ./rules/crab { OddHalves }
 import ./rules/grid { Cell, Heading }
 import ./rules/kept { Damage }
 import ./rules/market { Grip, Market, Move, Refusal }
 
-pub fn crab_weight(market: Market) -> Text { "{market.crab.half_pounds() / 2}½ lb" }
+pub fn crab_weight(market: Market) -> Text { weight(market.crab.half_pounds()) }
+
+pub fn weight(half_pounds: OddHalves) -> Text { "{half_pounds / 2}½ lb" }
 
 pub fn bundle_name(market: Market, grip: Grip) -> Text {
   grip.members.map(member => market.things[member].kind.name).join(" + ")

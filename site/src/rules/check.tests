@@ -27,6 +27,21 @@ test "a verdict says what's missing, or the par, or that there's no way out" {
   expect verdict_on(after_all(built, [:remove(at(2, 2)), adding(:crate, [(2, 2)])])) == :no_way_out
 }
 
+test "the par goes by the crab's weight" {
+  pars: List<(Text, Int, Int?)> = [
+    ("Two Crates", 3, 3),
+    ("Two Crates", 9, none),
+    ("Temptation", 3, 3),
+    ("Sorting the Catch", 11, 7),
+    ("There and Back", 19, 4),
+  ]
+
+  for (name, half_pounds, par) in pars {
+    level = levels.all.first_where(other => other.name == name) else panic("there's no such market")
+    expect par_of(edited(Layout.copy_of(level.start()), :weigh(half_pounds))) == par
+  }
+}
+
 // A plain search, which tries every move there is, a whole round at a time.
 fn fewest_moves(start: Market) -> Int? {
   var moves: List<Move> = Turn.all.map(turn => Move.twist(turn))
@@ -58,7 +73,7 @@ test "in markets that are edited at random, the par is a plain search's fewest m
   var dice = random.new(7), pars = Set<Int?>()
   for number in [0, 1, 2, 3, 4, 5, 6, 7, 8, 10, 11, 12, 15, 16, 17] {
     var layout = Layout.copy_of(levels.all[number].start())
-    for _ in 0..40 {
+    for _ in 0..47 {
       next = edited(layout, random_edit(edit dice, layout.plan.rows.size)) catch _ { continue }
       fewest = fewest_moves(next.start() else continue)
       expect par_of(next) == fewest

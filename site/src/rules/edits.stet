@@ -10,6 +10,7 @@ pub type Edit =
   | lay(Ground, Cell)
   | add(Thing)
   | crab(Perch)
+  | weigh(half_pounds: Int)
   | steps(Cell)
   | hook(Cell, Cell)
   | remove(Cell)
@@ -23,6 +24,7 @@ pub fn edited(layout: Layout, change: Edit) -> Layout fails Fault {
     }
     :add(thing) => plan.set_things(plan.things + [thing])
     :crab(perch) => plan.crab = perch
+    :weigh(half_pounds) => plan.crab_half_pounds = half_pounds
     :steps(cell) => plan.steps = cell
     :hook(one, other) => toggle_hook(edit plan, one, other)
     :remove(cell) => remove_top_piece(edit plan, cell)

@@ -39,6 +39,8 @@ test "an edit that breaks a rule is refused for that reason" {
   }
 
   expect edited(floor, :crab(Perch { cell: at(1, 1), facing: :up })) fails :crab_in_the_open
+  expect edited(floor, :weigh(21)) fails :weight_out_of_range
+  expect edited(floor, :weigh(4)) fails :whole_pounds
   for cell in tiles([(5, 5), (0, 3)]) {
     expect edited(floor, :lay(:awning, cell)) fails :tile_taken
     expect edited(floor, :add(Thing { kind: :bucket, cells: [cell] })) fails :tile_taken
@@ -54,6 +56,7 @@ type Sketch {
   things: List<Thing> = [],
   hooks: List<(Cell, Cell)> = [],
   crab: Perch? = none,
+  half_pounds: Int = 7,
   steps: Cell? = none,
 }
 
@@ -66,6 +69,7 @@ fn Sketch.follow(edit self, change: Edit) {
     :lay(ground, cell) => @ground[cell] = ground
     :add(thing) => @things.push(thing)
     :crab(perch) => @crab = perch
+    :weigh(half_pounds) => @half_pounds = half_pounds
     :steps(cell) => @steps = cell
     :hook(one, other) => {
       (a, b) = (@thing_on(one)?.cells[0] else one, @thing_on(other)?.cells[0] else other)
@@ -93,13 +97,14 @@ fn Sketch.built_backward(self, side: Int) -> Layout {
   for (a, b) in reverse @hooks { changes.push(:hook(b, a)) }
   if @crab is some(perch) { changes.push(:crab(perch)) }
   if @steps is some(cell) { changes.push(:steps(cell)) }
+  changes.push(:weigh(@half_pounds))
   after_all(Layout.empty(side, side), changes)
 }
 
 pub fn random_edit(edit dice: random.Rng, side: Int) -> Edit {
   cell = at(dice.below(side), dice.below(side))
   heading = Heading.all[dice.below(4)]
-  match dice.below(12) {
+  match dice.below(14) {
     0 | 1 | 2 => :lay(if dice.below(4) > 0 { :awning } else { Ground.all[1 + dice.below(3)] }, cell)
     3 | 4 | 5 => {
       kind = Kind.all[dice.below(6)]
@@ -114,6 +119,7 @@ pub fn random_edit(edit dice: random.Rng, side: Int) -> Edit {
     6 => :crab(Perch { cell, facing: heading })
     7 => :steps(at(cell.x, side - 1))
     8 | 9 | 10 => :hook(cell, cell.step(heading))
+    11 | 12 => :weigh(dice.below(23))
     else => :remove(cell)
   }
 }
@@ -123,7 +129,7 @@ test "edits change just what they name, and a layout is the same however it was 
   var dice = random.new(u64(each(0..12))), sketch = Sketch {}
   side = 5 + dice.below(4)
   var layout = Layout.empty(side, side)
-  for _ in 0..400 {
+  for _ in 0..470 {
     change = random_edit(edit dice, side)
     layout = edited(layout, change) catch _ { continue }
     sketch.follow(change)

@@ -5,6 +5,7 @@ import ../rules/design { Design, Flaw }
 import ../rules/grid { Cell }
 import ../rules/layout { Fault, Layout }
 import ../rules/plan { Ground }
+import ../words
 import ./bench { Tool }
 
 pub table refusal(fault: Fault) -> Str {
@@ -68,12 +69,14 @@ pub fn verdict(found: Verdict?) -> Text {
   }
 }
 
+pub fn weight(layout: Layout) -> Text { words.weight(layout.plan.crab_half_pounds) }
+
 pub fn describe(layout: Layout) -> List<Text> {
   plan = layout.plan
   crab = if plan.crab is some(perch) {
-    "The crab is at {place([perch.cell])}, facing {perch.facing.name}."
+    "The crab is at {place([perch.cell])}, facing {perch.facing.name}. It weighs {weight(layout)}."
   } else {
-    "There’s no crab."
+    "There’s no crab. It will weigh {weight(layout)}."
   }
 
   describe_pieces(layout.site(), crab, plan.things, plan.hooks, plan.cells_with(:sardine))
@@ -106,7 +109,14 @@ pub fn changes(before: Design, after: Design) -> Text {
   removed = only_in(before.layout, after.layout).map(piece => "Removed {piece}.")
   placed = only_in(after.layout, before.layout).map(piece => "Placed {piece}.")
   renamed: List<Text> = if after.name == before.name { [] } else { ["Named it {after.name}."] }
-  (removed + placed + renamed).join(" ")
+  pounds = weight(after.layout)
+  weighed: List<Text> = if pounds == weight(before.layout) {
+    []
+  } else {
+    ["The crab now weighs {pounds}."]
+  }
+
+  (removed + placed + weighed + renamed).join(" ")
 }
 
 // The pieces that the first layout has and the second hasn't.

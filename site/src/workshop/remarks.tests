@@ -12,7 +12,7 @@ fn said_of(before: Layout, after: Layout) -> Text {
 test "an unfinished market in words, in full" {
   expect describe(edited(Layout.empty(5, 5), :lay(:sardine, at(2, 1)))) == [
     "Columns go from 0 on the left to 4, and rows from 0 at the top to 4.",
-    "There’s no crab.",
+    "There’s no crab. It will weigh 3½ lb.",
     "There are no steps.",
     "A sardine is at column 2, row 1.",
     "Counters fill row 0, columns 0 to 4.",
@@ -24,9 +24,9 @@ test "an unfinished market in words, in full" {
 }
 
 test "a finished market has the same words as in play, apart from what the crab holds" {
-  layout = Layout.copy_of(each(levels.all).start())
+  layout = edited(Layout.copy_of(each(levels.all).start()), :weigh(each(7, 19)))
   var in_play = narration.describe(layout.start() else panic("the copy is unfinished"))
-  in_play[1] = in_play[1].cut_text(" It weighs").0
+  in_play[1] = in_play[1].cut_text(", and holds").0 + "."
   expect describe(layout) == in_play
 }
 
@@ -56,11 +56,16 @@ test "the cursor says what's on its tile" {
 test "every edit is announced, with each tile that it changed" {
   set_time_limit(2m)
   var dice = random.new(u64(each(0..5))), layout = Layout.empty(6, 6)
-  for _ in 0..300 {
+  for _ in 0..350 {
     change = random_edit(edit dice, 6)
     next = edited(layout, change) catch _ { continue }
     said = said_of(layout, next)
     expect said.is_empty() == (next == layout)
+    if change is :weigh(half_pounds) and next != layout {
+      expect said == "The crab now weighs {(half_pounds - 1) / 2}½ lb."
+    } else {
+      expect not said.contains("weighs")
+    }
 
     changed = List
       .filled_by(36, index => at(index % 6, index / 6))
