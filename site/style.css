@@ -496,10 +496,18 @@ body { background: var(--harbor) }
 
 #draft { touch-action: none; cursor: crosshair; outline-offset: -3px }
 
+.drawing-board { grid-template-columns: auto 1fr auto; gap: 0.45rem; align-items: center; padding-block: 0.6rem }
+.drawing-board :is(h2, input) { grid-column: 1 / -1 }
 .drawing-board input { min-width: 0; background: #fffdf6; font-weight: 600 }
 
-.finding { grid-column: 1 / -1; margin: 0; color: var(--faint-ink); font-weight: 600 }
+/* Two lines of it are no taller than the weight beside it, so the market doesn't jump about. */
+.finding { grid-column: 1 / 3; margin: 0; color: var(--faint-ink); font-weight: 600; line-height: 1.1 }
 .finding.has-par { color: #1c6b3c }
+
+.weight { display: flex; align-items: center }
+.weight button { width: 2.25rem; height: 2.25rem; min-height: 0; border: 1px solid var(--rule); background: #fffdf6; touch-action: manipulation }
+.weight p { display: grid; width: 3.5rem; margin: 0; line-height: 1.1; text-align: center; white-space: nowrap }
+.weight small { color: var(--faint-ink); font-size: 0.62rem; letter-spacing: 0.08em; text-transform: uppercase }
 
 .pieces {
   display: grid;
@@ -573,7 +581,9 @@ body { background: var(--harbor) }
   .legend { display: none }
   .tools { margin-top: 0 }
 
-  .drawing-board { grid-template-columns: auto 1fr }
+  .drawing-board { grid-template-columns: auto 1fr auto }
+  .drawing-board h2 { grid-column: 1 }
+  .drawing-board input { grid-column: 2 / -1 }
   .pieces { grid-template-columns: repeat(7, 1fr); gap: 0.2rem }
   .pieces button { padding: 0.1rem 0; border-radius: 6px; font-size: 0.62rem }
   .pieces canvas { width: 1.9rem; height: 1.9rem }

@@ -35,6 +35,15 @@ pub fn verdict(tab: BrowserTab) -> Text {
   finding(tab)
 }
 
+pub fn tab_to(tab: BrowserTab, target: Str) {
+  for _ in 0..40 {
+    if tab.is_focused(target) { return }
+    tab.press("tab")
+  }
+
+  panic("Tab never reaches that control")
+}
+
 pub fn point_to_tile(tab: BrowserTab, tile: (Int, Int)) {
   (across, down) = pixel(tab, F64(tile.0), F64(tile.1), canvas: "#draft")
   tab.point_at(css("#draft"), across, down)

@@ -25,7 +25,8 @@ pub view Help(on.close) {
           "You pinch whatever is in front of you, apart from a counter. A twist turns the lighter "
           "side a quarter of the way round the heavier, and swinging round something is the only "
           "way to face a new direction. The whole sweep has to be clear, though you yourself fit "
-          "under trays and parasols, and over hoses."
+          "under trays and parasols, and over hoses. Your weight always ends in a half, so there’s "
+          "never a tie."
         </p>
         <h3>"Hook"</h3>
         <p>

@@ -1,8 +1,8 @@
 // Your own markets play like the twenty, and each keeps its own best and game.
 import test_tabs { BrowserTab, becomes_true, css, open_blank_tab, wait }
 import ./builder {
-  address_of, build_quick_dip, choose, listed, place, quick_dip_pieces, rows, start_copy, tally,
-  tap_tile, verdict,
+  address_of, build_quick_dip, choose, listed, place, quick_dip_pieces, rows, start_copy, tab_to,
+  tally, tap_tile, verdict,
 }
 import ./player { choose_level, move_count, notice, open_game, press_all, whereabouts }
 import ./rules/layout { charted, quick_dip }
@@ -15,15 +15,6 @@ fn expect_pearls_after_reload(tab: BrowserTab) {
   expect tab.texts(css(".briefing .title")) == ["Quick Dip"] and tally(tab) == ["0", "3", "3"]
   tab.click("Markets")
   expect rows(tab) == ["Quick Dip | The par is 3.***"] and tab.is_visible("0 of 60 pearls")
-}
-
-fn tab_to(tab: BrowserTab, target: Str) {
-  for _ in 0..40 {
-    if tab.is_focused(target) { return }
-    tab.press("tab")
-  }
-
-  panic("Tab never reaches that control")
 }
 
 test "Quick Dip is built and played by keyboard alone" {

@@ -1,9 +1,118 @@
 // The crab's weight is chosen in the workshop, and is part of the layout.
-import test_tabs
-import ./builder { listed, tally }
-import ./player { open_game, scales }
+import test_tabs { BrowserTab, css, open_blank_tab, wait }
+import ./builder { announced, in_words, listed, start_copy, tab_to, tally, tap_tile, verdict }
+import ./player { notice, open_game, press_all, scales }
 
 with test_tabs
+
+fn weight(tab: BrowserTab) -> Text { tab.texts(css(".weight b")).join("") }
+
+fn click_times(tab: BrowserTab, label: Str, times: Int) {
+  for _ in 0..times { tab.click(label) }
+}
+
+test "by keyboard alone, a crab of 1½ lb is chosen, and swings round a lone crate" {
+  set_time_limit(3m)
+  tab = open_game()
+  for label in ["Markets", "Workshop: build a market"] {
+    tab_to(tab, label)
+    tab.press("enter")
+  }
+
+  press_all(tab, "tab 5 tab 5 tab enter")
+  expect weight(tab) == "3½ lb"
+  tab_to(tab, "Lighter crab")
+  press_all(tab, "enter space")
+  expect weight(tab) == "1½ lb" and announced(tab) == "The crab now weighs 1½ lb."
+  expect in_words(tab)[1] == "There’s no crab. It will weigh 1½ lb."
+  press_all(tab, "a right right enter down enter left r enter down a enter left enter c enter")
+  press_all(tab, "s down right right enter")
+  expect verdict(tab) == "The par is 3."
+
+  // The crab is moved, turned, removed and put back.
+  for keys in ["c up left enter", "enter", "delete", "left enter"] {
+    press_all(tab, keys)
+    expect weight(tab) == "1½ lb" and announced(tab).contains("the crab at")
+  }
+
+  expect in_words(tab)[1] == "The crab is at column 1, row 3, facing up. It weighs 1½ lb."
+  tab_to(tab, "Play")
+  press_all(tab, "enter right")
+  expect scales(tab) == ["1½ lb", "2 lb"]
+  press_all(tab, "q down")
+  expect tally(tab) == ["3", "3", "3"]
+
+  for label in ["Edit it", "Heavier crab"] {
+    tab_to(tab, label)
+    tab.press("enter")
+  }
+
+  expect weight(tab) == "2½ lb" and verdict(tab) == "There’s no way out."
+}
+
+test "the same is done by touch on a phone, where the weight is in view and the picture keeps still" {
+  set_time_limit(3m)
+  tab = open_blank_tab()
+  tab.add_touch_screen()
+  tab.resize(360, 640)
+  tab.set_frame_rate(10)
+  tab.visit("/")
+  for label in ["Markets", "Workshop: build a market"] { tab.tap(label) }
+  for field in ["Width", "Height"] { tab.type(field, "5") }
+  tab.tap("Start building")
+  picture = tab.bounding_box(css("#draft"))
+  steps: List<(Text, List<(Int, Int)>)> = [
+    ("Lighter crab", []),
+    ("Lighter crab", []),
+    ("Awning", [(3, 1), (3, 2), (1, 3), (2, 3)]),
+    ("Crate", [(2, 2)]),
+    ("Crab", [(1, 3)]),
+    ("Steps", [(3, 4)]),
+    ("Remove", [(1, 3)]),
+    ("Crab", [(1, 3)]),
+  ]
+
+  for (label, tiles) in steps {
+    tab.tap(label)
+    for tile in tiles { tap_tile(tab, tile) }
+    expect tab.bounding_box(css("#draft")) == picture
+  }
+
+  expect weight(tab) == "1½ lb" and verdict(tab) == "The par is 3."
+  box = tab.bounding_box(css(".weight"))
+  expect box.y >= 0.0 and box.y + box.height <= picture.y and box.x + box.width <= 360.0
+  for label in ["Play", "Scuttle right"] { tab.tap(label) }
+  expect scales(tab) == ["1½ lb", "2 lb"]
+  for label in ["Twist counterclockwise", "Scuttle down"] { tab.tap(label) }
+  expect tally(tab) == ["3", "3", "3"]
+
+  for label in ["Markets", "Edit My market", "Heavier crab"] { tab.tap(label) }
+  expect weight(tab) == "2½ lb" and verdict(tab) == "There’s no way out."
+}
+
+test "the weight stops at 1½ and 9½ lb, and a press past either says why and changes nothing" {
+  set_time_limit(3m)
+  tab = open_game()
+  start_copy(tab, "18. There and Back")
+  for (label, times, end, before) in [
+    ("Lighter crab", 2, "1½ lb", "2½ lb"), ("Heavier crab", 8, "9½ lb", "8½ lb"),
+  ] {
+    click_times(tab, label, times)
+    expect weight(tab) == end and notice(tab) == ""
+    tab.click(label)
+    expect weight(tab) == end and notice(tab) == "The crab has to start at 1½ to 9½ lb."
+    tab.click("Undo")
+    expect announced(tab) == "Undone. The crab now weighs {before}." and weight(tab) == before
+    tab.click("Redo")
+    expect announced(tab) == "Redone. The crab now weighs {end}."
+  }
+
+  tab.reload()
+  expect weight(tab) == "9½ lb" and verdict(tab) == "The par is 4."
+  tab.click("Play")
+  press_all(tab, "e down e down")
+  expect tab.is_visible("4 moves, and it can’t be done in fewer.")
+}
 
 // These two were taken from the page as it was before the weight could be chosen.
 const old_market = [

@@ -6,7 +6,7 @@ import ../rules/design { Design, Name }
 import ../rules/edits { Edit, edited }
 import ../rules/grid { Cell, Heading }
 import ../rules/layout { Fault, Layout }
-import ../rules/plan { Ground, Perch }
+import ../rules/plan { Ground, Perch, Plan }
 
 pub type Tool = lay(Ground) | add(Kind) | crab | steps | hook | remove
 
@@ -133,6 +133,19 @@ pub fn Bench.marked(self) -> List<Cell> {
 pub fn Bench.remove_at_cursor(edit self) fails Fault {
   @cancel()
   @make(:remove(@cursor))
+}
+
+pub fn Bench.add_to_weight(edit self, pounds: Int) fails Fault {
+  // A refusal changes nothing, and nor does a new weight change any piece.
+  spec before = old @design
+  claim if fails { @design == before }
+  claim if succeeds {
+    @design.layout.plan.crab_half_pounds == before.layout.plan.crab_half_pounds + 2 * pounds
+      and @design.layout.plan
+        == Plan { ..before.layout.plan, crab_half_pounds: @design.layout.plan.crab_half_pounds }
+  }
+
+  @make(:weigh(@design.layout.plan.crab_half_pounds + 2 * pounds))
 }
 
 fn Bench.make(edit self, change: Edit) fails Fault {

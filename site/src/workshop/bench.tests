@@ -87,7 +87,17 @@ test "a hook is done up by pressing its two things, and undone in the same way" 
   expect bench.design.layout.plan.hooks == []
 }
 
-type Deed = pick_up(Tool) | point(u8, u8) | press | start_drag | end_drag | delete | undo | redo
+type Deed =
+  | pick_up(Tool)
+  | point(u8, u8)
+  | press
+  | start_drag
+  | end_drag
+  | delete
+  | lighter
+  | heavier
+  | undo
+  | redo
 
 test "Undo and Redo bring back each edit, and a refusal is no edit" (deeds: List<Deed>) {
   var bench = bench_with(:lay(:awning), layout: charted(quick_dip))
@@ -101,6 +111,8 @@ test "Undo and Redo bring back each edit, and a refusal is no edit" (deeds: List
       :start_drag => bench.start_drag()
       :end_drag => bench.end_drag() catch _ { expect bench.design == before }
       :delete => bench.remove_at_cursor() catch _ { expect bench.design == before }
+      :lighter => bench.add_to_weight(-1) catch _ { expect bench.design == before }
+      :heavier => bench.add_to_weight(1) catch _ { expect bench.design == before }
       :undo => bench.take_back()
       :redo => bench.put_back()
     }

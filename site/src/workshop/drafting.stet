@@ -60,7 +60,7 @@ fn say(text: Str) {
   @announcement = text
 }
 
-pub type Deed = press | end_drag | remove | rename(Name) | undo | redo
+pub type Deed = press | end_drag | remove | add_to_weight(pounds: Int) | rename(Name) | undo | redo
 
 // Every edit comes through here, and is saved and announced, or else refused.
 pub fn act(deed: Deed) {
@@ -92,6 +92,7 @@ fn carry_out(deed: Deed) fails Fault {
     :press => @bench.press()
     :end_drag => @bench.end_drag()
     :remove => @bench.remove_at_cursor()
+    :add_to_weight(pounds) => @bench.add_to_weight(pounds)
     :rename(name) => @bench.rename(name)
     :undo => @bench.take_back()
     :redo => @bench.put_back()

@@ -36,6 +36,7 @@ pub view Workshop() {
     <p class="finding" class.has-par={@verdict is some(:playable(_))} role="status">
       {remarks.verdict(@verdict)}
     </p>
+    <Weight/>
     if shelf.markets.get(drafting.id)?.is_saved == false {
       <p class="alert warning" role="alert">{remarks.not_saved}</p>
     }
@@ -93,6 +94,19 @@ pub view Workshop() {
       </button>
     </div>
   </section>
+}
+
+// The buttons still work at the ends of the range, so that they can say why they go no further.
+view Weight() {
+  <div class="weight" role="group" aria-label="The crab’s weight">
+    <button class="icon" aria-label="Lighter crab" on.click={drafting.act(:add_to_weight(-1))}>
+      <Icon name={icons.minus}/>
+    </button>
+    <p><small>"Crab"</small><b>{remarks.weight(drafting.layout)}</b></p>
+    <button class="icon" aria-label="Heavier crab" on.click={drafting.act(:add_to_weight(1))}>
+      <Icon name={icons.plus}/>
+    </button>
+  </div>
 }
 
 fn paint_tool(canvas: HTMLCanvasElement, tool: Tool) {
