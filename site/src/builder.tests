@@ -97,6 +97,16 @@ pub fn choose(tab: BrowserTab, label: Str) {
   wait(200ms)
 }
 
+// Presses a Share button, and gives the link without its site.
+pub fn shared_address(tab: BrowserTab, label: Str) -> Text {
+  tab.click(label)
+  shown = tab.value(css("#link"))
+  expect shown.starts_with("http") and tab.copied() == shown
+  expect tab.is_visible("The link is copied.")
+  tab.click("Done")
+  shown.split('/').list()[3..].map(part => "/{part}").join("")
+}
+
 // Your markets as the open list gives them, each with its pearls, its mark and its verdict.
 pub fn rows(tab: BrowserTab) -> List<Text> {
   expect becomes_true(1m, () => not tab.texts(css(".own-markets .state")).has("Checking…"))

@@ -1,15 +1,9 @@
-import test_tabs { BrowserTab, becomes_true, css, wait }
+import test_tabs { css, wait }
 import ./builder { address_of }
-import ./player { choose_level, move_count, notice, obey, open_game, paint_at, press_all }
+import ./player { choose_level, hint, move_count, notice, obey, open_game, paint_at, press_all }
 import ./rules/layout { charted }
 
 with test_tabs
-
-fn hint(tab: BrowserTab) -> Text {
-  tab.press("h")
-  expect becomes_true(5s, () => notice(tab) != "")
-  notice(tab)
-}
 
 test "a hint names the next move and rings its handle, until a move is made" {
   set_time_limit(2m)

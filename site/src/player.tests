@@ -1,5 +1,5 @@
 // What the page tests share: ways to read the page, and to find a tile on its canvas.
-import test_tabs { BrowserTab, css, open_blank_tab, wait }
+import test_tabs { BrowserTab, becomes_true, css, open_blank_tab, wait }
 import ./camera { Camera }
 import ./rules/floor { Site }
 import ./rules/market { Market, Move }
@@ -25,6 +25,12 @@ pub fn move_count(tab: BrowserTab) -> Text { tab.texts(css(".tally dd"))[0] }
 pub fn scales(tab: BrowserTab) -> List<Text> { tab.texts(css(".pan b")) }
 
 pub fn notice(tab: BrowserTab) -> Text { tab.texts(css(".notice")).join("") }
+
+pub fn hint(tab: BrowserTab) -> Text {
+  tab.press("h")
+  expect becomes_true(5s, () => notice(tab) != "")
+  notice(tab)
+}
 
 // Where a place in the market is on a canvas, in pixels. The market's size is read from its words.
 pub fn pixel(tab: BrowserTab, x: F64, y: F64, canvas: Str = "#scene") -> (F64, F64) {

@@ -1,5 +1,7 @@
 import test_tabs { BrowserTab, becomes_true, css, role, wait }
-import ./builder { address_of, choose, in_words, listed, place, start_copy, tally, verdict }
+import ./builder {
+  address_of, choose, in_words, listed, place, shared_address, start_copy, tally, verdict,
+}
 import ./player { choose_level, open_game, press_all }
 import ./rules/design { eleven_wide, quick_dip_at, with_gap }
 import ./rules/edits { at, edited }
@@ -13,16 +15,6 @@ with test_tabs
 const odd_name = "Крабы & <b>50%</b> #1"
 
 fn title(tab: BrowserTab) -> Text { tab.texts(css(".briefing .title")).join("") }
-
-// Presses a Share button, and gives the link without its site.
-fn shared_address(tab: BrowserTab, label: Str) -> Text {
-  tab.click(label)
-  shown = tab.value(css("#link"))
-  expect shown.starts_with("http") and tab.copied() == shown
-  expect tab.is_visible("The link is copied.")
-  tab.click("Done")
-  shown.split('/').list()[3..].map(part => "/{part}").join("")
-}
 
 fn share_hooked_crates(tab: BrowserTab) -> Text {
   start_copy(tab, "6. Two Crates")

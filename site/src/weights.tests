@@ -1,7 +1,9 @@
 // The crab's weight is chosen in the workshop, and is part of the layout.
 import test_tabs { BrowserTab, css, open_blank_tab, wait }
-import ./builder { announced, in_words, listed, start_copy, tab_to, tally, tap_tile, verdict }
-import ./player { notice, open_game, press_all, scales }
+import ./builder {
+  announced, choose, in_words, listed, shared_address, start_copy, tab_to, tally, tap_tile, verdict,
+}
+import ./player { choose_level, hint, notice, obey, open_game, press_all, scales }
 
 with test_tabs
 
@@ -112,6 +114,91 @@ test "the weight stops at 1½ and 9½ lb, and a press past either says why and c
   tab.click("Play")
   press_all(tab, "e down e down")
   expect tab.is_visible("4 moves, and it can’t be done in fewer.")
+}
+
+test "each weight has its own par, best and kept game, and the original keeps its crab" {
+  set_time_limit(3m)
+  tab = open_game()
+  start_copy(tab, "6. Two Crates")
+  expect verdict(tab) == "The par is 4."
+  tab.click("Play")
+  press_all(tab, "right right 1 q down r right right 1")
+  expect tally(tab) == ["2", "4", "4"]
+
+  tab.click("Edit it")
+  click_times(tab, "Lighter crab", 2)
+  expect verdict(tab) == "The par is 3." and listed(tab) == ["Two Crates | The par is 3."]
+  tab.click("Play")
+  expect tally(tab) == ["0", "3", "–"]
+  press_all(tab, "right right q down")
+  expect tally(tab) == ["3", "3", "3"]
+
+  choose(tab, "Edit Two Crates")
+  click_times(tab, "Heavier crab", 3)
+  expect weight(tab) == "4½ lb" and verdict(tab) == "There’s no way out."
+  tab.click("Undo")
+  expect weight(tab) == "3½ lb" and verdict(tab) == "The par is 4."
+  tab.click("Play")
+  expect tally(tab) == ["2", "4", "4"]
+
+  choose_level(tab, "Two Crates")
+  expect scales(tab)[0] == "3½ lb" and tally(tab) == ["0", "4", "–"]
+}
+
+test "a sardine adds 2 lb to the chosen weight, through a reload and until Start over" {
+  set_time_limit(3m)
+  tab = open_game()
+  start_copy(tab, "16. Temptation")
+  expect verdict(tab) == "The par is 5."
+  click_times(tab, "Lighter crab", 2)
+  expect verdict(tab) == "The par is 3."
+  tab.click("Play")
+  tab.press("right")
+  expect scales(tab) == ["3½ lb", "5 lb"] and announced(tab).contains("The crab now weighs 3½ lb.")
+  tab.reload()
+  expect scales(tab) == ["3½ lb", "5 lb"] and tally(tab) == ["1", "3", "–"]
+  tab.press("r")
+  expect scales(tab)[0] == "1½ lb" and in_words(tab)[1].contains("It weighs 1½ lb")
+  press_all(tab, "right q down")
+  expect tally(tab) == ["3", "3", "3"]
+}
+
+test "a link and a copy carry the weight, the hints go by it, and another weight is another market" {
+  set_time_limit(3m)
+  builder = open_game()
+  start_copy(builder, "9. Sorting the Catch")
+  expect verdict(builder) == "The par is 10."
+  usual = shared_address(builder, "Share")
+  click_times(builder, "Heavier crab", 2)
+  expect verdict(builder) == "The par is 7."
+
+  friend = open_game(address: shared_address(builder, "Share"), browser: "friend")
+  expect scales(friend)[0] == "5½ lb" and tally(friend) == ["0", "7", "–"]
+  for _ in 0..7 {
+    obey(friend, (hint(friend).strip_prefix("Hint: ") else "").replace(".", ""))
+  }
+
+  expect tally(friend) == ["7", "7", "7"]
+
+  start_copy(friend, "Your market: Sorting the Catch")
+  expect weight(friend) == "5½ lb"
+  friend.visit(usual)
+  wait(1s)
+  expect scales(friend)[0] == "3½ lb"
+  expect listed(friend) == [
+    "Sorting the Catch | The par is 7.***",
+    "Sorting the Catch | The par is 7.",
+    "Sorting the Catch | The par is 10.",
+  ]
+}
+
+test "two tabs each go on from the weight that the other chose" {
+  set_time_limit(3m)
+  one = open_game()
+  start_copy(one, "6. Two Crates")
+  other = open_game()
+  for tab in [one, other, one] { tab.click("Heavier crab") }
+  expect weight(one) == "6½ lb" and weight(other) == "6½ lb"
 }
 
 // These two were taken from the page as it was before the weight could be chosen.
