@@ -3,8 +3,7 @@ import ./rulebook { is_in_lane, steps_right }
 
 pub const sardine_pounds = 2
 
-// The crab has an odd half pound and all else weighs whole pounds, so there's always a lighter
-// side.
+// The crab's weight ends in a half and all else weighs whole pounds, so one side is always lighter.
 pub type OddHalves = Int where it % 2 == 1
 
 // The twenty markets' crab weighs 3½ pounds.

@@ -90,3 +90,10 @@ pub proof fn reads_back(design: Design) {
   claim Design.read(design.code()) returns read and read == design
   claim Design.from_fragment(design.fragment()) returns opened and opened == design
 }
+
+// Two layouts never share a best or a kept game, even if only the crab's weight differs.
+pub proof fn codes_are_apart(layout: Layout, other: Layout) {
+  claim if layout_code(layout) == layout_code(other) {
+    unwrap(layout_code(layout))?.plan == layout.plan and layout == other
+  }
+}

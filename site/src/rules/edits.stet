@@ -16,6 +16,12 @@ pub type Edit =
   | remove(Cell)
 
 pub fn edited(layout: Layout, change: Edit) -> Layout fails Fault {
+  // Only choosing a weight changes it, so it outlasts moving, turning or removing the crab.
+  claim if succeeds {
+    result.plan.crab_half_pounds
+      == if change is :weigh(chosen) { chosen } else { layout.plan.crab_half_pounds }
+  }
+
   var plan = copy layout.plan
   match change {
     :lay(ground, cell) => {

@@ -136,7 +136,7 @@ pub fn Bench.remove_at_cursor(edit self) fails Fault {
 }
 
 pub fn Bench.add_to_weight(edit self, pounds: Int) fails Fault {
-  // A refusal changes nothing, and nor does a new weight change any piece.
+  // A refusal changes nothing, and a new weight changes no piece.
   spec before = old @design
   claim if fails { @design == before }
   claim if succeeds {
