@@ -8,7 +8,8 @@ the pivots and the shade that you need, and get out in par for three pearls.
 Press the marks on the floor, or point at one to see what it would do. By keyboard, the arrows
 scuttle, Q and E twist, the number keys work the hooks, Z undoes and H gives a hint. The browser
 remembers your best scores, which market you're in, and each market's half-played game. In the
-workshop you can build markets of your own, learn their par, and send them to a friend.
+workshop you can build markets of your own, with a lighter or a heavier crab, learn their par, and send
+them to a friend.
 
 It's written in Stet, whose pages are experimental, and it has only been tried in Chromium.
 
@@ -77,7 +78,9 @@ move from 50,000 different positions, and so does Hint. Only a market with a par
 has that name and layout already, and opens it for play. A link that's damaged, breaks the building
 rules or has no par adds nothing, and the page says why. The market follows `#market=`, in Stet's binary
 format with a checksum, and is taken out of the address once it has been dealt with. To make a link for a
-plan that breaks the rules, use `forged` in rules/design.tests.
+plan that breaks the rules, use `forged` in rules/design.tests. A market at 3½ lb is written just as it was
+before there were weights. A tab that's still open on the older page can't read one of any other weight
+until it's reloaded.
 
 ## Kept games and scores
 
@@ -178,13 +181,18 @@ These are about the workshop, in the words of rules/bylaws.stet:
 - Whatever an edit, a link or the storage holds, a layout that's accepted obeys the building rules. Any
   plan that obeys them, and lists its pieces in the one standard order, is accepted. Putting an edited
   plan in that order, the reason that a refusal gives, and the rule for names are only tested.
-- A layout that has its crab and steps starts with just the tiles, things, hooks and crab that were built.
+- A layout that has its crab and steps starts with just the tiles, things, hooks and crab that were built,
+  and the crab has the weight that was chosen.
+- Choosing a weight changes no piece, and no other edit changes the weight. A weight that's refused
+  leaves the market as it was. That a copy has its original's weight is only tested.
 - A market only gets a par along with that many legal moves from its start to the steps. That's checked
   on every call, by playing the search's route again. That no shorter route exists is only tested, and
   so are "no way out" and the limit of 50,000 positions.
 - The text that's saved for a market, and the part of a link after its #, each read back as the very same
-  name and layout. Getting that text into the address and out again is only tested, and so is that
-  damage is noticed.
+  name and layout, with the crab's weight. Getting that text into the address and out again is only
+  tested, and so is that damage is noticed.
+- Two layouts never have the same code, which is what a best and a kept game are stored under, even if
+  only the weight differs. That a layout from before weights still has its old code is only tested.
 - Saving or deleting one of your markets, or saving its best or its game, only writes under that market's
   own keys, and no key belongs to two of them. That the page names the right market, and that a best and
   a game go by the layout, is only tested.
@@ -195,8 +203,8 @@ These are about the workshop, in the words of rules/bylaws.stet:
 - They say nothing about a call that panics, as one would if a coordinate overflowed.
 - A sweep is proved to follow a formula in whole numbers, which includes the tile that it ends on. That
   the formula is what a moving disc would hit is only tested, for every arc that fits in a market.
-- They take each kind of thing's weight, the crab's 3½ lb, and which things are near enough to hook
-  from the code itself, so those are only tested.
+- They take each kind of thing's weight, the usual crab's 3½ lb, and which things are near enough to
+  hook from the code itself, so those are only tested.
 - They end at the rules' answer. That the page asks for the move that you meant, and shows and saves
   the right figures under the right market, is only tested. So is that what's drawn can be seen. The
   claims about saving and drawing also rest on Stet's experimental model of a page.
@@ -208,8 +216,8 @@ A market's starting position is checked when its chart is read, and the page pan
 ### Tested
 
 - A second, plain version of the rules has to agree on every move along each best route, and on
-  random rambles from it. A plain version of the count has to agree on random rambles, and on every
-  run of up to five scuttles along two rows of sardines.
+  random rambles from it, and by a crab of each weight. A plain version of the count has to agree on
+  random rambles, and on every run of up to five scuttles along two rows of sardines.
 - That every market is walled in and can be escaped, and that its par is the fewest moves possible.
 - That the hints still lead to par after a needless scuttle anywhere on a best route, and that no other
   move does better, for every opening of up to four moves in one small market.
@@ -237,6 +245,9 @@ A market's starting position is checked when its chart is read, and the page pan
   each edit's announcement names the tiles that it changed.
 - The workshop's page, by mouse, by keys alone and by touch at 360x640. Also renaming, deleting, two tabs,
   full and damaged storage, and links, with one cut off or changed at each of its letters.
+- Choosing the crab's weight in each of those three ways, and that the scales, hints, bests and kept games
+  go by it. Also that a market, a best, a game and a link that were taken from the page before there were
+  weights open as they did.
 - A script gives the built site a link of a megabyte, a tangle of ten things and a list of 1,001 markets.
   The tangle takes about six seconds to give up on, and the page answers meanwhile.
 
