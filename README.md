@@ -137,8 +137,8 @@ announcements can be seen on the page.
 
 ### Proved
 
-These hold for every market and every move. They're claims on `Market` and on `Market.after`, which is
-the only way to make a move, in the words of rules/rulebook.stet.
+**Moves.** These hold for every move in every market. The claims are in rules/market.stet, and their
+terms are defined in rules/rulebook.stet.
 
 - The crab is under cover at the start, and after every move.
 - A twist turns the lighter side by exactly a quarter, and the heavier side stays put. The two sides
@@ -151,67 +151,70 @@ the only way to make a move, in the words of rules/rulebook.stet.
 - The crab never ends up inside anything solid, clutter never ends up on a counter, the steps or other
   clutter, and things that are hooked together still touch.
 - Working a hook changes just that hook, and a scuttle or a twist changes none.
-- The crab eats just the sardines that it crosses, and gains 2 lb for each. Nothing else changes its
+- The crab eats just the sardines that it crosses, and gains 2 lb for each. No other move changes its
   weight.
-- A move that the rules allow is never refused, and a refusal's reason is true. If it's that there's
-  no room, it lists all the tiles that are in the way, and no others.
+- A move that the rules allow is never refused, and a refusal's reason is true. A refusal for lack of
+  room marks all the tiles that are in the way, and no others.
 
-These are about the score and the page:
+**The count, kept games and scores.**
 
-- The moves that are charged for are a legal route from the start to where the crab is. A twist or a
-  hook costs one, a scuttle costs one at most, and a refusal costs nothing. No scuttles in a row are
-  charged where one, or none, would have done the same.
-- A half-played game that's written as text and restored is the very same game, with the same count.
-  That takes it that no scuttle was longer than the market, which the walls see to. The twenty's
-  walls are only tested.
-- Whatever the text, a game that's restored begins at that market's start, so its count is of legal
-  moves that lead from there to the crab.
-- Taking back a kept move removes just the last counted one, and gives the position before it.
+- The moves that are counted are a legal route from the start to where the crab is. A twist or a hook
+  costs one, a scuttle costs one at most, and a refusal costs nothing.
+- Scuttles in a row count as one wherever one would have done the same, and as none if they change nothing.
+- A half-played game that's saved comes back as the very same game, with the same count. This relies on
+  the market being walled in, which for the twenty is only tested.
+- Whatever the storage holds, a game that's opened is one that legal moves reach from that market's
+  start, at the count that it's given.
+- Taking back a kept move removes just the last counted one, and gives the position before it. The rest
+  of Undo, and all of Redo and Start over, are only tested.
 - Three pearls are for par, and two are for up to half as many moves again, rounded up.
 - A saved best counts if it's par or more, and is otherwise no score.
-- A score is only recorded for an attempt that has reached the steps. Recording one of par or more
-  never loses an earlier score or makes it worse, and no record changes another market's.
-- The list of moves that the search is given has every legal one, apart from a scuttle that's longer
-  than the market. The search itself is only tested.
-- The code that draws the tags asks for one for each thing, with the weight that the rules give it.
-  A sardine's label is "+2".
+- A score is only recorded once the crab has reached the steps.
+- A new score of par or more never makes a best worse, or changes another market's, as long as the saved
+  scores can be read. The twenty's are saved together, so if one can't be read, the next escape loses the rest.
+- In play, each thing is given one tag, with its weight by the rules, and a sardine's label is "+2". Nothing
+  checks the tags that are drawn in the workshop.
 
-These are about the workshop, in the words of rules/bylaws.stet:
+**The workshop.** The building rules are defined in rules/bylaws.stet.
 
-- Whatever an edit, a link or the storage holds, a layout that's accepted obeys the building rules. Any
-  plan that obeys them, and lists its pieces in the one standard order, is accepted. Putting an edited
-  plan in that order, the reason that a refusal gives, and the rule for names are only tested.
-- A layout that has its crab and steps starts with just the tiles, things, hooks and crab that were built,
-  and the crab has the weight that was chosen.
-- Choosing a weight changes no piece, and no other edit changes the weight. A weight that's refused
-  leaves the market as it was. That a copy has its original's weight is only tested.
-- A market only gets a par along with that many legal moves from its start to the steps. That's checked
-  on every call, by playing the search's route again. That no shorter route exists is only tested, and
-  so are "no way out" and the limit of 50,000 positions.
-- The text that's saved for a market, and the part of a link after its #, each read back as the very same
-  name and layout, with the crab's weight. Getting that text into the address and out again is only
-  tested, and so is that damage is noticed.
-- Two layouts never have the same code, which is what a best and a kept game are stored under, even if
+- Whatever an edit, a link or the storage holds, a layout that's accepted obeys the building rules. The
+  rule for names is only tested, and so is the reason that a refusal gives.
+- A layout that obeys them is accepted, once its pieces are sorted into a standard order. The sorting is
+  only tested.
+- Play starts with just the tiles, things, hooks and crab that were built, at the weight that was chosen.
+- Choosing a weight changes no piece, and placing or removing a piece never changes the weight. It's only
+  tested that an edit does just what you asked, such as never replacing a piece, and that a copy matches
+  its original.
+- A refused weight, or a refused press of Enter or Space, leaves the market as it was. For the mouse, a
+  finger and the Delete key, that's only tested.
+- One of your markets only gets a par if that many legal moves reach the steps. That's checked on every
+  call, by playing the route again.
+- A saved market and a link each read back as the very same name and layout, with the crab's weight. That
+  damage to either is noticed is only tested.
+- Bests and kept games are stored under a code for the layout, and no two layouts share a code, even if
   only the weight differs. That a layout from before weights still has its old code is only tested.
-- Saving or deleting one of your markets, or saving its best or its game, only writes under that market's
-  own keys, and no key belongs to two of them. That the page names the right market, and that a best and
-  a game go by the layout, is only tested.
-- A press that's refused leaves the market as it was, and no market is deleted without a yes.
+- Saving or deleting one of your markets, or saving its best or its game, never asks to change what's
+  stored for another.
+- No market is deleted without a yes.
 
 ### Where the proofs stop
 
-- They say nothing about a call that panics, as one would if a coordinate overflowed.
-- A sweep is proved to follow a formula in whole numbers, which includes the tile that it ends on. That
-  the formula is what a moving disc would hit is only tested, for every arc that fits in a market.
-- They take each kind of thing's weight, the usual crab's 3½ lb, and which things are near enough to
-  hook from the code itself, so those are only tested.
-- They end at the rules' answer. That the page asks for the move that you meant, and shows and saves
-  the right figures under the right market, is only tested. So is that what's drawn can be seen. The
-  claims about saving and drawing also rest on Stet's experimental model of a page.
-- They don't cover what the browser's storage does, so that each change is saved, and is read back for the right
-  market, is only tested. So are the keys, and all the words for a screen reader.
+All of these are only tested:
 
-A market's starting position is checked when its chart is read, and the page panics if it breaks a rule.
+- **The search.** It's proved to be offered every legal move in a walled market. That a par is the fewest
+  moves, that a hint is the best one, "no way out" and the limit of 50,000 positions aren't proved.
+- **The page around the rules.** That a key or a press asks for the move or the edit that you meant, that
+  the right figures and words are shown, that what's drawn is in its place and can be seen, and all that a
+  screen reader is told.
+- **The storage and the address.** That each change is really saved and read back, under the right market
+  and layout, and that a link gets into the address and out again.
+- **A sweep's shape.** A sweep is proved to follow a formula, but not that the formula is what a moving
+  disc would hit. The test tries every arc that fits in a market.
+- **What the claims take from the code itself.** That's each kind of thing's weight, the usual crab's
+  3½ lb, and which things are near enough to hook.
+
+The proofs say nothing about a call that panics, as one would if a coordinate overflowed, or if the start
+of one of the twenty broke a rule. Those about saving and drawing rest on Stet's experimental model of a page.
 
 ### Tested
 
