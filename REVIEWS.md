@@ -63,3 +63,75 @@ I tried each of these, and each could hurt a user.
 - **One move in a forgotten tab replaces a longer game.** A game of 5 moves in The Last Tide gave way to 1.
 - **Start over can't be undone after a reload,** and it's a single key, R, that asks nothing.
 - **Whole pounds are refused,** though the ticket says "to the half pound". That's README.md's open question.
+
+## 2027-01-09, second review, at d34dec3
+
+I drove the built site in headless Chromium, and looked where the review above didn't. Its findings still
+stand, since no code has changed. I had no real phone or screen reader.
+
+**What I tried, and found right.**
+
+- About 9,000 random keys, clicks, taps, drags and resizes. Nothing panicked, and at each of 249 stops a new
+  tab showed the same market, name, figures and floor.
+- Copies of the twenty at all nine weights. Only Washing Down at 9½ lb is too tangled, and rightly: my own
+  model finds 191,749 positions and no way out. Following the hints escapes in par in markets 1 to 19.
+- Sixty markets of 10 by 10 with ten things. No check took 5 seconds or 150 MB, and the page kept answering.
+- Coming Back to a page whose market another tab had changed or deleted, a tap outside a dialog, a score
+  that's saved late once there's room, Caps Lock, Ctrl+Z in the name, broken % escapes in a link, and dark mode.
+
+### Bugs, worst first
+
+**1. A pinch to zoom edits the market, or makes a move.** The screen is 360x640, with touch.
+
+- Input: copy Two Crates, escape in 4, and press "Edit it". Put two fingers on (3,3) and (4,2), spread them
+  to (2,4) and (5,1), and lift them.
+- Right: the market is as it was, whether or not the picture zooms. That was no press or drag of a tool.
+- Seen: an awning is placed at (5,1), and saved. After a reload the market has 0 of 3 pearls where it had 3.
+  With Remove in hand, it removes the crate at (4,2) and the awning at (5,2), and there's no way out.
+- Likewise, in market 1, fingers spread from (3,2) and (4,3) to (2,1) and (5,3) scuttle the crab, for a move.
+
+**2. The floor vanishes once the browser resets its graphics, and doesn't come back.**
+
+- Input: open Morning Rush, and have the browser lose and restore its canvases, as it does when its GPU
+  process restarts. I started Chromium with `--enable-gpu --use-gl=angle --use-angle=swiftshader
+  --enable-unsafe-swiftshader --ignore-gpu-blocklist --enable-gpu-rasterization`, and sent it
+  `Browser.crashGpuProcess`. Both canvases got `contextlost` and then `contextrestored`.
+- Right: the whole market is drawn again. It can't be played without seeing the cover and the steps.
+- Seen: the crab and the clutter float on a dark ground, with no awnings, counters or steps. It stays so
+  through moves, Undo, Start over and choosing that market again. Resizing the window mends it.
+- In the workshop the whole picture is blank, and so are the tools' pictures, which an edit doesn't mend.
+
+**3. A double click on "Next market" makes a move in the next market.** This is like the first review's
+bug 1, but with no dialog. The window is 1440x900.
+
+- Input: escape Two Crates by Right, Right, 1, Q, Down. Double-click "Next market", with 120 ms between clicks.
+- Right: Let It Go opens at its start, with a count of 0.
+- Seen: the crab has scuttled to (4,2), and the count is 1, also after a reload. It happens on the way into
+  markets 3, 7, 9, 11, 13, 15 and 19, and by a double tap at 390x844 on the way into market 10.
+
+**4. A refusal isn't announced if it has the same words as the one before.**
+
+- Input: in market 1, press Q and then E. Or press Up and then Down.
+- Right: each is announced. README.md says that moves are, and "So are refusals and hints."
+- Seen: the first key's refusal goes into a live region. The second key changes no live region at all, so a
+  screen reader has nothing to say about it. Asking for a hint again is silent in the same way.
+
+**5. In high contrast, the pearls and the current market's name can't be seen.**
+
+- Input: turn on `forced-colors: active`, as a Windows contrast theme does. Escape Two Crates in 4, open the
+  list, and then open the workshop.
+- Right: the card shows three pearls, and every market and tool has its name.
+- Seen: the escape's card has a blank in place of its pearls. In the list, market 6's card has no number or
+  name that can be read. Nor has the tool that's in hand.
+
+**6. A link that's opened in two tabs at the same instant is added twice.** It's rare, and loses nothing.
+
+- Input: open one link, whose market is new to the browser, in two tabs with no pause between them.
+- Right: one market. README.md says that it's added "unless one has that name and layout already".
+- Seen: two, in 10 tries of 10. With a pause of 20 ms or more there was one, in 20 tries of 20.
+
+### A gap that README.md names, for the owner to decide
+
+- **Renaming a market in the list clears its Undo, even with just one tab.** README.md says that "a change
+  from elsewhere" does, but says so of two tabs. In a copy of Two Crates I removed a crate, renamed the market
+  in the list, and closed the list. Undo was disabled, so the crate had to be put back from memory.
