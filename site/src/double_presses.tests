@@ -1,0 +1,130 @@
+// The second half of a double click or tap does nothing to what the first half uncovered.
+import test_tabs { BrowserTab, css, wait }
+import ./builder { in_words, start_copy, start_floor, tally, verdict }
+import ./player { choose_level, follow, move_count, open_game, pixel, press_all, whereabouts }
+import ./rules/levels
+import ./rules/solver
+
+with test_tabs
+
+type Hand = mouse | finger
+
+// A point of the window.
+type Spot = (F64, F64)
+
+fn middle_of(tab: BrowserTab, target: Str) -> Spot {
+  // This scrolls it into view.
+  tab.hover(target)
+  box = tab.bounding_box(target)
+  (box.x + box.width / 2.0, box.y + box.height / 2.0)
+}
+
+fn press_spot(tab: BrowserTab, hand: Hand, spot: Spot) {
+  // A step has to name something that isn't behind a dialog.
+  top_dialog = css("dialog:focus-within:not(:has(dialog))")
+  surface = if tab.count(top_dialog) == 1 { top_dialog } else { css("html") }
+  box = tab.bounding_box(surface)
+  (x, y) = (spot.0 - box.x, spot.1 - box.y)
+  if hand == :finger {
+    tab.finger_down(surface, x, y)
+    return tab.finger_up()
+  }
+
+  tab.point_at(surface, x, y)
+  tab.pointer_down()
+  tab.pointer_up()
+}
+
+fn press_twice(tab: BrowserTab, hand: Hand, spot: Spot) {
+  press_spot(tab, hand, spot)
+  wait(120ms)
+  press_spot(tab, hand, spot)
+}
+
+// The page has to be at the start of this level, or of a copy of it.
+fn escape_in_par(tab: BrowserTab, index: Int) {
+  start = levels.all[index].start()
+  :escape(route) = solver.solve(start) else panic("the level has no way out")
+  follow(tab, start, route)
+  wait(1s)
+}
+
+test "a double click on Edit in the list makes no edit, so the market keeps its best" {
+  set_time_limit(3m)
+  tab = open_game()
+  tab.resize(1440, 900)
+  start_copy(tab, "14. Washing Down")
+  expect verdict(tab) == "The par is 12."
+  built = in_words(tab)
+  tab.click("Play")
+  wait(1s)
+  escape_in_par(tab, 13)
+  for name in ["Second", "Third"] { start_floor(tab, name, 5) }
+  tab.click("Markets")
+  tab.scroll_by(css("dialog"), 0.0, 2000.0)
+  press_twice(tab, :mouse, middle_of(tab, "Edit Washing Down"))
+  expect in_words(tab) == built and tab.is_disabled("Undo")
+
+  tab.reload()
+  expect verdict(tab) == "The par is 12."
+  tab.click("Play")
+  expect tally(tab) == ["0", "12", "12"]
+}
+
+test "a double click on Start building opens an empty floor" {
+  set_time_limit(2m)
+  tab = open_game()
+  tab.resize(1920, 1080)
+  tab.click("Markets")
+  tab.click("Workshop: build a market")
+  press_twice(tab, :mouse, middle_of(tab, "Start building"))
+  expect tab.is_disabled("Undo") and not tab.has_text(css(".in-words"), "Awnings")
+}
+
+test "a double click on Next market makes no move, and a click there a second later does" {
+  set_time_limit(2m)
+  tab = open_game()
+  tab.resize(1440, 900)
+  choose_level(tab, "Two Crates")
+  press_all(tab, "right right 1 q down")
+  wait(1s)
+  spot = middle_of(tab, "Next market")
+  press_twice(tab, :mouse, spot)
+  expect tab.texts(css(".briefing .title")) == ["Let It Go"] and move_count(tab) == "0"
+  expect whereabouts(tab) == "The crab is at column 1, row 2, facing up."
+
+  // This makes it a second since the first click.
+  wait(880ms)
+  press_spot(tab, :mouse, spot)
+  expect whereabouts(tab) == "The crab is at column 4, row 2, facing up." and move_count(tab) == "1"
+}
+
+test "a double tap on Next market makes no move" {
+  set_time_limit(2m)
+  tab = open_game()
+  tab.resize(390, 844)
+  choose_level(tab, "Sorting the Catch")
+  wait(1s)
+  escape_in_par(tab, 8)
+  press_twice(tab, :finger, middle_of(tab, "Next market"))
+  expect tab.texts(css(".level-number")) == ["10"] and move_count(tab) == "0"
+  expect whereabouts(tab).starts_with("The crab is at column 5, row 1,")
+}
+
+test "quick presses on something that stays put each count" {
+  set_time_limit(2m)
+  (tab, hand) = (open_game(), each(Hand.all))
+  start_copy(tab, "6. Two Crates")
+  press_twice(tab, hand, middle_of(tab, "Heavier crab"))
+  expect tab.texts(css(".weight b")) == ["5½ lb"]
+  press_twice(tab, hand, middle_of(tab, "Undo"))
+  expect tab.texts(css(".weight b")) == ["3½ lb"]
+
+  tab.click("Crab")
+  press_twice(tab, hand, pixel(tab, 1.0, 3.0, canvas: "#draft"))
+  expect in_words(tab)[1].starts_with("The crab is at column 1, row 3, facing down.")
+
+  // This one changes its icon and its name.
+  press_twice(tab, hand, middle_of(tab, "Turn sound off"))
+  expect tab.is_visible("Turn sound off")
+}
