@@ -128,3 +128,94 @@ test "quick presses on something that stays put each count" {
   press_twice(tab, hand, middle_of(tab, "Turn sound off"))
   expect tab.is_visible("Turn sound off")
 }
+
+// Everything that a press could change, and that the player could notice.
+fn state_of(tab: BrowserTab) -> List<Text> {
+  stored = tab.stored_keys(:local).map(key => "{key}: {tab.stored(:local, key) else ""}")
+  stored + tab.texts(css("button:focus")) + ["{tab.count(css("input:focus"))}", tab.screen()]
+}
+
+// Each way leads from a copy of Two Crates in the workshop to a press on something that goes away.
+const ways: List<List<Text>> = [
+  ["Play"],
+  ["Play", "Edit it"],
+  ["Play", "(escape)", "Play again"],
+  ["Markets", "(Two Crates)", "(escape)", "Next market"],
+  ["How to play", "Close"],
+  ["How to play", "(over the picture)"],
+  ["Share", "Done"],
+  ["Share", "(over +)"],
+  ["(bad link)", "Close"],
+  ["Markets", "Close"],
+  ["Markets", "(Table Service)"],
+  ["Markets", "Play Two Crates"],
+  ["Markets", "Edit Two Crates"],
+  ["Markets", "Rename Two Crates", "Rename"],
+  ["Markets", "Delete Two Crates", "Cancel"],
+  ["Markets", "Delete Two Crates", "Delete it"],
+  ["Markets", "Workshop: build a market"],
+  ["Markets", "Workshop: build a market", "Cancel"],
+  ["Markets", "Workshop: build a market", "Start building"],
+]
+
+// A step that the test doesn't spell out is a button's label, or a level's name in parentheses.
+fn target_of(step: Str) -> Text {
+  name = step.strip_prefix("(")?.strip_suffix(")") else return step
+  css(".chapter .name", text: name)
+}
+
+test "wherever a press removes what it pressed, a double one does just what a single one does" {
+  set_time_limit(2m)
+  way = each(ways)
+  (hand, width, height, wander) = each((Hand.mouse, 1440, 900, 2.0), (Hand.finger, 360, 640, 15.0))
+  tab = open_game()
+  tab.resize(width, height)
+  start_copy(tab, "6. Two Crates")
+  expect verdict(tab) == "The par is 4."
+  plus = middle_of(tab, "Heavier crab")
+  for step in way[..way.size - 1] {
+    match step {
+      "(escape)" => press_all(tab, "right right 1 q down")
+      "(bad link)" => tab.visit("/#mark")
+      else => tab.click(target_of(step))
+    }
+  }
+
+  wait(1s)
+  (x, y) = match way[way.size - 1] {
+    "(over the picture)" => (tab.bounding_box(css("dialog")).x - 4.0, F64(height) / 2.0)
+    "(over +)" => plus
+    last => middle_of(tab, target_of(last))
+  }
+
+  before = state_of(tab)
+  press_spot(tab, hand, (x, y))
+  wait(120ms)
+  single = state_of(tab)
+  expect single != before
+  for pause in [0ms, 550ms] {
+    wait(pause)
+    press_spot(tab, hand, (x + wander, y))
+    expect state_of(tab) == single
+  }
+}
+
+test "a key, a press somewhere else, and a press after a key has closed a dialog all count at once" {
+  set_time_limit(2m)
+  (tab, hand) = (open_game(), each(Hand.all))
+  choose_level(tab, "Two Crates")
+  press_all(tab, "right right 1 q down")
+  wait(1s)
+  press_spot(tab, hand, middle_of(tab, "Play again"))
+  press_spot(tab, hand, pixel(tab, 2.0, 3.0))
+  expect move_count(tab) == "1"
+
+  // The focus goes back to the button that opened the help, so Enter opens it again.
+  tab.click("How to play")
+  press_twice(tab, hand, middle_of(tab, "Close"))
+  tab.press("enter")
+  expect tab.count(css("dialog")) == 1
+  tab.press("enter")
+  press_spot(tab, hand, pixel(tab, 1.0, 3.0))
+  expect move_count(tab) == "0"
+}
