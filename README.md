@@ -100,6 +100,13 @@ until it's reloaded.
 - If a score can't be saved, the page says so. If the saved ones can't be read, it says that too, until
   the next escape starts them afresh.
 
+## Presses that weren't meant
+
+**A double click or tap.** When a press removes what it pressed, as by closing a dialog or a card, another
+does nothing if it starts within 0.7 seconds of that one's end, and within 48 pixels of it. So a slower
+double click counts as two presses, and a press that you did mean is lost if it's that quick and that near.
+Keys are never held up, and nor are presses on something that stays put.
+
 ## Other keyboards
 
 A key that types a Latin letter goes by its letter. One that types a letter of another alphabet, or a
@@ -229,6 +236,8 @@ of one of the twenty broke a rule. Those about saving and drawing rest on Stet's
   read back its figures, and sample the canvas for the crab, a swung load, hooks, sardines, shade
   and the previews. They also check that nothing swung onto a sardine hides it, and that a tap on the
   steps doesn't press the card that follows.
+- That a double press does just what a single one does, for nineteen ways to close a dialog, a card or a
+  screen, by mouse and by finger.
 - The digits on the tags, which are read off the canvas for each kind of thing, and after a swing.
   That test knows the bold digits of DejaVu Sans and Liberation Sans, and may misread another font,
   as it does Liberation Serif.
@@ -264,7 +273,7 @@ of one of the twenty broke a rule. Those about saving and drawing rest on Stet's
 | game.stet, timeline.stet, venue.stet | The state of play, Undo and Redo, and the market that it's in |
 | navigation.stet, verdicts.stet, sharing.stet | Which screen shows, the checks that run meanwhile, and links |
 | saved.stet, shelf.stet, locker.stet | What's kept between visits, your own markets, and the storage under both |
-| controls.stet, commands.stet | What a press or a key means |
+| controls.stet, commands.stet, presses.stet | What a press or a key means, and whether a press was meant |
 | motion.stet, camera.stet, art/ | Where things are partway through a move, and how they're painted |
 | app.stet, picture.stet, board.stet, panel.stet, results.stet, own_markets.stet, help.stet | The views |
 | words.stet, narration.stet | What the page says, and what it tells a screen reader |

@@ -12,6 +12,7 @@ import ./narration
 import ./navigation
 import ./panel { Briefing, Panel }
 import ./picture { InWords }
+import ./presses
 import ./results { EscapeCard, LevelList }
 import ./rules/scores { Scores }
 import ./saved
@@ -59,7 +60,13 @@ fn press(event: KeyEvent) {
 }
 
 view Page() {
-  <main class="game light" on.keydown={press(event)}>
+  <main
+    class="game light"
+    on.keydown={press(event)}
+    on.pointerdown={presses.note_down(event)}
+    on.pointerup={presses.note_up(event)}
+    on.mount={presses.stop_unmeant()}
+  >
     <Masthead/>
     match navigation.screen {
       :game => <Game/>

@@ -5,6 +5,7 @@ import ./camera { Point }
 import ./controls
 import ./game
 import ./picture { Picture }
+import ./presses
 import ./words
 
 live site = game.position.floor.site()
@@ -30,7 +31,7 @@ fn follow(event: PointerEvent) {
 }
 
 fn press(event: PointerEvent) {
-  if event.button != 0 { return }
+  if event.button != 0 or not presses.is_meant(event) { return }
   @pressing_id = event.id
   follow(event)
 }

@@ -4,6 +4,7 @@ import widgets/dialog
 import ./game
 import ./navigation
 import ./own_markets { OwnMarkets }
+import ./presses
 import ./rules/attempt { pearls_for }
 import ./rules/levels
 import ./saved
@@ -74,7 +75,12 @@ pub view EscapeCard(on.browse) {
 }
 
 pub view LevelList(on.close, on.build) {
-  <dialog.Dialog class="level-list" aria-label="Markets" on.close={on.close()}>
+  <dialog.Dialog
+    class="level-list"
+    aria-label="Markets"
+    on.close={on.close()}
+    on.pointerdown={presses.note_down(event)}
+  >
     <header class="dialog-top">
       <h2>"Markets"</h2>
       <button class="to-workshop" on.click={on.build()}>

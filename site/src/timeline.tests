@@ -1,6 +1,6 @@
 // Plays against a plain record of what the player should find, with and without the page.
 import random
-import test_tabs { css }
+import test_tabs { css, wait }
 import ./listener { expect_description }
 import ./player { choose_level, follow, move_count, open_game }
 import ./rules/grid { Turn }
@@ -116,6 +116,9 @@ test "the page keeps every game through random play, reloads and changes of mark
         others = played_in.filter(index => index != level)
         level = others[dice.below(others.size)]
         choose_level(tab, levels.all[level].name)
+
+        // A click on the same spot would otherwise make it a double click.
+        wait(1s)
         games[level].come_back()
       }
       4 | 5 | 6 => {

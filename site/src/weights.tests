@@ -125,7 +125,9 @@ test "each weight has its own par, best and kept game, and the original keeps it
   press_all(tab, "right right 1 q down r right right 1")
   expect tally(tab) == ["2", "4", "4"]
 
+  // The − comes up where "Edit it" was, so with no pause this would be a double click.
   tab.click("Edit it")
+  wait(1s)
   click_times(tab, "Lighter crab", 2)
   expect verdict(tab) == "The par is 3." and listed(tab) == ["Two Crates | The par is 3."]
   tab.click("Play")

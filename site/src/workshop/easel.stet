@@ -3,6 +3,7 @@ import browser
 import ../art/draft { draw_pieces }
 import ../art/marks { draw_cursor }
 import ../picture { Picture }
+import ../presses
 import ./drafting
 
 live site = drafting.layout.site()
@@ -19,7 +20,7 @@ fn follow(event: PointerEvent) -> Bool {
 }
 
 fn press(event: PointerEvent) {
-  if event.button != 0 or not follow(event) { return }
+  if event.button != 0 or not presses.is_meant(event) or not follow(event) { return }
   @pressing_id = event.id
   drafting.start_drag()
 }

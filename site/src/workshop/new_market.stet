@@ -2,6 +2,7 @@
 import unicode
 import widgets/dialog
 import ../navigation
+import ../presses
 import ../rules/design { Design, Name }
 import ../rules/layout { Layout, largest_side, smallest_side }
 import ../rules/levels
@@ -52,7 +53,12 @@ pub view NewMarket(on.close) {
     on.close()
   }
 
-  <dialog.Dialog class="question" aria-label="A new market" on.close={on.close()}>
+  <dialog.Dialog
+    class="question"
+    aria-label="A new market"
+    on.close={on.close()}
+    on.pointerdown={presses.note_down(event)}
+  >
     <h2>"A new market"</h2>
     <form on.submit={start()}>
       <label>

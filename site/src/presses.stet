@@ -1,0 +1,56 @@
+// Tells the presses that were meant from those that weren't, for the whole page.
+import browser
+import ./camera { Point }
+
+// After a press on something that goes away, another that's this soon and this near is taken for
+// the second half of a double click or tap.
+const double_press_ms = 700.0
+const double_press_pixels = 48.0
+
+type Press { pressed: Element, at: Point, ended_ms: F64 }
+
+var last_press: Press? = none
+var is_second_half = false
+
+// A picture asks this as a pointer goes down on it.
+pub fn is_meant(event: PointerEvent) -> Bool { not repeats_last_press(event) }
+
+// It goes by the events' own times, since a busy page may hear of them late.
+fn repeats_last_press(event: PointerEvent) -> Bool {
+  @last_press is some(last)
+    and not last.pressed.is_connected
+    and event.time_stamp - last.ended_ms <= double_press_ms
+    and place_of(event).distance_to(last.at) <= double_press_pixels
+}
+
+fn place_of(event: PointerEvent) -> Point { Point { x: event.client_x, y: event.client_y } }
+
+// The page calls this for every press. A pointerdown never leaves a dialog, so one that can be
+// uncovered has to call it too.
+pub fn note_down(event: PointerEvent) { @is_second_half = repeats_last_press(event) }
+
+pub fn note_up(event: PointerEvent) {
+  if @is_second_half { return }
+  target = browser.event_of(event.handle)?.target_element else return
+
+  // A button has stayed put even if its icon is replaced.
+  pressed: Element = target.closest("button") else target
+  @last_press = Press { pressed, at: place_of(event), ended_ms: event.time_stamp }
+}
+
+// Keeps a press that wasn't meant from moving the focus, or clicking anything.
+pub fn stop_unmeant() {
+  window.on_pointerdown(_ => @is_second_half = false, capture: true)
+  window.on_mousedown(event => if @is_second_half { stop(event) }, capture: true)
+
+  // A click that a key makes has a `detail` of 0.
+  window.on_click(
+    event => if event.detail > 0 and replace(edit @is_second_half, false) { stop(event) },
+    capture: true,
+  )
+}
+
+fn stop(event: Event) {
+  event.prevent_default()
+  event.stop_immediate_propagation()
+}
