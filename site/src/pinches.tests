@@ -1,0 +1,89 @@
+// A touch with more than one finger makes no move and no edit.
+import test_tabs { BrowserTab, css, open_blank_tab, wait }
+import ./builder { announced, in_words, start_copy, tap_tile, verdict }
+import ./player { move_count, pixel, whereabouts }
+
+with test_tabs
+
+type Tile = (Int, Int)
+
+fn open_phone() -> BrowserTab {
+  tab = open_blank_tab()
+  tab.add_touch_screen()
+  tab.resize(360, 640)
+  tab.set_frame_rate(10)
+  tab.visit("/")
+  wait(200ms)
+  tab
+}
+
+fn open_two_crates() -> BrowserTab {
+  tab = open_phone()
+  start_copy(tab, "6. Two Crates")
+  wait(1s)
+  tab
+}
+
+fn touch(tab: BrowserTab, finger: Int, tile: Tile) {
+  (x, y) = pixel(tab, F64(tile.0), F64(tile.1), canvas: ".board")
+  tab.finger_down(css(".board"), x, y, finger: finger)
+}
+
+fn slide(tab: BrowserTab, finger: Int, tile: Tile) {
+  (x, y) = pixel(tab, F64(tile.0), F64(tile.1), canvas: ".board")
+  tab.finger_move(css(".board"), x, y, finger: finger)
+}
+
+fn spread(tab: BrowserTab, from: [Tile], to: [Tile]) {
+  for finger, tile in from { touch(tab, finger + 1, tile) }
+  for finger, tile in to { slide(tab, finger + 1, tile) }
+  for finger in 1..=from.size { tab.finger_up(finger: finger) }
+}
+
+test "a pinch in the workshop changes nothing, with Awning or Remove in hand" {
+  set_time_limit(2m)
+  tab = open_two_crates()
+  before = in_words(tab)
+  for tool in ["Awning", "Remove"] {
+    tab.tap(tool)
+    spread(tab, [(3, 3), (4, 2)], [(2, 4), (5, 1)])
+    expect in_words(tab) == before and tab.is_disabled("Undo") and verdict(tab) == "The par is 4."
+  }
+}
+
+test "a second finger drops a drag, which one finger alone makes as one edit" {
+  set_time_limit(2m)
+  tab = open_two_crates()
+  before = in_words(tab)
+  for order in [[1, 2], [2, 1]] {
+    touch(tab, 1, (1, 1))
+    slide(tab, 1, (3, 1))
+    touch(tab, 2, (4, 4))
+    for finger in order { tab.finger_up(finger: finger) }
+    expect in_words(tab) == before and tab.is_disabled("Undo")
+  }
+
+  spread(tab, [(1, 1)], [(3, 1)])
+  expect announced(tab) == "Placed awnings at row 1, columns 1 to 3."
+  tab.tap("Undo")
+  expect in_words(tab) == before and tab.is_disabled("Undo")
+}
+
+test "a pinch in play makes no move, and the next tap does" {
+  set_time_limit(2m)
+  tab = open_phone()
+  spread(tab, [(3, 2), (4, 3)], [(2, 1), (5, 3)])
+  expect whereabouts(tab) == "The crab is at column 1, row 3, facing up." and move_count(tab) == "0"
+  spread(tab, [(5, 3)], [])
+  expect whereabouts(tab) == "The crab is at column 5, row 3, facing up." and move_count(tab) == "1"
+}
+
+test "a pinch between the taps on a tray's two ends doesn't lose the first" {
+  set_time_limit(2m)
+  tab = open_two_crates()
+  tab.tap("Tray")
+  tap_tile(tab, (1, 1))
+  spread(tab, [(3, 3), (4, 4)], [(3, 4), (6, 4)])
+  tap_tile(tab, (3, 1))
+  expect announced(tab) == "Placed a tray at row 1, columns 1 to 3."
+}
