@@ -1,7 +1,9 @@
 // A touch with more than one finger makes no move and no edit.
+import random
 import test_tabs { BrowserTab, css, open_blank_tab, wait }
 import ./builder { announced, in_words, start_copy, tap_tile, verdict }
 import ./player { move_count, pixel, whereabouts }
+import ./workshop/orders
 
 with test_tabs
 
@@ -86,4 +88,68 @@ test "a pinch between the taps on a tray's two ends doesn't lose the first" {
   spread(tab, [(3, 3), (4, 4)], [(3, 4), (6, 4)])
   tap_tile(tab, (3, 1))
   expect announced(tab) == "Placed a tray at row 1, columns 1 to 3."
+}
+
+// A step can't name a disabled button, so this names the row that begins with it.
+const disabled_undo = css(".tools")
+
+fn any_tile(edit dice: random.Rng) -> Tile { (1 + dice.below(6), 1 + dice.below(5)) }
+
+// Up to three fingers land, slide and lift in any order, but a second lands before the first lifts.
+// Each lands on the picture, or else on one of these.
+fn fumble(tab: BrowserTab, edit dice: random.Rng, elsewhere: [Text]) {
+  var down = List<Int>(), sliding = List<Int>(), landed = 0
+  fingers = 2 + dice.below(2)
+  while landed < 2 or not down.is_empty() {
+    deed = dice.below(3)
+    if deed == 0 and landed < fingers {
+      landed += 1
+      down.push(landed)
+      if dice.below(3) == 0 {
+        tab.finger_down(elsewhere[dice.below(elsewhere.size)], 12.0, 12.0, finger: landed)
+      } else {
+        touch(tab, landed, any_tile(edit dice))
+        sliding.push(landed)
+      }
+    } else if deed == 1 and not sliding.is_empty() {
+      slide(tab, sliding[dice.below(sliding.size)], any_tile(edit dice))
+    } else if deed == 2 and landed >= 2 {
+      finger = down.remove(dice.below(down.size))
+      sliding.retain(other => other != finger)
+      tab.finger_up(finger: finger)
+    }
+  }
+}
+
+test "no touch of several fingers changes a market, with any tool, and the next tap does" {
+  set_time_limit(3m)
+  var dice = random.new(each(1, 2))
+  tab = open_two_crates()
+  for tool in orders.tools {
+    tab.tap(tool.label)
+    before = tab.screen()
+    fumble(tab, edit dice, [css("h1"), "Heavier crab", disabled_undo])
+    expect tab.screen() == before
+
+    tab.tap("Counter")
+    tap_tile(tab, (1, 1))
+    expect announced(tab) == "Placed a counter at column 1, row 1."
+    tab.tap("Undo")
+    expect tab.is_disabled("Undo")
+  }
+}
+
+test "no touch of several fingers changes a game, and the next tap does" {
+  set_time_limit(3m)
+  var dice = random.new(each(1, 2))
+  tab = open_phone()
+  for _ in 0..12 {
+    before = tab.screen()
+    fumble(tab, edit dice, [css("h1"), "Scuttle right", disabled_undo])
+    expect tab.screen() == before
+
+    spread(tab, [(5, 3)], [])
+    expect move_count(tab) == "1"
+    tab.tap("Undo")
+  }
 }
