@@ -107,6 +107,10 @@ does nothing if it starts within 0.7 seconds of that one's end, and within 48 pi
 double click counts as two presses, and a press that you did mean is lost if it's that quick and that near.
 Keys are never held up, and nor are presses on something that stays put.
 
+**A pinch.** Once a second finger is down, anywhere on the page, that touch makes no move and no edit until
+all its fingers have lifted. A drag that was under way is dropped, but a tray, a hose or a hook that earlier
+taps began can still be finished. The picture doesn't zoom.
+
 ## Other keyboards
 
 A key that types a Latin letter goes by its letter. One that types a letter of another alphabet, or a
@@ -237,7 +241,8 @@ of one of the twenty broke a rule. Those about saving and drawing rest on Stet's
   and the previews. They also check that nothing swung onto a sardine hides it, and that a tap on the
   steps doesn't press the card that follows.
 - That a double press does just what a single one does, for nineteen ways to close a dialog, a card or a
-  screen, by mouse and by finger.
+  screen, by mouse and by finger. That random touches of two or three fingers change nothing, in play and
+  with each tool.
 - The digits on the tags, which are read off the canvas for each kind of thing, and after a swing.
   That test knows the bold digits of DejaVu Sans and Liberation Sans, and may misread another font,
   as it does Liberation Serif.
@@ -283,4 +288,4 @@ It uses Stet's look, icons, dialogs, tooltips, shortcuts and undo. It leaves out
 or a hint belongs to one position: it has to stay until the crab moves, and go as soon as it does. It
 leaves out data_table, since "Your markets" is a list of cards with no columns to sort. It leaves out
 `storage.records`, so that a market is kept in the same store as its bests and games, and is deleted
-with them.
+with them. It leaves out gestures, which only counts the fingers on one element, and has no drag with an end.

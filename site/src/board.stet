@@ -74,6 +74,12 @@ fn paint_frames(canvas: HTMLCanvasElement) {
 }
 
 pub view Board() {
+  task drop_a_pinched_drag {
+    run while presses.is_pinch
+
+    let_go()
+  }
+
   <Picture site={@site}>
     <canvas
       id="scene"

@@ -2,7 +2,7 @@
 import random
 import test_tabs { BrowserTab, css, open_blank_tab, wait }
 import ./builder { announced, in_words, start_copy, tap_tile, verdict }
-import ./player { move_count, pixel, whereabouts }
+import ./player { move_count, paint_at, pixel, whereabouts }
 import ./workshop/orders
 
 with test_tabs
@@ -53,6 +53,10 @@ test "a pinch in the workshop changes nothing, with Awning or Remove in hand" {
   }
 }
 
+fn is_marked(tab: BrowserTab, tile: Tile) -> Bool {
+  paint_at(tab, F64(tile.0), F64(tile.1), canvas: "#draft").3 > 0
+}
+
 test "a second finger drops a drag, which one finger alone makes as one edit" {
   set_time_limit(2m)
   tab = open_two_crates()
@@ -60,7 +64,11 @@ test "a second finger drops a drag, which one finger alone makes as one edit" {
   for order in [[1, 2], [2, 1]] {
     touch(tab, 1, (1, 1))
     slide(tab, 1, (3, 1))
+    wait(200ms)
+    expect is_marked(tab, (2, 1))
     touch(tab, 2, (4, 4))
+    wait(200ms)
+    expect not is_marked(tab, (2, 1))
     for finger in order { tab.finger_up(finger: finger) }
     expect in_words(tab) == before and tab.is_disabled("Undo")
   }

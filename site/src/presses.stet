@@ -12,8 +12,11 @@ type Press { pressed: Element, at: Point, ended_ms: F64 }
 var last_press: Press? = none
 var is_second_half = false
 
+// This is true from when a second finger lands, anywhere on the page, until a new press begins.
+pub var is_pinch = false
+
 // A picture asks this as a pointer goes down on it.
-pub fn is_meant(event: PointerEvent) -> Bool { not repeats_last_press(event) }
+pub fn is_meant(event: PointerEvent) -> Bool { not @is_pinch and not repeats_last_press(event) }
 
 // It goes by the events' own times, since a busy page may hear of them late.
 fn repeats_last_press(event: PointerEvent) -> Bool {
@@ -38,9 +41,11 @@ pub fn note_up(event: PointerEvent) {
   @last_press = Press { pressed, at: place_of(event), ended_ms: event.time_stamp }
 }
 
-// Keeps a press that wasn't meant from moving the focus, or clicking anything.
+// Keeps the rest of a press that wasn't meant from every handler, and from moving the focus.
 pub fn stop_unmeant() {
-  window.on_pointerdown(_ => @is_second_half = false, capture: true)
+  window.on_pointerdown(event => begin(event), capture: true)
+  window.on_pointermove(event => stop_if_pinching(event), capture: true)
+  window.on_pointerup(event => stop_if_pinching(event), capture: true)
   window.on_mousedown(event => if @is_second_half { stop(event) }, capture: true)
 
   // A click that a key makes has a `detail` of 0.
@@ -48,6 +53,16 @@ pub fn stop_unmeant() {
     event => if event.detail > 0 and replace(edit @is_second_half, false) { stop(event) },
     capture: true,
   )
+}
+
+// A finger is primary only if no other was down when it landed.
+fn begin(event: browser.PointerEvent) {
+  @is_second_half = false
+  @is_pinch = event.pointer_type == "touch" and not event.is_primary
+}
+
+fn stop_if_pinching(event: browser.PointerEvent) {
+  if @is_pinch and event.pointer_type == "touch" { stop(event) }
 }
 
 fn stop(event: Event) {

@@ -105,6 +105,9 @@ fn walk(edit line: List<Cell>, goal: Cell) {
 
 pub fn Bench.start_drag(edit self) { @trail = [@cursor] }
 
+// A piece that earlier presses have begun can still be finished.
+pub fn Bench.drop_drag(edit self) { @trail.clear() }
+
 // A drag that ends where it began is a press. Any other is one edit, however many tiles it covers.
 pub fn Bench.end_drag(edit self) fails Fault {
   trail = replace(edit @trail, [])

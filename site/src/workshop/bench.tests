@@ -92,6 +92,7 @@ type Deed =
   | point(u8, u8)
   | press
   | start_drag
+  | drop_drag
   | end_drag
   | delete
   | lighter
@@ -109,6 +110,7 @@ test "Undo and Redo bring back each edit, and a refusal is no edit" (deeds: List
       :point(x, y) => bench.point_at(at(Int(x) % 7 - 1, Int(y) % 7 - 1))
       :press => bench.press() catch _ { expect bench.design == before }
       :start_drag => bench.start_drag()
+      :drop_drag => bench.drop_drag()
       :end_drag => bench.end_drag() catch _ { expect bench.design == before }
       :delete => bench.remove_at_cursor() catch _ { expect bench.design == before }
       :lighter => bench.add_to_weight(-1) catch _ { expect bench.design == before }

@@ -135,3 +135,4 @@ pub fn point_at(cell: Cell) {
 }
 
 pub fn start_drag() { @bench.start_drag() }
+pub fn drop_drag() { @bench.drop_drag() }

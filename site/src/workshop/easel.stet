@@ -49,6 +49,13 @@ pub view Easel() {
     draw_cursor(pen, @cursor, @marked)
   }
 
+  task drop_a_pinched_drag {
+    run while presses.is_pinch
+
+    @pressing_id = none
+    drafting.drop_drag()
+  }
+
   <Picture site={@site}>
     <canvas
       id="draft"
