@@ -2,6 +2,7 @@
 // Crashes Chromium's GPU process, which wipes every canvas, and sees that the pictures come back. A
 // page test's tab can't lose a 2D canvas.
 import assert from "node:assert/strict";
+import { setTimeout as sleep } from "node:timers/promises";
 import { withTab } from "./support/chromium.mjs";
 import { eventually, playerOf } from "./support/player.mjs";
 
@@ -17,30 +18,49 @@ const flags = [
 ];
 
 await withTab(async (tell, site) => {
-  const { ask, expectText, strike, press, startCopy } = playerOf(tell);
+  const { ask, text, expectText, strike, press, startCopy } = playerOf(tell);
 
-  // It reads a copy, since Chromium takes a canvas off the GPU if it's read.
-  const countPainted = () =>
+  // A checksum of the pixels of every canvas on the page, which is 0 for a blank one. It reads
+  // copies, since Chromium takes a canvas off the GPU if it's read.
+  const checksums = () =>
     ask(() => {
-      return [...document.querySelectorAll("canvas")].filter((canvas) => {
-        const pen = new OffscreenCanvas(64, 64).getContext("2d");
-        pen.drawImage(canvas, 0, 0, 64, 64);
-        return pen.getImageData(0, 0, 64, 64).data.some((byte) => byte > 0);
-      }).length;
+      const checksum = (canvas) => {
+        const pen = new OffscreenCanvas(canvas.width, canvas.height).getContext("2d");
+        pen.drawImage(canvas, 0, 0);
+        const pixels = new Uint32Array(pen.getImageData(0, 0, canvas.width, canvas.height).data.buffer);
+        return pixels.reduce((sum, pixel) => (sum * 31 + pixel) % 1_000_000_007, 0);
+      };
+      return [...document.querySelectorAll("canvas")].map(checksum).join(" ");
     });
 
+  async function checksumsOncePainted() {
+    let last;
+    await eventually(async () => {
+      const earlier = await checksums();
+      await sleep(500);
+      last = await checksums();
+      return last === earlier && !last.split(" ").includes("0");
+    }, true, "the pictures were never all painted and still");
+    return last;
+  }
+
+  // Afterward every canvas has to have just the pixels that it had.
   async function resetGraphics(canvases) {
-    await eventually(countPainted, canvases);
+    const before = await checksumsOncePainted();
     await ask(() => {
       window.restored = new Set();
       document.addEventListener("contextrestored", (event) => restored.add(event.target), true);
     });
     await tell("Browser.crashGpuProcess");
     await eventually(() => ask(() => restored.size), canvases, "the canvases weren't all restored");
-    await eventually(countPainted, canvases, "a picture stayed blank");
+    await eventually(checksums, before, "a picture didn't come back as it was");
   }
 
-  await tell("Emulation.setDeviceMetricsOverride", { width: 960, height: 600, deviceScaleFactor: 1, mobile: false });
+  const resize = (width, height) =>
+    tell("Emulation.setDeviceMetricsOverride", { width, height, deviceScaleFactor: 1, mobile: false });
+
+  // With reduced motion, the waves and the gulls hold still.
+  await resize(960, 600);
   await tell("Emulation.setEmulatedMedia", { features: [{ name: "prefers-reduced-motion", value: "reduce" }] });
   await tell("Page.navigate", { url: site });
   await press("Markets");
@@ -60,4 +80,15 @@ await withTab(async (tell, site) => {
   await expectText(".weight b", "4½ lb");
   await press("Undo");
   await expectText(".weight b", "3½ lb");
+
+  // A tray is half laid, and then the screen is a phone's, and then a dialog is open over a hint.
+  for (const key of ["t", "Enter", "ArrowRight"]) await strike(key);
+  await resetGraphics(15);
+  await resize(360, 640);
+  await resetGraphics(15);
+  await press("Play");
+  await press("Hint");
+  await eventually(async () => (await text(".notice")).startsWith("Hint:"), true);
+  await press("How to play");
+  await resetGraphics(2);
 }, flags);
