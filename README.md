@@ -9,7 +9,7 @@ Press the marks on the floor, or point at one to see what it would do. By keyboa
 scuttle, Q and E twist, the number keys work the hooks, Z undoes and H gives a hint. The browser
 remembers your best scores, which market you're in, and each market's half-played game. In the
 workshop you can build markets of your own, with a lighter or a heavier crab, learn their par, and send
-them to a friend.
+them to a friend. If the browser resets its graphics, every picture comes back by itself.
 
 It's written in Stet, whose pages are experimental, and it has only been tried in Chromium.
 
@@ -265,6 +265,8 @@ of one of the twenty broke a rule. Those about saving and drawing rest on Stet's
 - Choosing the crab's weight in each of those three ways, and that the scales, hints, bests and kept games
   go by it. Also that a market, a best, a game and a link that were taken from the page before there were
   weights open as they did.
+- A script crashes Chromium's GPU process, six times over, in play and in the workshop. Every canvas has to
+  come back with just the pixels that it had.
 - A script gives the built site a link of a megabyte, a tangle of ten things and a list of 1,001 markets.
   The tangle takes about six seconds to give up on, and the page answers meanwhile.
 

@@ -20,9 +20,13 @@ fn measure(element: HTMLElement) {
   @pixel_ratio = min(window.device_pixel_ratio, 2.0)
 }
 
+// When the browser resets its graphics, it wipes each canvas and then sends it `contextrestored`.
+// So one that isn't painted at every frame has to be painted again.
 pub view Picture(site: Site, children: view()) {
+  var wipes = 0
+
   task paint_backdrop {
-    restart on site, @size, @pixel_ratio
+    restart on site, @size, @pixel_ratio, @wipes
 
     await next_draw()
     camera = camera_on(site)
@@ -36,7 +40,11 @@ pub view Picture(site: Site, children: view()) {
       ResizeObserver(_ => measure(element)).observe(element)
     }
   >
-    <canvas id="backdrop" aria-hidden="true"></canvas>
+    <canvas
+      id="backdrop"
+      aria-hidden="true"
+      on.mount={element.on_contextrestored(_ => @wipes += 1)}
+    ></canvas>
     children()
   </div>
 }

@@ -37,11 +37,12 @@ fn let_go() {
 }
 
 pub view Easel() {
+  var wipes = 0
   live marked = drafting.bench.marked()
   live cursor = drafting.bench.cursor
 
   task paint {
-    restart on drafting.layout, @cursor, @marked, @camera, picture.pixel_ratio
+    restart on drafting.layout, @cursor, @marked, @camera, picture.pixel_ratio, @wipes
 
     await next_draw()
     pen = picture.pen_on(document.element("canvas#draft"), @camera) else return
@@ -63,6 +64,7 @@ pub view Easel() {
       tabindex="0"
       autofocus
       aria-label="The market. The arrows move over its tiles, and Enter uses the tool."
+      on.mount={element.on_contextrestored(_ => @wipes += 1)}
       on.pointerdown={press(event)}
       on.pointermove={if @pressing_id is none or @pressing_id == event.id { _ = follow(event) }}
       on.pointerup={release(event)}

@@ -56,7 +56,13 @@ pub view Workshop() {
           aria-keyshortcuts={tool.keys}
           on.click={drafting.pick_up(tool.id)}
         >
-          <canvas aria-hidden="true" on.mount={paint_tool(element, tool.id)}></canvas>
+          <canvas
+            aria-hidden="true"
+            on.mount={
+              paint_tool(element, tool.id)
+              element.on_contextrestored(_ => paint_tool(element, tool.id))
+            }
+          ></canvas>
           {tool.label}<kbd>{tool.keys.upper_ascii()}</kbd>
         </button>
       }
