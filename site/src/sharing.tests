@@ -103,7 +103,11 @@ test "a link that's damaged, breaks the rules or has no par adds nothing, and sa
   for index, (address, reason) in refused {
     if index > 0 { tab.visit(address) }
     expect tab.texts(role(:alert)) == ["This link added nothing. {reason}"]
+
+    // Two clicks on Close with no pause would be a double click.
+    wait(1s)
     tab.click("Close")
+    expect tab.count(css("dialog")) == 0
     expect title(tab) == "Out of the Basket" and tally(tab)[0] == "{min(index, 1)}"
     expect not tab.stored_keys(:local).any(key => key.starts_with("sideways.own."))
     if index == 0 { tab.press("right") }
