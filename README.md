@@ -69,8 +69,10 @@ move from 50,000 different positions, and so does Hint. Only a market with a par
   Those keep their bests and kept games.
 - If a market can't be saved or read, the page says so, and the rest still work. One that can't be saved
   lasts until the page is closed, and is tried again at its next edit. One that can't be read can be deleted.
-- A reload comes back to the market that you were playing or building. If the one that you were playing
-  no longer has a par, it opens in the workshop. If it's deleted, in any tab, market 1 takes its place.
+- A reload comes back to the market that this tab was playing or building, whatever other tabs have opened.
+  If the one that it was playing no longer has a par, it opens in the workshop. If it's deleted, in any tab,
+  market 1 takes its place.
+- A new tab opens at the market that was chosen last, in any tab. A reload doesn't count as choosing one.
 - Two tabs that build one market follow each other's edits. A change from elsewhere clears Undo, which
   would erase it. A tab that's playing goes on in the layout that it opened.
 
@@ -248,6 +250,8 @@ of one of the twenty broke a rule. Those about saving and drawing rest on Stet's
   as it does Liberation Serif.
 - Kept games, against a plain record, on random moves, Undos, Redos, changes of market and reloads.
   Also with two tabs, full storage, altered text, the list's marks, and a game of 1,100 moves.
+- Which market each of three tabs is in, against a plain record, through random choices, links, deletions,
+  reloads and new tabs.
 - The market in words and the announcements, which are read back into tiles and compared with the
   position on random rambles. In The Last Tide, the words are also compared with the canvas. No real
   screen reader has been tried.

@@ -49,7 +49,9 @@ await withTab(async (tell, site) => {
     await expectGame(...game);
   }
 
-  await tell("Page.addScriptToEvaluateOnNewDocument", { source: "localStorage.clear()" });
+  await tell("Page.addScriptToEvaluateOnNewDocument", {
+    source: "localStorage.clear(); sessionStorage.clear()",
+  });
   await tell("Page.reload");
   await expectGame(0, "column 1, row 3, facing up", "–");
   for (let count = 0; count < 3; count++) await strike("ArrowRight", "ArrowRight");

@@ -159,7 +159,9 @@ test "two tabs that take turns in different markets keep both games" {
   }
 
   first.reload()
-  expect first.texts(css(".briefing .title")) == ["Table Service"] and move_count(first) == "1"
+  expect first.texts(css(".briefing .title")) == ["Two Crates"] and move_count(first) == "3"
+  choose_level(first, "Table Service")
+  expect move_count(first) == "1"
   choose_level(second, "Two Crates")
   expect move_count(second) == "3"
 }

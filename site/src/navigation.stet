@@ -28,7 +28,7 @@ pub live own_id: Uuid? = match (@screen, game.venue) {
 }
 
 task open_last_place {
-  if router.fragment() == "" { go(:place(saved.last_place())) }
+  if router.fragment() == "" { go(:last_place) }
 }
 
 // It may have been deleted in this tab or another.
@@ -43,7 +43,7 @@ pub fn play_own(id: Uuid) { go(:place(:playing(id))) }
 pub fn build(id: Uuid) { go(:place(:building(id))) }
 pub fn open_link(fragment: Str) { go(:link(fragment)) }
 
-type Goal = place(Place) | link(fragment: Text)
+type Goal = last_place | place(Place) | link(fragment: Text)
 
 // Going anywhere drops a check that's under way, so no market opens late.
 action go(goal: Goal) {
@@ -51,9 +51,10 @@ action go(goal: Goal) {
 
   @problem = none
   match goal {
-    :place(place) => await open_place(place)
+    :last_place => await open_place(saved.last_place())
+    :place(place) => await choose(place)
     :link(fragment) => if await admit(fragment) is some(id) {
-      await open_own(id)
+      await choose(:playing(id))
     } else if @screen == :checking {
       await open_place(saved.last_place())
     }
@@ -77,12 +78,17 @@ fn admit(fragment: Text) -> Uuid? {
   none
 }
 
+// Coming back to a place, as by a reload, isn't choosing it.
+fn choose(place: Place) {
+  await open_place(place)
+  saved.start_new_tabs_here()
+}
+
+// It's remembered first, so that the tab has a place of its own even if this one can't be opened.
 fn open_place(place: Place) {
+  saved.remember(place)
   match place {
-    :level(index) => {
-      show(:level(index))
-      saved.remember(place)
-    }
+    :level(index) => show(:level(index))
     :playing(id) => await open_own(id)
     :building(id) => show_workshop(id)
   }
@@ -94,10 +100,7 @@ fn open_own(id: Uuid) {
   loop {
     layout = (read_own(id) else return).layout
     match verdicts.of(layout) {
-      some(:playable(playable)) => {
-        show(:own(id, playable))
-        return saved.remember(:playing(id))
-      }
+      some(:playable(playable)) => return show(:own(id, playable))
       some(_) => return show_workshop(id)
       none => {
         @screen = :checking

@@ -153,8 +153,9 @@ test "a game in a layout that another tab has since changed leaves the new layou
   place(builder, "Remove", [(2, 2)])
   choose(player, "Edit Quick Dip")
   expect verdict(player) == "There’s no way out."
-  id = (player.stored(:local, "sideways.level") else "").replace("building", "playing")
-  player.store(:local, "sideways.level", id)
+  id = (player.stored(:session, "sideways.place") else "").replace("building", "playing")
+  expect id.contains("playing:")
+  player.store(:session, "sideways.place", id)
   player.reload()
   expect verdict(player) == "There’s no way out." and player.count(css("#scene")) == 0
 }

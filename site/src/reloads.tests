@@ -76,6 +76,9 @@ test "whatever three tabs do, each stays in its own market, and a new one opens 
       }
       5 => {
         tab.visit(address_of("Unfinished", Plan { ..charted(quick_dip).plan, steps: none }))
+
+        // Two clicks on Close with no pause would be a double click.
+        wait(1s)
         tab.click("Close")
       }
       6 => {

@@ -139,6 +139,7 @@ test "saved text that can't be read gives a fresh start" {
   tab = open_game()
   tab.store(:local, "sideways.scores", "[1,")
   tab.store(:local, "sideways.level", "\"No Such Market\"")
+  tab.store(:session, "sideways.place", each(none, some("[1,"), some("\"No Such Market\"")))
   tab.reload()
   expect tab.texts(css(".level-number")) == ["1"] and tab.texts(css(".tally dd")) == ["0", "3", "–"]
 }

@@ -11,7 +11,6 @@ import ./shelf
 import ./venue { Venue }
 
 live scores_slot = storage.slot("sideways.scores", Scores())
-live level_slot = storage.slot("sideways.level", Text(""))
 live muted_slot = storage.slot("sideways.muted", false)
 
 pub live is_muted = @muted_slot.value
@@ -85,8 +84,13 @@ fn has_game(venue: Venue) -> Bool {
 
 pub type Place = level(index: Int) | playing(Uuid) | building(Uuid)
 
+// Each tab has its own place, which a reload comes back to. A new tab starts at the one that was
+// chosen last, in any tab.
+live tab_slot = storage.slot("sideways.place", Text(""), area: :session)
+live level_slot = storage.slot("sideways.level", Text(""))
+
 pub fn last_place() -> Place {
-  text = @level_slot.value
+  text = @tab_slot.found else @level_slot.value
   match (text.cut(':').0, uuid.parse(text.cut(':').1 else "")) {
     ("playing", some(id)) => :playing(id)
     ("building", some(id)) => :building(id)
@@ -101,7 +105,11 @@ pub fn remember(place: Place) {
     :building(id) => "building:{id}"
   }
 
-  if text != @level_slot.value { @level_slot.set(text) }
+  if text != @tab_slot.value { @tab_slot.set(text) }
+}
+
+pub fn start_new_tabs_here() {
+  if @tab_slot.found is some(text) and text != @level_slot.value { @level_slot.set(text) }
 }
 
 pub fn toggle_sound() { @muted_slot.set(not @is_muted) }

@@ -159,7 +159,8 @@ test "two tabs that take turns on different markets keep both" {
 
   first.click("Undo")
   first.reload()
-  expect first.value("Name") == "Second"
+  expect first.value("Name") == "First"
+  choose(first, "Edit Second")
   expect in_words(first).has("Awnings cover row 2, columns 1 to 3.")
   choose(second, "Edit First")
   expect in_words(second).has("Awnings cover row 1, columns 1 and 2.")

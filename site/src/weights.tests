@@ -224,6 +224,9 @@ test "a market from before weights opens with its best and its game, and so does
   tab.store(:local, "sideways.own.{id}.bests", `{"fewest_moves":{"` + old_layout + `":3}}`)
   tab.store(:local, "sideways.own.{id}.game.{old_layout}", `{"moves":[{"scuttle":1}]}`)
   tab.store(:local, "sideways.level", "\"playing:{id}\"")
+
+  // That page kept no place for each tab.
+  tab.store(:session, "sideways.place", none)
   tab.reload()
   expect scales(tab) == ["3½ lb", "5 lb"] and tally(tab) == ["1", "3", "3"]
 
