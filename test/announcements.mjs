@@ -14,7 +14,10 @@ function listen() {
     const regions = new Set();
     for (const { type, target, addedNodes } of changes) {
       if (type === "characterData") regions.add(target.parentElement?.closest(live));
-      for (const node of addedNodes) regions.add(node.matches?.("[role=alert]") ? node : target.closest?.(live));
+      for (const node of addedNodes) {
+        regions.add(target.closest?.(live));
+        regions.add(node.closest?.("[role=alert]") ?? node.querySelector?.("[role=alert]"));
+      }
     }
     for (const region of regions) if (region?.textContent) heard.push(region.textContent);
   }).observe(document, { subtree: true, childList: true, characterData: true });
@@ -32,6 +35,7 @@ await withTab(async (tell, site) => {
     return ask(() => heard);
   }
 
+  await tell("Emulation.setDeviceMetricsOverride", { width: 960, height: 600, deviceScaleFactor: 1, mobile: false });
   await tell("Page.enable");
   await tell("Page.addScriptToEvaluateOnNewDocument", { source: `(${listen})()` });
   await tell("Page.navigate", { url: site });
@@ -58,4 +62,74 @@ await withTab(async (tell, site) => {
   for (let presses = 0; presses < 3; presses++) {
     assert.deepEqual(await hear(() => press("Lighter crab")), ["The crab has to start at 1½ to 9½ lb."]);
   }
+
+  // Each of these steps is answered. It has to be heard once, also when the step is taken again.
+  async function expectAnswers(label, step) {
+    for (let times = 0; times < 2; times++) {
+      const heard = await hear(step);
+      const answer = (await text(".notice")) || (await text(".announcement"));
+      assert.deepEqual(heard, [answer], label);
+      if (await text(".escape")) await strike("z");
+    }
+  }
+
+  let seed = 1;
+  const pick = (choices) => choices[(seed = (seed * 48271) % 2147483647) % choices.length];
+  const arrows = ["ArrowLeft", "ArrowRight", "ArrowUp", "ArrowDown"];
+
+  // This leaves out the harbor steps, since putting them where they are is neither an edit nor a refusal.
+  for (let steps = 0; steps < 60; steps++) {
+    await strike(pick([..."anfckxurbpth"]));
+    const key = pick([...arrows, "Enter", "Enter", "Enter", "Delete"]);
+    await expectAnswers(`${key} in the workshop`, () => strike(key));
+  }
+
+  for (const name of ["Table Service", "Temptation", "Let It Go"]) {
+    await press("Markets");
+    await press(name);
+    for (let steps = 0; steps < 20; steps++) {
+      const key = pick([...arrows, "q", "e", "h"]);
+      await expectAnswers(`${key} in ${name}`, () => strike(key));
+    }
+  }
+
+  // This is the counter at column 1, row 0, which is never to the crab's side.
+  await press("Markets");
+  await press("Out of the Basket");
+  await expectAnswers("a click on the picture", async () => {
+    for (const type of ["mousePressed", "mouseReleased"]) {
+      await tell("Input.dispatchMouseEvent", { type, x: 90, y: 30, button: "left", clickCount: 1 });
+    }
+  });
+
+  async function expectRefusals(refusal, step) {
+    for (let times = 0; times < 2; times++) assert.deepEqual(await hear(step), [refusal]);
+  }
+
+  async function typeName(field, name) {
+    await ask((field) => document.querySelector(field).select(), field);
+    await tell("Input.insertText", { text: name });
+  }
+
+  const badName = "A name has 1 to 30 characters.";
+  const longName = "x".repeat(31);
+  for (const opener of ["Workshop: build a market", "Rename Two Crates"]) {
+    await press("Markets");
+    await press(opener);
+    await typeName("dialog input", longName);
+    await expectRefusals(badName, () => strike("Enter"));
+    await press("Cancel");
+  }
+
+  // In the workshop a name is refused as it's typed, and again as the old one is put back.
+  await press("Edit Two Crates");
+  for (let times = 0; times < 2; times++) {
+    assert.deepEqual(await hear(() => typeName(".drawing-board input", longName)), [badName]);
+    assert.deepEqual(await hear(() => strike("Enter")), [badName]);
+  }
+
+  await expectRefusals("This link added nothing. It’s damaged or cut off.", async () => {
+    await tell("Page.navigate", { url: `${site}#mark` });
+    await eventually(() => ask(() => location.hash), "");
+  });
 });
