@@ -125,6 +125,10 @@ Each move, Undo, Redo and Start over is announced: what moved and where it ended
 sardine eaten or put back, what the crab now holds, and the count. So are refusals and hints. In the
 workshop, so is each edit, Undo, Redo and verdict, and the tile that an arrow moves to.
 
+Each is announced once, every time, even if it has the same words as the last. So is a save that fails,
+and a refused name or link. The workshop refuses a bad name at each key that leaves one in the field, and
+again as it puts the old name back.
+
 Under the heading "The market in words" is all that the picture shows, by column and row, counted from
 0 at the top left. The last row is called the harbor wall, as it's drawn. Neither this nor the
 announcements can be seen on the page.
@@ -255,6 +259,8 @@ of one of the twenty broke a rule. Those about saving and drawing rest on Stet's
 - The market in words and the announcements, which are read back into tiles and compared with the
   position on random rambles. In The Last Tide, the words are also compared with the canvas. No real
   screen reader has been tried.
+- A script watches the live regions while it presses keys at random, each twice, in play and in the workshop.
+  Every answer has to be put in one just once. So does each refusal of a click, a weight, a name or a link.
 - The letter and number keys of eleven keyboards. A test's browser only has a US one, so these key
   events are made by the test. A script also plays the built site with Russian, French, Greek and
   Hebrew keys.
@@ -287,7 +293,7 @@ of one of the twenty broke a rule. Those about saving and drawing rest on Stet's
 | controls.stet, commands.stet, presses.stet | What a press or a key means, and whether a press was meant |
 | motion.stet, camera.stet, art/ | Where things are partway through a move, and how they're painted |
 | app.stet, picture.stet, board.stet, panel.stet, results.stet, own_markets.stet, help.stet | The views |
-| words.stet, narration.stet | What the page says, and what it tells a screen reader |
+| words.stet, narration.stet, message.stet | What the page says, what it tells a screen reader, and how a repeat is heard |
 | sound.stet, speaker.stet | Its noises |
 
 It uses Stet's look, icons, dialogs, tooltips, shortcuts and undo. It leaves out toasts, since a refusal

@@ -8,6 +8,7 @@ import ./commands
 import ./game
 import ./help { Help }
 import ./locker
+import ./message { Message, Spoken }
 import ./narration
 import ./navigation
 import ./panel { Briefing, Panel }
@@ -79,7 +80,7 @@ view Page() {
       some(:help) => <Help on.close={@popup = none}/>
       none => {}
     }
-    if navigation.problem is some(problem) { <Problem text={problem}/> }
+    if navigation.problem.text != "" { <Problem message={navigation.problem}/> }
     <ShareDialog/>
     <dialog.ConfirmDialog/>
     <tooltips.Tooltips/>
@@ -91,20 +92,20 @@ view Game() {
   <div class="stage">
     <Board/>
     <InWords lines={narration.describe(game.position)} announcement={game.announcement}/>
-    <p class="notice" role="status">{game.notice}</p>
+    <p class="notice" role="status"><Spoken message={game.notice}/></p>
     if game.position.is_escaped() { <EscapeCard on.browse={@popup = :level_list}/> }
   </div>
   <Panel/>
 }
 
-view Problem(text: Str) {
+view Problem(message: Message) {
   <dialog.AlertDialog
     class="question"
     aria-label="That market can’t be opened"
     on.close={navigation.dismiss_problem()}
   >
     <h2>"That market can’t be opened"</h2>
-    <p role="alert">{text}</p>
+    <p role="alert"><Spoken message={message}/></p>
     <button class="primary" on.click={navigation.dismiss_problem()}>"Close"</button>
   </dialog.AlertDialog>
 }

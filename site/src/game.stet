@@ -1,6 +1,7 @@
 // The game that's being played, and everything that the player can do to it.
 import ./camera { Point }
 import ./controls
+import ./message { Message }
 import ./motion { Motion }
 import ./narration { Change }
 import ./rules/attempt { Attempt }
@@ -17,10 +18,10 @@ pub var venue = Venue.level(0)
 var current = Timeline(Attempt(@venue.start()))
 
 // What the page has to say about the last thing that the player did.
-pub var notice = ""
+pub var notice = Message()
 
 // The last change to the game, for a screen reader.
-pub var announcement = ""
+pub var announcement = Message()
 
 pub var last_motion: Motion? = none
 pub var hint: Move? = none
@@ -38,7 +39,7 @@ pub fn play(move: Move) {
   if @position.is_escaped() { return }
   before = copy @position
   @current.play(move) catch reason {
-    @notice = words.refusal(before, reason)
+    @notice.say(words.refusal(before, reason))
     @last_motion = Motion { from: before, move, refusal: reason }
     sound.refused(reason)
     return
@@ -48,7 +49,7 @@ pub fn play(move: Move) {
   @last_motion = Motion { from: before, move }
   sound.moved(before, move, @position)
   if @current.now.market.is_escaped() and not saved.record_escape(@venue, @current.now) {
-    @notice = words.score_not_saved
+    @notice.say(words.score_not_saved)
   }
 }
 
@@ -57,7 +58,7 @@ pub fn scuttle(heading: Heading) {
   if controls.scuttle_toward(@position, heading) is some(move) {
     play(move)
   } else {
-    @notice = words.only_sideways
+    @notice.say(words.only_sideways)
   }
 }
 
@@ -67,7 +68,7 @@ pub fn press_at(point: Point) {
   if point.cell() == @position.crab.cell { return }
   is_on_load =
     @position.grip() is some(grip) and @position.things[grip.held].cells.has(point.cell())
-  @notice = if is_on_load { words.how_to_twist } else { words.only_sideways }
+  @notice.say(if is_on_load { words.how_to_twist } else { words.only_sideways })
 }
 
 pub fn consider(move: Move?) { @considered = move }
@@ -95,7 +96,7 @@ pub fn open(take next: Venue) {
   @venue = next
   settle()
   attempt = saved.kept_game(@venue) catch damage {
-    @notice = words.not_restored(damage)
+    @notice.say(words.not_restored(damage))
     Attempt(@venue.start())
   }
 
@@ -111,16 +112,16 @@ pub action ask_for_hint() {
     match search.advance(positions_per_slice) {
       none => await sleep(1ms)
       some(:trapped) => {
-        @notice = words.trapped
+        @notice.say(words.trapped)
         return
       }
       some(:too_tangled) => {
-        @notice = words.too_tangled_to_hint
+        @notice.say(words.too_tangled_to_hint)
         return
       }
       some(:escape(route)) => {
         @hint = route[0]
-        @notice = "Hint: {words.instruction(@position, route[0])}."
+        @notice.say("Hint: {words.instruction(@position, route[0])}.")
         return
       }
     }
@@ -130,14 +131,14 @@ pub action ask_for_hint() {
 // This follows every change that the player makes to the game.
 fn changed(change: Change, before: Market) {
   settle()
-  @announcement = narration.announce(change, before, @position, @move_count)
-  if not saved.keep_game(@venue, @current.now) { @notice = words.not_saved }
+  @announcement.say(narration.announce(change, before, @position, @move_count))
+  if not saved.keep_game(@venue, @current.now) { @notice.say(words.not_saved) }
 }
 
 // Clears whatever was about the position before this one.
 fn settle() {
-  @notice = ""
-  @announcement = ""
+  @notice.clear()
+  @announcement.clear()
   @considered = none
   @last_motion = none
   @hint = none

@@ -2,6 +2,7 @@
 import router
 import uuid { Uuid }
 import ./game
+import ./message { Message }
 import ./rules/design { Design }
 import ./saved { Place }
 import ./shelf
@@ -16,9 +17,9 @@ pub type Screen = game | checking | workshop
 pub var screen = Screen.checking
 
 // Why a market didn't open.
-pub var problem: Text? = none
+pub var problem = Message()
 
-pub fn dismiss_problem() { @problem = none }
+pub fn dismiss_problem() { @problem.clear() }
 
 // The market that's being played or built.
 pub live own_id: Uuid? = match (@screen, game.venue) {
@@ -49,7 +50,7 @@ type Goal = last_place | place(Place) | link(fragment: Text)
 action go(goal: Goal) {
   restart if running
 
-  @problem = none
+  @problem.clear()
   match goal {
     :last_place => await open_place(saved.last_place())
     :place(place) => await choose(place)
@@ -67,14 +68,14 @@ action go(goal: Goal) {
 // Puts a link's market among your own, or else says why not.
 fn admit(fragment: Text) -> Uuid? {
   design = Design.from_fragment(fragment) catch flaw {
-    @problem = "This link added nothing. {remarks.flaw(flaw)}"
+    @problem.say("This link added nothing. {remarks.flaw(flaw)}")
     return none
   }
 
   if verdicts.of(design.layout) is none { @screen = :checking }
   verdict = await verdicts.work_out(design.layout)
   if verdict is :playable(_) { return shelf.find_or_add(design) }
-  @problem = "This link added nothing. Its market has no par. {remarks.verdict(verdict)}"
+  @problem.say("This link added nothing. Its market has no par. {remarks.verdict(verdict)}")
   none
 }
 
@@ -120,7 +121,10 @@ fn show_workshop(id: Uuid) {
 fn read_own(id: Uuid) -> Design? {
   shelf.refresh(id)
   if shelf.design_of(id) is some(design) { return design }
-  if shelf.markets.has(id) { @problem = "What was saved for your market can’t be read." }
+  if shelf.markets.has(id) {
+    @problem.say("What was saved for your market can’t be read.")
+  }
+
   show(:level(0))
   none
 }

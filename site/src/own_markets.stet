@@ -2,6 +2,7 @@
 import unicode
 import uuid { Uuid }
 import widgets/dialog
+import ./message { Message, Spoken }
 import ./navigation
 import ./results { Pearls, UnderWay }
 import ./rules/design { Design, Name }
@@ -103,12 +104,11 @@ view Row(entry: Entry, design: Design, on.close) {
 
 view Rename(id: Uuid, name: Str, on.close) {
   var typed: Text = name
-  var is_refused = false
+  var problem = Message()
 
   fn rename() {
-    chosen = Name.of(unicode.trim(@typed))
-    @is_refused = chosen is none
-    shelf.rename(id, chosen else return)
+    chosen = Name.of(unicode.trim(@typed)) else return @problem.say(remarks.bad_name)
+    shelf.rename(id, chosen)
     on.close()
   }
 
@@ -116,8 +116,8 @@ view Rename(id: Uuid, name: Str, on.close) {
     <h2>"Rename the market"</h2>
     <form on.submit={rename()}>
       <label>"New name" <input dir="auto" value={edit @typed}/></label>
-      if @is_refused {
-        <p class="alert warning" role="alert">{remarks.bad_name}</p>
+      if @problem.text != "" {
+        <p class="alert warning" role="alert"><Spoken message={@problem}/></p>
       }
       <footer>
         <button type="button" on.click={on.close()}>"Cancel"</button>

@@ -4,6 +4,7 @@ import browser
 import ./art/backdrop { draw_backdrop }
 import ./art/shapes { Pen, fresh_pen }
 import ./camera { Camera }
+import ./message { Message, Spoken }
 import ./rules/floor { Site }
 
 var size = (0.0, 0.0)
@@ -50,12 +51,12 @@ pub view Picture(site: Site, children: view()) {
 }
 
 // What the canvas shows, for a screen reader. Only the announcement is read out unasked.
-pub view InWords(lines: [Text], announcement: Str) {
+pub view InWords(lines: [Text], announcement: Message) {
   <section class="in-words sr-only" aria-label="The market in words">
     <h3>"The market in words"</h3>
     <ul>
       for i, line in lines key i { <li>{line}</li> }
     </ul>
   </section>
-  <p class="announcement sr-only" role="status">{announcement}</p>
+  <p class="announcement sr-only" role="status"><Spoken message={announcement}/></p>
 }

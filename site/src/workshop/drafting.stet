@@ -1,6 +1,7 @@
 // The market that's open in the workshop, and everything that the builder can do to it.
 import unicode
 import uuid { Uuid }
+import ../message { Message }
 import ../rules/design { Design, Name }
 import ../rules/grid { Cell, Heading }
 import ../rules/layout { Fault, Layout }
@@ -18,8 +19,8 @@ pub var typed_name = ""
 // What this tab last saved, or found on the shelf.
 var last_seen = copy @bench.design
 
-pub var notice = ""
-pub var announcement = ""
+pub var notice = Message()
+pub var announcement = Message()
 
 pub live layout = @bench.design.layout
 
@@ -56,8 +57,8 @@ fn save(design: Design) {
 }
 
 fn say(text: Str) {
-  @notice = ""
-  @announcement = text
+  @notice.clear()
+  @announcement.say(text)
 }
 
 pub type Deed = press | end_drag | remove | add_to_weight(pounds: Int) | rename(Name) | undo | redo
@@ -71,7 +72,7 @@ pub fn act(deed: Deed) {
   before = copy @bench.design
   say("")
   carry_out(deed) catch fault {
-    @notice = remarks.refusal(fault)
+    @notice.say(remarks.refusal(fault))
     return
   }
 
@@ -83,7 +84,7 @@ pub fn act(deed: Deed) {
   } else if not @bench.begun.is_empty() {
     say(remarks.begun(@bench.tool, @bench.begun))
   } else if deed == :remove or (deed is :press | :end_drag and @bench.tool == :remove) {
-    @notice = remarks.nothing_to_remove
+    @notice.say(remarks.nothing_to_remove)
   }
 }
 
@@ -107,11 +108,16 @@ pub fn type_name(text: Str) {
   @typed_name = text
   name = Name.of(unicode.trim(text))
   save(Design { ..@bench.design, name: name else @bench.design.name })
-  @notice = if name is none { remarks.bad_name } else { "" }
+  if name is none { @notice.say(remarks.bad_name) } else { @notice.clear() }
 }
 
 pub fn finish_name() {
-  if Name.of(unicode.trim(@typed_name)) is some(name) { act(:rename(name)) }
+  if Name.of(unicode.trim(@typed_name)) is some(name) {
+    act(:rename(name))
+  } else {
+    @notice.say(remarks.bad_name)
+  }
+
   @typed_name = @bench.design.name
 }
 

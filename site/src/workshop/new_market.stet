@@ -1,6 +1,7 @@
 // The way into the workshop, which asks what a new market should start from.
 import unicode
 import widgets/dialog
+import ../message { Message, Spoken }
 import ../navigation
 import ../presses
 import ../rules/design { Design, Name }
@@ -27,7 +28,7 @@ pub view NewMarket(on.close) {
   var source = ""
   var width = 8
   var height = 7
-  var problem = ""
+  var problem = Message()
   live sources = copyable()
 
   // Until a name is typed, it follows the market that's being copied.
@@ -39,13 +40,13 @@ pub view NewMarket(on.close) {
       copy copied.layout
     } else {
       Layout.empty(@width, @height) catch fault {
-        @problem = remarks.refusal(fault)
+        @problem.say(remarks.refusal(fault))
         return
       }
     }
 
     chosen = Name.of(unicode.trim(@name)) else {
-      @problem = remarks.bad_name
+      @problem.say(remarks.bad_name)
       return
     }
 
@@ -84,7 +85,9 @@ pub view NewMarket(on.close) {
         </div>
       }
       <label>"Name it" <input dir="auto" value={@name} on.input={@typed_name = value}/></label>
-      if @problem != "" { <p class="alert warning" role="alert">{@problem}</p> }
+      if @problem.text != "" {
+        <p class="alert warning" role="alert"><Spoken message={@problem}/></p>
+      }
       <footer>
         <button type="button" on.click={on.close()}>"Cancel"</button>
         <button class="primary">"Start building"</button>

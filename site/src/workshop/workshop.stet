@@ -4,6 +4,7 @@ import icons { Icon }
 import ../art/draft { draw_tool }
 import ../art/shapes { fresh_pen }
 import ../camera { Camera, Point }
+import ../message { Spoken }
 import ../navigation
 import ../picture { InWords }
 import ../sharing
@@ -44,7 +45,7 @@ pub view Workshop() {
   <div class="stage">
     <Easel key={drafting.id}/>
     <InWords lines={remarks.describe(drafting.layout)} announcement={drafting.announcement}/>
-    <p class="notice" role="status">{drafting.notice}</p>
+    <p class="notice" role="status"><Spoken message={drafting.notice}/></p>
   </div>
   <section class="panel toolbench" aria-label="Tools">
     <div class="pieces">
