@@ -18,13 +18,6 @@ It's written in Stet, whose pages are experimental, and it has only been tried i
     stet prove
     stet release        # writes the site to site/dist
 
-## An open question
-
-**What should a twist do when both sides weigh the same?** The crab's weight was asked for "to the half
-pound", but a crab of 2 lb would tie with a crate, and the brief says that every twist turns the lighter
-side. That rule is kept, so the weights are 1½, 2½ and so on up to 9½ lb, and whole pounds are refused.
-They could be allowed once there's a rule for a tie.
-
 ## The workshop
 
 It's reached from the list of markets. A new market starts as an empty floor, or as a copy of the start
@@ -136,7 +129,8 @@ announcements can be seen on the page.
 ## Where the brief was silent
 
 - **A tie can't happen.** The crab's weight always ends in a half, and everything else weighs whole
-  pounds. A sardine that it crosses adds 2 lb, which is this page's own idea.
+  pounds. So a crab of whole pounds is refused in every market. A sardine that it crosses adds 2 lb,
+  which is this page's own idea.
 - **Loose things block a sweep too.** The brief only names fixed ones, but a twist never shoves or
   passes through what it isn't turning. The crab itself fits under trays and parasols, and over hoses.
   A sardine blocks nothing, and stays in view if something is swung onto it.
@@ -222,9 +216,9 @@ All of these are only tested:
   moves, that a hint is the best one, "no way out" and the limit of 50,000 positions aren't proved.
 - **The page around the rules.** That a key or a press asks for the move or the edit that you meant, that
   the right figures and words are shown, that what's drawn is in its place and can be seen, and all that a
-  screen reader is told.
+  screen reader is told. That includes telling a double press or a pinch from a press that you meant.
 - **The storage and the address.** That each change is really saved and read back, under the right market
-  and layout, and that a link gets into the address and out again.
+  and layout, that a reload finds this tab's market, and that a link gets into the address and out again.
 - **A sweep's shape.** A sweep is proved to follow a formula, but not that the formula is what a moving
   disc would hit. The test tries every arc that fits in a market.
 - **What the claims take from the code itself.** That's each kind of thing's weight, the usual crab's
