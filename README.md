@@ -294,4 +294,5 @@ It uses Stet's look, icons, dialogs, tooltips, shortcuts and undo. It leaves out
 or a hint belongs to one position: it has to stay until the crab moves, and go as soon as it does. It
 leaves out data_table, since "Your markets" is a list of cards with no columns to sort. It leaves out
 `storage.records`, so that a market is kept in the same store as its bests and games, and is deleted
-with them. It leaves out gestures, which only counts the fingers on one element, and has no drag with an end.
+with them. It leaves out gestures, which pans and zooms by the fingers on one element, since here nothing
+zooms, and a second finger counts wherever it lands.
