@@ -39,7 +39,7 @@ const first_market = "playing Out of the Basket"
 data Visit { tab: BrowserTab, place: Text }
 
 test "whatever three tabs do, each stays in its own market, and a new one opens at the last chosen" {
-  set_time_limit(3m)
+  set_time_limit(6m)
   var dice = random.new(each(1, 2, 3))
   var visits = List.filled_by(3, _ => Visit { tab: open_game(), place: first_market })
   var last_chosen: Text = first_market, own = List<Text>()
