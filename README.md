@@ -48,8 +48,8 @@ whatever it starts at.
   does an emoji, up to 2,000 bytes in all. Spaces at its ends are dropped.
 
 **Checking.** After each edit the workshop says that the crab or steps are missing, what the par is,
-that there's no way out, or that it's too tangled to check. It gives up only once it has tried every
-move from 50,000 different positions, and so does Hint. Only a market with a par can be played or shared.
+that there's no way out, or that it's too tangled to check. It gives up once it has tried every
+move from 50,000 positions, as it counts them, and so does Hint. Only a market with a par can be played or shared.
 
 **Keeping.** Your markets are saved as you edit, and listed under "Your markets".
 
@@ -143,6 +143,18 @@ announcements can be seen on the page.
   change nothing.
 - **A hint** leads to the best score that's still possible without Undo, even if that means
   scuttling back.
+
+## Known limits
+
+- The hook buttons can call the lower of two trays "upper", and the upper one "lower".
+- In high contrast, the pearls on the escape's card can't be seen. Nor can the name of the current market
+  in the list, or of the tool that's in hand.
+- The check can count one position several times, so it may give up well short of 50,000 that a player
+  could tell apart. Hint uses the same search.
+- A link that's opened in two tabs at the same instant is added twice.
+- Renaming a market in the list clears its Undo in the workshop, even with just one tab open.
+- A tab that's still on the page from before weights can't read a market whose crab isn't 3½ lb. If it has
+  that market in its workshop, its next edit saves over the newer ones, with no warning. Reload it first.
 
 ## The rules, and how they're checked
 
