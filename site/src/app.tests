@@ -1,8 +1,7 @@
 import test_tabs { css, open_blank_tab, wait }
-import ./player {
-  choose_level, move_count, notice, open_game, paint_at, press_all, shows_crab_at, whereabouts,
-}
+import ./player { choose_level, move_count, notice, open_game, press_all, whereabouts }
 import ./rules/levels
+import ./tiles { paint_at, shows_crab_at }
 
 with test_tabs
 

@@ -1,8 +1,6 @@
 import test_tabs { BrowserTab, css, wait }
-import ./player {
-  choose_level, press_all, shows_crab_at, click_at, move_count, notice, open_game, paint_at, pixel,
-  point_to, whereabouts,
-}
+import ./player { choose_level, move_count, notice, open_game, press_all, whereabouts }
+import ./tiles { click_tile, drag_through, paint_at, pixel, point_to, put_finger, shows_crab_at }
 
 with test_tabs
 
@@ -12,14 +10,14 @@ fn is_tinted(tab: BrowserTab, x: F64, y: F64) -> Bool { paint_at(tab, x, y).0 > 
 test "clicks on the market scuttle and twist, and any other click gets advice" {
   set_time_limit(2m)
   tab = open_game()
-  click_at(tab, 3.0, 3.0)
+  click_tile(tab, (3, 3))
   expect notice(tab) == "There’s no cover there. The gulls would have you!"
-  click_at(tab, 5.0, 2.0)
+  click_tile(tab, (5, 2))
   expect notice(tab).starts_with("A crab only walks sideways.")
-  click_at(tab, 5.0, 3.0)
-  click_at(tab, 5.0, 2.0)
+  click_tile(tab, (5, 3))
+  click_tile(tab, (5, 2))
   expect notice(tab).starts_with("You’ve got hold of it.")
-  click_at(tab, 6.0, 2.0)
+  click_tile(tab, (6, 2))
   expect whereabouts(tab) == "The crab is at column 6, row 2, facing left."
   expect move_count(tab) == "2"
 }
@@ -28,10 +26,10 @@ test "a dash over sardines is one move, even with a step back on the way" {
   set_time_limit(2m)
   tab = open_game()
   choose_level(tab, "The Last Tide")
-  click_at(tab, 5.0, 4.0)
-  click_at(tab, 2.0, 4.0)
+  click_tile(tab, (5, 4))
+  click_tile(tab, (2, 4))
   expect move_count(tab) == "2"
-  click_at(tab, 8.0, 4.0)
+  click_tile(tab, (8, 4))
   expect whereabouts(tab) == "The crab is at column 8, row 4, facing up."
   expect move_count(tab) == "1"
 }
@@ -39,26 +37,20 @@ test "a dash over sardines is one move, even with a step back on the way" {
 test "a drag moves the crab to where it's let go, unless that's outside the market" {
   set_time_limit(2m)
   tab = open_game()
-  point_to(tab, 5.0, 3.0)
-  tab.pointer_down()
-  point_to(tab, 9.0, 3.0)
-  tab.pointer_up()
+  drag_through(tab, [(5, 3), (9, 3)])
   expect move_count(tab) == "0" and notice(tab) == ""
 
-  point_to(tab, 1.0, 3.0)
-  tab.pointer_down()
-  point_to(tab, 4.0, 3.0)
-  tab.pointer_up()
+  drag_through(tab, [(1, 3), (4, 3)])
   expect whereabouts(tab) == "The crab is at column 4, row 3, facing up."
 }
 
 test "pointing at a twist tints just the tiles that it would sweep" {
   set_time_limit(2m)
   tab = open_game()
-  click_at(tab, 5.0, 3.0)
+  click_tile(tab, (5, 3))
   wait(1s)
   expect not is_tinted(tab, 6.3, 3.35)
-  point_to(tab, 6.0, 2.0)
+  point_to(tab, (6, 2))
   wait(200ms)
   expect is_tinted(tab, 6.3, 3.35)
   expect not is_tinted(tab, 4.3, 3.35) and not is_tinted(tab, 6.3, 1.35)
@@ -68,8 +60,7 @@ test "pointing at a twist tints just the tiles that it would sweep" {
 test "a finger's move is made when it lifts" {
   set_time_limit(2m)
   tab = open_game()
-  (x, y) = pixel(tab, 5.0, 3.0)
-  tab.finger_down(css("#scene"), x, y)
+  put_finger(tab, (5, 3))
   expect move_count(tab) == "0"
   tab.finger_up()
   expect whereabouts(tab) == "The crab is at column 5, row 3, facing up."
@@ -93,7 +84,11 @@ test "a hose that's unhooked from its barrel swings, and is drawn with its paras
   expect tab.texts(css(".pan.load")) == ["7 lb hose + barrel + parasol"]
   expect shows_hose_at(tab, 6.0, 3.6) and shows_parasol_at(tab, 7.0, 4.0)
 
-  click_at(tab, 7.0, 2.5)
+  // The hook's handle is between two tiles.
+  (x, y) = pixel(tab, 7.0, 2.5)
+  tab.point_at(css("#scene"), x, y)
+  tab.pointer_down()
+  tab.pointer_up()
   expect tab.texts(css(".pan.load")) == ["2 lb hose + parasol"]
   expect tab.is_visible("It’s lighter, so it swings round you.")
   expect tab.is_visible("Hook the barrel") and tab.is_visible("Unhook the parasol")
@@ -184,7 +179,7 @@ test "a tray stands out on an awning, and a hook's handle is clear of the crab's
   // The handle is on the hose, and its dark disc is no longer just below the crab's eyes.
   ink = (27, 43, 51, 255)
   expect paint_at(tab, 5.0, 2.9) == ink and paint_at(tab, 5.0, 2.4) != ink
-  click_at(tab, 5.0, 3.0)
+  click_tile(tab, (5, 3))
   expect tab.is_visible("Hook the tray")
 }
 

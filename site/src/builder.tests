@@ -1,8 +1,8 @@
 // What the workshop's page tests share.
 import test_tabs { BrowserTab, becomes_true, css, wait }
-import ./player { pixel }
 import ./rules/design { forged }
 import ./rules/plan { Plan }
+import ./tiles { Tile, click_tile, drag_through }
 
 pub fn address_of(name: Str, plan: Plan) -> Text { "/#market={forged(name, plan)}" }
 
@@ -44,39 +44,19 @@ pub fn tab_to(tab: BrowserTab, target: Str) {
   panic("Tab never reaches that control")
 }
 
-pub fn point_to_tile(tab: BrowserTab, tile: (Int, Int)) {
-  (across, down) = pixel(tab, F64(tile.0), F64(tile.1), canvas: "#draft")
-  tab.point_at(css("#draft"), across, down)
-}
-
 // Picks up a tool, and clicks each of these tiles.
-pub fn place(tab: BrowserTab, tool: Str, tiles: [(Int, Int)]) {
+pub fn place(tab: BrowserTab, tool: Str, tiles: [Tile]) {
   tab.click(tool)
-  for tile in tiles {
-    point_to_tile(tab, tile)
-    tab.pointer_down()
-    tab.pointer_up()
-  }
-}
-
-pub fn tap_tile(tab: BrowserTab, tile: (Int, Int)) {
-  (across, down) = pixel(tab, F64(tile.0), F64(tile.1), canvas: "#draft")
-  tab.finger_down(css("#draft"), across, down)
-  tab.finger_up()
+  for tile in tiles { click_tile(tab, tile) }
 }
 
 // Picks up a tool, and drags it through these tiles.
-pub fn stroke(tab: BrowserTab, tool: Str, tiles: [(Int, Int)]) {
+pub fn stroke(tab: BrowserTab, tool: Str, tiles: [Tile]) {
   tab.click(tool)
-  for at, tile in tiles {
-    point_to_tile(tab, tile)
-    if at == 0 { tab.pointer_down() }
-  }
-
-  tab.pointer_up()
+  drag_through(tab, tiles)
 }
 
-pub const quick_dip_pieces: List<(Text, List<(Int, Int)>)> = [
+pub const quick_dip_pieces: List<(Text, List<Tile>)> = [
   ("Awning", [(3, 1), (3, 2), (1, 3), (2, 3)]),
   ("Barrel", [(2, 2)]),
   ("Crab", [(1, 3)]),

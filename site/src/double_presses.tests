@@ -1,9 +1,10 @@
 // The second half of a double click or tap does nothing to what the first half uncovered.
 import test_tabs { BrowserTab, css, wait }
 import ./builder { in_words, start_copy, start_floor, tally, verdict }
-import ./player { choose_level, follow, move_count, open_game, pixel, press_all, whereabouts }
+import ./player { choose_level, follow, move_count, open_game, press_all, whereabouts }
 import ./rules/levels
 import ./rules/solver
+import ./tiles { pixel }
 
 with test_tabs
 
@@ -121,7 +122,7 @@ test "quick presses on something that stays put each count" {
   expect tab.texts(css(".weight b")) == ["3½ lb"]
 
   tab.click("Crab")
-  press_twice(tab, hand, pixel(tab, 1.0, 3.0, canvas: "#draft"))
+  press_twice(tab, hand, pixel(tab, 1.0, 3.0))
   expect in_words(tab)[1].starts_with("The crab is at column 1, row 3, facing down.")
 
   // This one changes its icon and its name.

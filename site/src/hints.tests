@@ -1,7 +1,8 @@
 import test_tabs { css, wait }
 import ./builder { address_of }
-import ./player { choose_level, hint, move_count, notice, obey, open_game, paint_at, press_all }
+import ./player { choose_level, hint, move_count, notice, obey, open_game, press_all }
 import ./rules/layout { charted }
+import ./tiles { paint_at }
 
 with test_tabs
 

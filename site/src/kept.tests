@@ -1,8 +1,7 @@
 // Each market keeps its own game, through a reload or a visit to another.
 import test_tabs { BrowserTab, css, wait }
-import ./player {
-  choose_level, move_count, notice, open_game, paint_at, press_all, scales, whereabouts,
-}
+import ./player { choose_level, move_count, notice, open_game, press_all, scales, whereabouts }
+import ./tiles { paint_at }
 
 with test_tabs
 

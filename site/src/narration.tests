@@ -2,10 +2,11 @@
 import test_tabs { BrowserTab, css, wait }
 import ./controls
 import ./listener { expect_announcement, expect_description, tiles_of }
-import ./player { choose_level, follow, open_game, paint_at, press_all }
+import ./player { choose_level, follow, open_game, press_all }
 import ./rules/attempt { replay }
 import ./rules/levels
 import ./rules/solver
+import ./tiles { paint_at }
 
 fn in_words(tab: BrowserTab) -> List<Text> { tab.texts(css(".in-words li")) }
 

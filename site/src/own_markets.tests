@@ -2,10 +2,11 @@
 import test_tabs { BrowserTab, becomes_true, css, open_blank_tab, wait }
 import ./builder {
   address_of, build_quick_dip, choose, listed, place, quick_dip_pieces, rows, start_copy, tab_to,
-  tally, tap_tile, verdict,
+  tally, verdict,
 }
 import ./player { choose_level, move_count, notice, open_game, press_all, whereabouts }
 import ./rules/layout { charted, quick_dip }
+import ./tiles { tap_tile }
 
 with test_tabs
 

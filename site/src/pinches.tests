@@ -1,13 +1,12 @@
 // A touch with more than one finger makes no move and no edit.
 import random
 import test_tabs { BrowserTab, css, open_blank_tab, wait }
-import ./builder { announced, in_words, start_copy, tap_tile, verdict }
-import ./player { move_count, paint_at, pixel, whereabouts }
+import ./builder { announced, in_words, start_copy, verdict }
+import ./player { move_count, whereabouts }
+import ./tiles { Tile, paint_at, put_finger, slide_finger, tap_tile }
 import ./workshop/orders
 
 with test_tabs
-
-type Tile = (Int, Int)
 
 fn open_phone() -> BrowserTab {
   tab = open_blank_tab()
@@ -26,19 +25,9 @@ fn open_two_crates() -> BrowserTab {
   tab
 }
 
-fn touch(tab: BrowserTab, finger: Int, tile: Tile) {
-  (x, y) = pixel(tab, F64(tile.0), F64(tile.1), canvas: ".board")
-  tab.finger_down(css(".board"), x, y, finger: finger)
-}
-
-fn slide(tab: BrowserTab, finger: Int, tile: Tile) {
-  (x, y) = pixel(tab, F64(tile.0), F64(tile.1), canvas: ".board")
-  tab.finger_move(css(".board"), x, y, finger: finger)
-}
-
 fn spread(tab: BrowserTab, from: [Tile], to: [Tile]) {
-  for finger, tile in from { touch(tab, finger + 1, tile) }
-  for finger, tile in to { slide(tab, finger + 1, tile) }
+  for finger, tile in from { put_finger(tab, tile, finger: finger + 1) }
+  for finger, tile in to { slide_finger(tab, tile, finger: finger + 1) }
   for finger in 1..=from.size { tab.finger_up(finger: finger) }
 }
 
@@ -53,20 +42,18 @@ test "a pinch in the workshop changes nothing, with Awning or Remove in hand" {
   }
 }
 
-fn is_marked(tab: BrowserTab, tile: Tile) -> Bool {
-  paint_at(tab, F64(tile.0), F64(tile.1), canvas: "#draft").3 > 0
-}
+fn is_marked(tab: BrowserTab, tile: Tile) -> Bool { paint_at(tab, F64(tile.0), F64(tile.1)).3 > 0 }
 
 test "a second finger drops a drag, which one finger alone makes as one edit" {
   set_time_limit(2m)
   tab = open_two_crates()
   before = in_words(tab)
   for order in [[1, 2], [2, 1]] {
-    touch(tab, 1, (1, 1))
-    slide(tab, 1, (3, 1))
+    put_finger(tab, (1, 1))
+    slide_finger(tab, (3, 1))
     wait(200ms)
     expect is_marked(tab, (2, 1))
-    touch(tab, 2, (4, 4))
+    put_finger(tab, (4, 4), finger: 2)
     wait(200ms)
     expect not is_marked(tab, (2, 1))
     for finger in order { tab.finger_up(finger: finger) }
@@ -84,7 +71,7 @@ test "a pinch in play makes no move, and the next tap does" {
   tab = open_phone()
   spread(tab, [(3, 2), (4, 3)], [(2, 1), (5, 3)])
   expect whereabouts(tab) == "The crab is at column 1, row 3, facing up." and move_count(tab) == "0"
-  spread(tab, [(5, 3)], [])
+  tap_tile(tab, (5, 3))
   expect whereabouts(tab) == "The crab is at column 5, row 3, facing up." and move_count(tab) == "1"
 }
 
@@ -116,11 +103,11 @@ fn fumble(tab: BrowserTab, edit dice: random.Rng, elsewhere: [Text]) {
       if dice.below(3) == 0 {
         tab.finger_down(elsewhere[dice.below(elsewhere.size)], 12.0, 12.0, finger: landed)
       } else {
-        touch(tab, landed, any_tile(edit dice))
+        put_finger(tab, any_tile(edit dice), finger: landed)
         sliding.push(landed)
       }
     } else if deed == 1 and not sliding.is_empty() {
-      slide(tab, sliding[dice.below(sliding.size)], any_tile(edit dice))
+      slide_finger(tab, any_tile(edit dice), finger: sliding[dice.below(sliding.size)])
     } else if deed == 2 and landed >= 2 {
       finger = down.remove(dice.below(down.size))
       sliding.retain(other => other != finger)
@@ -156,7 +143,7 @@ test "no touch of several fingers changes a game, and the next tap does" {
     fumble(tab, edit dice, [css("h1"), "Scuttle right", disabled_undo])
     expect tab.screen() == before
 
-    spread(tab, [(5, 3)], [])
+    tap_tile(tab, (5, 3))
     expect move_count(tab) == "1"
     tab.tap("Undo")
   }

@@ -1,7 +1,8 @@
 import test_tabs { css, role, wait }
-import ./player { choose_level, follow, move_count, open_game, pixel, press_all, whereabouts }
+import ./player { choose_level, follow, move_count, open_game, press_all, whereabouts }
 import ./rules/levels
 import ./rules/solver
+import ./tiles { pixel, tap_tile }
 
 with test_tabs
 
@@ -30,9 +31,7 @@ test "on a small phone, a tap on the steps shows the card, and doesn't press its
   tab.resize(375, 553)
   choose_level(tab, "Two Crates")
   press_all(tab, "right right 1 q")
-  (x, y) = pixel(tab, 5.0, 5.0)
-  tab.finger_down(css("#scene"), x, y)
-  tab.finger_up()
+  tap_tile(tab, (5, 5))
   wait(1s)
   expect tab.texts(css(".briefing .title")) == ["Two Crates"]
   expect tab.is_visible("4 moves, and it can’t be done in fewer.")
@@ -57,6 +56,8 @@ test "tapping the steps once or twice does nothing but escape" {
       tab.resize(width, height)
       tab.set_reduced_motion(is_reduced)
       wait(100ms)
+
+      // By the second tap the card is over the picture, so these name the stage that holds both.
       (x, y) = pixel(tab, F64(start.floor.steps.x), F64(start.floor.steps.y))
       for _ in 0..2 {
         tab.finger_down(css(".stage"), x, y)

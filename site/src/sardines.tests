@@ -1,7 +1,7 @@
 // A sardine changes the crab's weight for good, so the player always has to be able to see it.
 import test_tabs { BrowserTab, css, wait }
 import ./builder { address_of }
-import ./player { choose_level, follow, open_game, paint_at }
+import ./player { choose_level, follow, open_game }
 import ./rules/clutter { Hook, Thing }
 import ./rules/crab { Crab }
 import ./rules/grid { Cell }
@@ -9,6 +9,7 @@ import ./rules/layout { charted }
 import ./rules/levels
 import ./rules/market { Market, Move }
 import ./rules/solver
+import ./tiles { paint_at }
 
 with test_tabs
 

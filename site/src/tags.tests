@@ -1,6 +1,7 @@
 // Reads the weight tags off the canvas, as a player would.
 import test_tabs { BrowserTab, css, wait }
-import ./player { choose_level, open_game, paint_at, pixel, press_all }
+import ./player { choose_level, open_game, press_all }
+import ./tiles { paint_at, pixel }
 
 with test_tabs
 

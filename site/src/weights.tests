@@ -1,9 +1,10 @@
 // The crab's weight is chosen in the workshop, and is part of the layout.
 import test_tabs { BrowserTab, css, open_blank_tab, wait }
 import ./builder {
-  announced, choose, in_words, listed, shared_address, start_copy, tab_to, tally, tap_tile, verdict,
+  announced, choose, in_words, listed, shared_address, start_copy, tab_to, tally, verdict,
 }
 import ./player { choose_level, hint, notice, obey, open_game, press_all, scales }
+import ./tiles { Tile, tap_tile }
 
 with test_tabs
 
@@ -63,7 +64,7 @@ test "the same is done by touch on a phone, where the weight is in view and the 
   for field in ["Width", "Height"] { tab.type(field, "5") }
   tab.tap("Start building")
   picture = tab.bounding_box(css("#draft"))
-  steps: List<(Text, List<(Int, Int)>)> = [
+  steps: List<(Text, List<Tile>)> = [
     ("Lighter crab", []),
     ("Lighter crab", []),
     ("Awning", [(3, 1), (3, 2), (1, 3), (2, 3)]),

@@ -1,10 +1,8 @@
 import test_tabs { BrowserTab, css, role, wait }
-import ../builder {
-  announced, build_quick_dip, in_words, place, point_to_tile, start_copy, start_floor, stroke,
-  tap_tile,
-}
-import ../player { choose_level, notice, open_game, paint_at, press_all }
+import ../builder { announced, build_quick_dip, in_words, place, start_copy, start_floor, stroke }
+import ../player { choose_level, notice, open_game, press_all }
 import ../rules/layout { charted, quick_dip }
+import ../tiles { Tile, paint_at, point_to, tap_tile }
 
 with test_tabs
 
@@ -28,7 +26,7 @@ test "each edit that breaks a rule is refused with its reason, and changes nothi
   start_floor(tab, "Refusals", 10)
   place(tab, "Crate", [(5, 5), (6, 6)])
   (before, stored) = (in_words(tab), saved_markets(tab))
-  refused: List<(Text, List<(Int, Int)>, Text)> = [
+  refused: List<(Text, List<Tile>, Text)> = [
     ("Steps", [(0, 9)], "The steps go in the bottom row, off the corners."),
     ("Steps", [(4, 0)], "The steps go in the bottom row, off the corners."),
     ("Remove", [(0, 3)], "The wall has to be unbroken, apart from the steps."),
@@ -90,7 +88,7 @@ test "a drag that's let go outside the market, or after Escape, changes nothing"
   tab = open_game()
   start_floor(tab, "Drags", 5)
   stroke(tab, "Awning", [(1, 1), (3, 1), (5, 1)])
-  point_to_tile(tab, (1, 1))
+  point_to(tab, (1, 1))
   tab.pointer_down()
   tab.press("escape")
   tab.pointer_up()
