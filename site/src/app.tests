@@ -1,5 +1,5 @@
-import test_tabs { css, open_blank_tab, wait }
-import ./player { choose_level, move_count, notice, open_game, press_all, whereabouts }
+import test_tabs { css, wait }
+import ./player { choose_level, move_count, notice, open_game, press_all, scales, whereabouts }
 import ./rules/levels
 import ./tiles { paint_at, shows_crab_at }
 
@@ -47,9 +47,9 @@ test "each refusal is explained, and costs nothing" {
 test "the scales weigh the crab against what it faces" {
   set_time_limit(2m)
   tab = open_game()
-  expect tab.texts(css(".pan b")) == ["3½ lb", "–"] and tab.is_disabled("Twist clockwise")
+  expect scales(tab) == ["3½ lb", "–"] and tab.is_disabled("Twist clockwise")
   for _ in 0..3 { tab.click("Scuttle right") }
-  expect tab.texts(css(".pan b")) == ["3½ lb", "5 lb"]
+  expect scales(tab) == ["3½ lb", "5 lb"]
   expect tab.is_visible("It’s heavier, so you swing round it.")
 }
 
@@ -101,11 +101,7 @@ test "on a phone everything fits, and the market holds still when a hook's butto
 
 test "on a phone on its side, the hooks' buttons and Undo are in view in every market" {
   set_time_limit(2m)
-  tab = open_blank_tab()
-  if each(false, true) { tab.add_touch_screen() }
-  tab.resize(740, 360)
-  tab.set_frame_rate(10)
-  tab.visit("/")
+  tab = open_game(size: (740, 360), has_touch_screen: each(false, true))
   for level in levels.all {
     choose_level(tab, level.name)
     undo = tab.bounding_box("Undo")

@@ -23,10 +23,6 @@ pub fn start_copy(tab: BrowserTab, source: Str) {
   tab.click("Start building")
 }
 
-pub fn in_words(tab: BrowserTab) -> List<Text> { tab.texts(css(".in-words li")) }
-
-pub fn announced(tab: BrowserTab) -> Text { tab.texts(css(".announcement")).join("") }
-
 pub fn finding(tab: BrowserTab) -> Text { tab.texts(css(".finding")).join("") }
 
 // What the workshop says once it has finished thinking.
@@ -67,8 +63,6 @@ pub fn build_quick_dip(tab: BrowserTab) {
   start_floor(tab, "Quick Dip", 5)
   for (tool, tiles) in quick_dip_pieces { place(tab, tool, tiles) }
 }
-
-pub fn tally(tab: BrowserTab) -> List<Text> { tab.texts(css(".tally dd")) }
 
 // Presses a button in the list of markets, such as "Edit Quick Dip".
 pub fn choose(tab: BrowserTab, label: Str) {

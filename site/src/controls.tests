@@ -32,8 +32,7 @@ test "a hook's handle is told apart from the twist's beside it" {
 
 test "every handle on every level's best route can be pressed" {
   var market = levels.all[each(0..levels.all.size)].start()
-  :escape(route) = solver.solve(market) else panic("the level has no way out")
-  for move in route {
+  for move in solver.best_route(market) {
     expect handles(market).any(handle => handle.move == move and handle.is_allowed)
     for handle in handles(market) { expect move_at(market, handle.at) == handle.move }
     market = market.after(move)

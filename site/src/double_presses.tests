@@ -1,7 +1,9 @@
 // The second half of a double click or tap does nothing to what the first half uncovered.
 import test_tabs { BrowserTab, css, wait }
-import ./builder { in_words, start_copy, start_floor, tally, verdict }
-import ./player { choose_level, follow, move_count, open_game, press_all, whereabouts }
+import ./builder { start_copy, start_floor, verdict }
+import ./player {
+  choose_level, follow, in_words, move_count, open_game, press_all, tally, title, whereabouts,
+}
 import ./rules/levels
 import ./rules/solver
 import ./tiles { pixel }
@@ -45,8 +47,7 @@ fn press_twice(tab: BrowserTab, hand: Hand, spot: Spot) {
 // The page has to be at the start of this level, or of a copy of it.
 fn escape_in_par(tab: BrowserTab, index: Int) {
   start = levels.all[index].start()
-  :escape(route) = solver.solve(start) else panic("the level has no way out")
-  follow(tab, start, route)
+  follow(tab, start, solver.best_route(start))
   wait(1s)
 }
 
@@ -91,7 +92,7 @@ test "a double click on Next market makes no move, and a click there a second la
   wait(1s)
   spot = middle_of(tab, "Next market")
   press_twice(tab, :mouse, spot)
-  expect tab.texts(css(".briefing .title")) == ["Let It Go"] and move_count(tab) == "0"
+  expect title(tab) == "Let It Go" and move_count(tab) == "0"
   expect whereabouts(tab) == "The crab is at column 1, row 2, facing up."
 
   // This makes it a second since the first click.

@@ -1,6 +1,6 @@
-import test_tabs { css, wait }
+import test_tabs { wait }
 import ./builder { address_of }
-import ./player { choose_level, hint, move_count, notice, obey, open_game, press_all }
+import ./player { choose_level, hint, move_count, notice, obey, open_game, press_all, scales }
 import ./rules/layout { charted }
 import ./tiles { paint_at }
 
@@ -25,7 +25,7 @@ test "a crab that has eaten itself into a corner is told so" {
   tab = open_game()
   choose_level(tab, "Temptation")
   press_all(tab, "right")
-  expect tab.texts(css(".pan b")) == ["5½ lb", "5 lb"]
+  expect scales(tab) == ["5½ lb", "5 lb"]
   expect hint(tab) == "There’s no way out from here. Undo a move, or start over."
 }
 

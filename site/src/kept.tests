@@ -1,6 +1,8 @@
 // Each market keeps its own game, through a reload or a visit to another.
 import test_tabs { BrowserTab, css, wait }
-import ./player { choose_level, move_count, notice, open_game, press_all, scales, whereabouts }
+import ./player {
+  choose_level, move_count, notice, open_game, press_all, scales, tally, title, whereabouts,
+}
 import ./tiles { paint_at }
 
 with test_tabs
@@ -49,7 +51,7 @@ test "scuttles count as one across a reload, and an escaped market opens at its 
   expect move_count(tab) == "3" and tab.count(css(".escape .won")) == 3
   tab.reload()
   expect whereabouts(tab) == "The crab is at column 1, row 3, facing up."
-  expect tab.texts(css(".tally dd")) == ["0", "3", "3"]
+  expect tally(tab) == ["0", "3", "3"]
 }
 
 fn play_two_games(tab: BrowserTab) {
@@ -158,7 +160,7 @@ test "two tabs that take turns in different markets keep both games" {
   }
 
   first.reload()
-  expect first.texts(css(".briefing .title")) == ["Two Crates"] and move_count(first) == "3"
+  expect title(first) == "Two Crates" and move_count(first) == "3"
   choose_level(first, "Table Service")
   expect move_count(first) == "1"
   choose_level(second, "Two Crates")

@@ -14,8 +14,7 @@ fn last_pose(from: Market, move: Move, to: Market) -> Pose {
 
 test "every move's animation ends just where the rules put things" {
   var from = levels.all[each(0..levels.all.size)].start()
-  :escape(route) = solver.solve(from) else panic("the level has no way out")
-  for move in route {
+  for move in solver.best_route(from) {
     to = from.after(move)
     pose = last_pose(from, move, to)
     expect pose.crab.distance_to(at_rest(to).crab) < 0.01

@@ -1,16 +1,12 @@
 // What a screen reader is given.
-import test_tabs { BrowserTab, css, wait }
+import test_tabs { css, wait }
 import ./controls
 import ./listener { expect_announcement, expect_description, tiles_of }
-import ./player { choose_level, follow, open_game, press_all }
+import ./player { announced, choose_level, follow, in_words, open_game, press_all }
 import ./rules/attempt { replay }
 import ./rules/levels
 import ./rules/solver
 import ./tiles { paint_at }
-
-fn in_words(tab: BrowserTab) -> List<Text> { tab.texts(css(".in-words li")) }
-
-fn announced(tab: BrowserTab) -> Text { tab.texts(css(".announcement[role=status]")).join("") }
 
 test "a swing is announced, and the market in words follows it" with test_tabs {
   set_time_limit(2m)
@@ -31,7 +27,7 @@ test "every change along a best route is announced, and the words keep up" with 
 
   // Between them, these have every kind of thing and of move.
   level = levels.all[each(9, 19)]
-  :escape(route) = solver.solve(level.start()) else panic("the level has no way out")
+  route = solver.best_route(level.start())
   tab = open_game()
   choose_level(tab, level.name)
   var market = level.start()
@@ -123,8 +119,7 @@ test "the words take up no room on the page" with test_tabs {
 test "each tile inside the walls is painted as the words say" with test_tabs {
   set_time_limit(3m)
   start = levels.all[19].start()
-  :escape(route) = solver.solve(start) else panic("the level has no way out")
-  opening = route[..each(0, 12)]
+  opening = solver.best_route(start)[..each(0, 12)]
   tab = open_game()
   tab.set_reduced_motion(true)
   choose_level(tab, "The Last Tide")

@@ -1,10 +1,12 @@
 // Your own markets play like the twenty, and each keeps its own best and game.
-import test_tabs { BrowserTab, becomes_true, css, open_blank_tab, wait }
+import test_tabs { BrowserTab, becomes_true, css, wait }
 import ./builder {
   address_of, build_quick_dip, choose, listed, place, quick_dip_pieces, rows, start_copy, tab_to,
-  tally, verdict,
+  verdict,
 }
-import ./player { choose_level, move_count, notice, open_game, press_all, whereabouts }
+import ./player {
+  choose_level, move_count, notice, open_game, open_phone, press_all, tally, title, whereabouts,
+}
 import ./rules/layout { charted, quick_dip }
 import ./tiles { tap_tile }
 
@@ -13,7 +15,7 @@ with test_tabs
 fn expect_pearls_after_reload(tab: BrowserTab) {
   expect tab.count(css(".escape .won")) == 3 and tally(tab) == ["3", "3", "3"]
   tab.reload()
-  expect tab.texts(css(".briefing .title")) == ["Quick Dip"] and tally(tab) == ["0", "3", "3"]
+  expect title(tab) == "Quick Dip" and tally(tab) == ["0", "3", "3"]
   tab.click("Markets")
   expect rows(tab) == ["Quick Dip | The par is 3.***"] and tab.is_visible("0 of 60 pearls")
 }
@@ -42,11 +44,7 @@ test "Quick Dip is built and played by keyboard alone" {
 
 test "Quick Dip is built and played by touch on a phone, where everything is in view" {
   set_time_limit(3m)
-  tab = open_blank_tab()
-  tab.add_touch_screen()
-  tab.resize(360, 640)
-  tab.set_frame_rate(10)
-  tab.visit("/")
+  tab = open_phone()
   for label in ["Markets", "Workshop: build a market"] { tab.tap(label) }
   for (field, text) in [("Width", "5"), ("Height", "5"), ("Name it", "Quick Dip")] {
     tab.type(field, text)
@@ -179,7 +177,7 @@ test "the market that you were playing is checked again before it opens" {
   tab.reload()
   choose_level(tab, "Roundabout")
   wait(1s)
-  expect tab.texts(css(".briefing .title")) == ["Roundabout"]
+  expect title(tab) == "Roundabout"
 }
 
 test "a won pearl's rim and shadow are inside the part of its row that's cut to size" {

@@ -1,22 +1,12 @@
 // A touch with more than one finger makes no move and no edit.
 import random
-import test_tabs { BrowserTab, css, open_blank_tab, wait }
-import ./builder { announced, in_words, start_copy, verdict }
-import ./player { move_count, whereabouts }
+import test_tabs { BrowserTab, css, wait }
+import ./builder { start_copy, verdict }
+import ./player { announced, in_words, move_count, open_phone, whereabouts }
 import ./tiles { Tile, paint_at, put_finger, slide_finger, tap_tile }
 import ./workshop/orders
 
 with test_tabs
-
-fn open_phone() -> BrowserTab {
-  tab = open_blank_tab()
-  tab.add_touch_screen()
-  tab.resize(360, 640)
-  tab.set_frame_rate(10)
-  tab.visit("/")
-  wait(200ms)
-  tab
-}
 
 fn open_two_crates() -> BrowserTab {
   tab = open_phone()

@@ -1,17 +1,26 @@
-// What the page tests share: ways to open the page, read it and play.
+// What the page tests share: ways to open the page, read it and play. tiles.tests has those that
+// use the picture, and builder.tests those for the workshop and your own markets.
 import test_tabs { BrowserTab, becomes_true, css, open_blank_tab, wait }
 import ./rules/market { Market, Move }
 import ./tiles { click_tile, numbers_in }
 import ./words
 
-pub fn open_game(address: Str = "/", browser: Str = "tab") -> BrowserTab {
+pub fn open_game(
+  address: Str = "/",
+  browser: Str = "tab",
+  size: (Int, Int) = (960, 600),
+  has_touch_screen: Bool = false,
+) -> BrowserTab {
   tab = open_blank_tab(browser: browser)
-  tab.resize(960, 600)
+  if has_touch_screen { tab.add_touch_screen() }
+  tab.resize(size.0, size.1)
   tab.set_frame_rate(10)
   tab.visit(address)
   wait(200ms)
   tab
 }
+
+pub fn open_phone() -> BrowserTab { open_game(size: (360, 640), has_touch_screen: true) }
 
 pub fn press_all(tab: BrowserTab, keys: Str) {
   for key in keys.words() { tab.press(key) }
@@ -19,11 +28,20 @@ pub fn press_all(tab: BrowserTab, keys: Str) {
 
 pub fn whereabouts(tab: BrowserTab) -> Text { tab.attribute(css("#scene"), "aria-label") else "" }
 
-pub fn move_count(tab: BrowserTab) -> Text { tab.texts(css(".tally dd"))[0] }
+pub fn title(tab: BrowserTab) -> Text { tab.texts(css(".briefing .title")).join("") }
+
+// The count, the par and the best.
+pub fn tally(tab: BrowserTab) -> List<Text> { tab.texts(css(".tally dd")) }
+
+pub fn move_count(tab: BrowserTab) -> Text { tally(tab)[0] }
 
 pub fn scales(tab: BrowserTab) -> List<Text> { tab.texts(css(".pan b")) }
 
 pub fn notice(tab: BrowserTab) -> Text { tab.texts(css(".notice")).join("") }
+
+pub fn in_words(tab: BrowserTab) -> List<Text> { tab.texts(css(".in-words li")) }
+
+pub fn announced(tab: BrowserTab) -> Text { tab.texts(css(".announcement[role=status]")).join("") }
 
 pub fn hint(tab: BrowserTab) -> Text {
   tab.press("h")

@@ -2,7 +2,7 @@
 import random
 import test_tabs { BrowserTab, css, wait }
 import ./builder { address_of, choose, start_copy }
-import ./player { choose_level, move_count, open_game, press_all }
+import ./player { choose_level, move_count, open_game, press_all, title }
 import ./rules/layout { charted, quick_dip }
 import ./rules/plan { Plan }
 
@@ -10,7 +10,7 @@ with test_tabs
 
 fn place_of(tab: BrowserTab) -> Text {
   if tab.count(css("#draft")) == 1 { return "building {tab.value("Name")}" }
-  "playing {tab.texts(css(".briefing .title")).join("")}"
+  "playing {title(tab)}"
 }
 
 fn link_to(name: Str) -> Text { address_of(name, charted(quick_dip).plan) }

@@ -1,5 +1,7 @@
 import test_tabs { css, role, wait }
-import ./player { choose_level, follow, move_count, open_game, press_all, whereabouts }
+import ./player {
+  choose_level, follow, move_count, open_game, press_all, tally, title, whereabouts,
+}
 import ./rules/levels
 import ./rules/solver
 import ./tiles { pixel, tap_tile }
@@ -21,8 +23,8 @@ test "an escape in par earns three pearls, and Enter goes on to the next market"
   press_all(tab, "up e")
   expect whereabouts(tab) == "The crab has reached the harbor." and move_count(tab) == "3"
   tab.press("enter")
-  expect tab.texts(css(".briefing .title")) == ["Roundabout"]
-  expect tab.texts(css(".tally dd")) == ["0", "7", "–"] and tab.is_disabled("Undo")
+  expect title(tab) == "Roundabout"
+  expect tally(tab) == ["0", "7", "–"] and tab.is_disabled("Undo")
 }
 
 test "on a small phone, a tap on the steps shows the card, and doesn't press its button" {
@@ -33,7 +35,7 @@ test "on a small phone, a tap on the steps shows the card, and doesn't press its
   press_all(tab, "right right 1 q")
   tap_tile(tab, (5, 5))
   wait(1s)
-  expect tab.texts(css(".briefing .title")) == ["Two Crates"]
+  expect title(tab) == "Two Crates"
   expect tab.is_visible("4 moves, and it can’t be done in fewer.")
 }
 
@@ -46,7 +48,7 @@ test "tapping the steps once or twice does nothing but escape" {
   // These have their steps on the right, in the middle and on the left.
   level = levels.all[each(0, 1, 6)]
   start = level.start()
-  :escape(route) = solver.solve(start) else panic("the level has no way out")
+  route = solver.best_route(start)
   tab = open_game()
   choose_level(tab, level.name)
   follow(tab, start, route[..route.size - 1])
@@ -63,7 +65,7 @@ test "tapping the steps once or twice does nothing but escape" {
         tab.finger_down(css(".stage"), x, y)
         tab.finger_up()
         wait(200ms)
-        expect tab.texts(css(".briefing .title")) == [level.name]
+        expect title(tab) == level.name
         expect whereabouts(tab) == "The crab has reached the harbor."
       }
 
@@ -87,7 +89,7 @@ test "wherever the steps are, no button on the card can be pressed as it arrives
 
   wait(1s)
   tab.tap("Next market")
-  expect tab.texts(css(".briefing .title")) == ["Roundabout"]
+  expect title(tab) == "Roundabout"
 }
 
 test "the best score is kept through a worse one, and through a reload" {
@@ -96,12 +98,12 @@ test "the best score is kept through a worse one, and through a reload" {
   press_all(tab, slow_escape)
   expect tab.is_visible("5 moves. There’s a way to do it in 3.")
   expect tab.count(css(".escape .won")) == 2
-  expect tab.texts(css(".tally dd")) == ["5", "3", "5"]
+  expect tally(tab) == ["5", "3", "5"]
   wait(1s)
   tab.click("Play again")
   press_all(tab, "{perfect_escape} r {slow_escape}")
   tab.reload()
-  expect tab.texts(css(".tally dd")) == ["0", "3", "3"]
+  expect tally(tab) == ["0", "3", "3"]
   tab.click("Markets")
   expect tab.is_visible("3 of 60 pearls") and tab.count(css(".chapter .won")) == 3
 }
@@ -142,7 +144,7 @@ test "saved text that can't be read gives a fresh start" {
   tab.store(:local, "sideways.level", "\"No Such Market\"")
   tab.store(:session, "sideways.place", each(none, some("[1,"), some("\"No Such Market\"")))
   tab.reload()
-  expect tab.texts(css(".level-number")) == ["1"] and tab.texts(css(".tally dd")) == ["0", "3", "–"]
+  expect tab.texts(css(".level-number")) == ["1"] and tally(tab) == ["0", "3", "–"]
 }
 
 test "a best below par is no score, and a real escape takes its place" {
@@ -151,13 +153,13 @@ test "a best below par is no score, and a real escape takes its place" {
   bests = `{"Out of the Basket":BEST,"Roundabout":7}`.replace("BEST", each("2", "-4"))
   tab.store(:local, "sideways.scores", "\{\"fewest_moves\":{bests}}")
   tab.reload()
-  expect tab.texts(css(".tally dd")) == ["0", "3", "–"]
+  expect tally(tab) == ["0", "3", "–"]
   tab.click("Markets")
   expect tab.is_visible("3 of 60 pearls")
 
   press_all(tab, "escape {perfect_escape}")
   tab.reload()
-  expect tab.texts(css(".tally dd")) == ["0", "3", "3"]
+  expect tally(tab) == ["0", "3", "3"]
   tab.click("Markets")
   expect tab.is_visible("6 of 60 pearls")
 }
@@ -174,7 +176,7 @@ test "scores that are cut off halfway are reported, until there's a new one" {
   expect tab.texts(role(:alert)) == [unread_scores]
 
   press_all(tab, perfect_escape)
-  expect tab.texts(role(:alert)) == [] and tab.texts(css(".tally dd")) == ["3", "3", "3"]
+  expect tab.texts(role(:alert)) == [] and tally(tab) == ["3", "3", "3"]
 }
 
 test "however the scores are damaged, no pearl goes without a word" {

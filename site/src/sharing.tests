@@ -1,8 +1,6 @@
 import test_tabs { BrowserTab, becomes_true, css, role, wait }
-import ./builder {
-  address_of, choose, in_words, listed, place, shared_address, start_copy, tally, verdict,
-}
-import ./player { choose_level, open_game, press_all }
+import ./builder { address_of, choose, listed, place, shared_address, start_copy, verdict }
+import ./player { choose_level, in_words, open_game, press_all, tally, title }
 import ./rules/design { eleven_wide, quick_dip_at, with_gap }
 import ./rules/edits { at, edited }
 import ./rules/layout { charted, quick_dip }
@@ -13,8 +11,6 @@ import ./verdicts
 with test_tabs
 
 const odd_name = "Крабы & <b>50%</b> #1"
-
-fn title(tab: BrowserTab) -> Text { tab.texts(css(".briefing .title")).join("") }
 
 fn share_hooked_crates(tab: BrowserTab) -> Text {
   start_copy(tab, "6. Two Crates")

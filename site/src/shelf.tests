@@ -1,14 +1,10 @@
 // Your own markets are kept apart from each other, through renaming, deleting, damage and two tabs.
 import test_tabs { BrowserTab, css, role, wait }
-import ./builder {
-  build_quick_dip, choose, in_words, listed, place, rows, start_copy, start_floor, tally, verdict,
-}
-import ./player { choose_level, notice, open_game, press_all }
+import ./builder { build_quick_dip, choose, listed, place, rows, start_copy, start_floor, verdict }
+import ./player { choose_level, in_words, notice, open_game, press_all, tally, title }
 import ./rules/design { forged, with_gap }
 
 with test_tabs
-
-fn title(tab: BrowserTab) -> Text { tab.texts(css(".briefing .title")).join("") }
 
 fn own_keys(tab: BrowserTab, ending: Str = "") -> List<Text> {
   tab.stored_keys(:local).filter(key => key.starts_with(prefix) and key.ends_with(ending)).sorted()

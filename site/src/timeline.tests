@@ -1,8 +1,8 @@
 // Plays against a plain record of what the player should find, with and without the page.
 import random
-import test_tabs { css, wait }
+import test_tabs { wait }
 import ./listener { expect_description }
-import ./player { choose_level, follow, move_count, open_game }
+import ./player { choose_level, follow, in_words, move_count, open_game }
 import ./rules/grid { Turn }
 import ./rules/kept
 import ./rules/levels
@@ -141,7 +141,7 @@ test "the page keeps every game through random play, reloads and changes of mark
     }
 
     expect move_count(tab) == "{games[level].now.moves().size}"
-    expect_description(tab.texts(css(".in-words li")), games[level].now.market)
+    expect_description(in_words(tab), games[level].now.market)
   }
 }
 

@@ -1,8 +1,6 @@
 import test_tabs { BrowserTab, wait }
-import ./builder {
-  finding, in_words, place, quick_dip_pieces, start_copy, start_floor, stroke, verdict,
-}
-import ./player { open_game }
+import ./builder { finding, place, quick_dip_pieces, start_copy, start_floor, stroke, verdict }
+import ./player { in_words, open_game }
 
 with test_tabs
 

@@ -1,9 +1,10 @@
 // The crab's weight is chosen in the workshop, and is part of the layout.
-import test_tabs { BrowserTab, css, open_blank_tab, wait }
-import ./builder {
-  announced, choose, in_words, listed, shared_address, start_copy, tab_to, tally, verdict,
+import test_tabs { BrowserTab, css, wait }
+import ./builder { choose, listed, shared_address, start_copy, tab_to, verdict }
+import ./player {
+  announced, choose_level, hint, in_words, notice, obey, open_game, open_phone, press_all, scales,
+  tally,
 }
-import ./player { choose_level, hint, notice, obey, open_game, press_all, scales }
 import ./tiles { Tile, tap_tile }
 
 with test_tabs
@@ -55,11 +56,7 @@ test "by keyboard alone, a crab of 1½ lb is chosen, and swings round a lone cra
 
 test "the same is done by touch on a phone, where the weight is in view and the picture keeps still" {
   set_time_limit(3m)
-  tab = open_blank_tab()
-  tab.add_touch_screen()
-  tab.resize(360, 640)
-  tab.set_frame_rate(10)
-  tab.visit("/")
+  tab = open_phone()
   for label in ["Markets", "Workshop: build a market"] { tab.tap(label) }
   for field in ["Width", "Height"] { tab.type(field, "5") }
   tab.tap("Start building")

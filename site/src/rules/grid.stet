@@ -3,7 +3,6 @@ import json { Json }
 
 pub data Cell { x: Int, y: Int }
 
-pub fn Cell.plus(self, offset: Cell) -> Cell { Cell { x: @x + offset.x, y: @y + offset.y } }
 pub fn Cell.minus(self, other: Cell) -> Cell { Cell { x: @x - other.x, y: @y - other.y } }
 pub fn Cell.dot(self, other: Cell) -> Int { @x * other.x + @y * other.y }
 

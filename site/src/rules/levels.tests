@@ -4,7 +4,7 @@ import ./solver
 test "every level can be escaped, and its par is the fewest moves that do it" {
   set_time_limit(120s)
   level = all[each(0..all.size)]
-  :escape(route) = solver.solve(level.start()) else panic("{level.name} has no way out")
+  route = solver.best_route(level.start())
   expect route.size == level.par
 
   var market = level.start()

@@ -183,8 +183,7 @@ test "the rules agree with the model along each level's best route, and on rambl
   set_time_limit(120s)
   number = each(0..levels.all.size)
   var rng = random.new(u64(number)), market = levels.all[number].start()
-  :escape(route) = solver.solve(market) else panic("the level has no way out")
-  for move in route {
+  for move in solver.best_route(market) {
     ramble_from(market, edit rng)
     market = market.after(move)
   }

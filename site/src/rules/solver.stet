@@ -123,12 +123,3 @@ fn Search.route_to(self, end: Int) -> List<Move> {
 
   moves.reversed()
 }
-
-pub fn solve(start: Market) -> Answer { finish(Attempt(start)) }
-
-fn finish(attempt: Attempt) -> Answer {
-  var search = Search(attempt)
-  loop {
-    if search.advance(1000) is some(answer) { return answer }
-  }
-}

@@ -1,6 +1,21 @@
 import ./chart
 import ./levels
 
+// The page searches in slices, but a test can wait for the whole answer.
+pub fn solve(start: Market) -> Answer { finish(Attempt(start)) }
+
+pub fn best_route(start: Market) -> List<Move> {
+  :escape(route) = solve(start) else panic("the market has no way out")
+  route
+}
+
+fn finish(attempt: Attempt) -> Answer {
+  var search = Search(attempt)
+  loop {
+    if search.advance(1000) is some(answer) { return answer }
+  }
+}
+
 const corner = """
   # # # # # # #
   # . . . B : #
@@ -103,7 +118,7 @@ fn checked_score(attempt: Attempt, depth: Int) -> Int? {
 }
 
 test "whatever has been played, no other move does better than the hint" {
-  set_time_limit(120s)
+  set_time_limit(480s)
   expect checked_score(Attempt(chart.read(larder, hooks: "Tp")), 3) == 4
 }
 

@@ -38,6 +38,8 @@ fn collides_on_the_way(start: Cell, turn: Turn, target: Cell) -> Bool {
   false
 }
 
+fn Cell.plus(self, offset: Cell) -> Cell { Cell { x: @x + offset.x, y: @y + offset.y } }
+
 // No tile of any market is further than this from another, across or down.
 const widest = 9
 

@@ -1,6 +1,6 @@
 import test_tabs { BrowserTab, css, role, wait }
-import ../builder { announced, build_quick_dip, in_words, place, start_copy, start_floor, stroke }
-import ../player { choose_level, notice, open_game, press_all }
+import ../builder { build_quick_dip, place, start_copy, start_floor, stroke }
+import ../player { announced, choose_level, in_words, notice, open_game, press_all }
 import ../rules/layout { charted, quick_dip }
 import ../tiles { Tile, paint_at, point_to, tap_tile }
 
