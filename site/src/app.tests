@@ -1,4 +1,5 @@
-import test_tabs { css, wait }
+import test_tabs { css }
+import ./pauses { wait_for_animation }
 import ./player { choose_level, move_count, notice, open_game, press_all, scales, whereabouts }
 import ./rules/levels
 import ./tiles { paint_at, shows_crab_at }
@@ -22,7 +23,7 @@ test "the keys take the crab round the barrel, and a dash with stops in it is on
   tab.press("q")
   expect whereabouts(tab) == "The crab is at column 6, row 2, facing left."
   expect move_count(tab) == "2"
-  wait(1s)
+  wait_for_animation()
   expect shows_crab_at(tab, 6.0, 2.0) and not shows_crab_at(tab, 1.0, 3.0)
 }
 

@@ -1,4 +1,5 @@
 import test_tabs { BrowserTab, css, wait }
+import ./pauses { wait_for_animation, wait_for_paint }
 import ./player { choose_level, move_count, notice, open_game, press_all, whereabouts }
 import ./tiles { click_tile, drag_through, paint_at, pixel, point_to, put_finger, shows_crab_at }
 
@@ -48,10 +49,10 @@ test "pointing at a twist tints just the tiles that it would sweep" {
   set_time_limit(2m)
   tab = open_game()
   click_tile(tab, (5, 3))
-  wait(1s)
+  wait_for_animation()
   expect not is_tinted(tab, 6.3, 3.35)
   point_to(tab, (6, 2))
-  wait(200ms)
+  wait_for_paint()
   expect is_tinted(tab, 6.3, 3.35)
   expect not is_tinted(tab, 4.3, 3.35) and not is_tinted(tab, 6.3, 1.35)
   expect move_count(tab) == "1"
@@ -80,7 +81,7 @@ test "a hose that's unhooked from its barrel swings, and is drawn with its paras
   set_time_limit(2m)
   tab = open_game()
   choose_level(tab, "Special Delivery")
-  wait(200ms)
+  wait_for_paint()
   expect tab.texts(css(".pan.load")) == ["7 lb hose + barrel + parasol"]
   expect shows_hose_at(tab, 6.0, 3.6) and shows_parasol_at(tab, 7.0, 4.0)
 
@@ -96,15 +97,15 @@ test "a hose that's unhooked from its barrel swings, and is drawn with its paras
   tab.click("Twist counterclockwise")
   expect notice(tab) == "No room: that would hit the barrel."
   tab.click("Twist clockwise")
-  wait(200ms)
+  wait(200ms)  // This is partway through the swing.
   expect shows_parasol_at(tab, 5.55, 4.15)
-  wait(1s)
+  wait_for_animation()
   expect shows_hose_at(tab, 4.4, 2.0) and shows_parasol_at(tab, 4.0, 3.0)
   expect not shows_hose_at(tab, 6.0, 3.6) and not shows_parasol_at(tab, 7.0, 4.0)
   expect shows_crab_at(tab, 6.0, 2.0) and move_count(tab) == "2"
 
   tab.click("Undo")
-  wait(200ms)
+  wait_for_paint()
   expect shows_parasol_at(tab, 7.0, 4.0) and not shows_parasol_at(tab, 4.0, 3.0)
 }
 
@@ -113,9 +114,9 @@ test "pointing at a refused twist crosses out what's in its way" {
   tab = open_game()
   choose_level(tab, "Kick the Bucket")
   press_all(tab, "e left")
-  wait(1s)
+  wait_for_animation()
   tab.hover("Twist clockwise")
-  wait(200ms)
+  wait_for_paint()
   expect paint_at(tab, 4.0, 4.0) == (214, 32, 43, 255)
 }
 
@@ -123,7 +124,7 @@ test "the backdrop is repainted for a new market" {
   set_time_limit(2m)
   tab = open_game()
   choose_level(tab, "Table Service")
-  wait(200ms)
+  wait_for_paint()
   expect paint_at(tab, 1.1, 3.0, canvas: "#backdrop").0 > 220
   expect paint_at(tab, 2.1, 1.0, canvas: "#backdrop").0 < 140
 }
@@ -136,7 +137,7 @@ test "changing markets in the middle of a twist leaves nothing behind" {
   tab.hover("Unhook the parasol")
   tab.press("e")
   choose_level(tab, "Out of the Basket")
-  wait(100ms)
+  wait(100ms)  // This is the next frame, when the twist would still be under way.
   expect shows_crab_at(tab, 1.0, 3.0) and move_count(tab) == "0"
 }
 
@@ -144,18 +145,18 @@ test "a sardine is drawn until it's eaten, and a hook while it's done up" {
   set_time_limit(2m)
   tab = open_game()
   choose_level(tab, "Temptation")
-  wait(200ms)
+  wait_for_paint()
   expect paint_at(tab, 4.0, 3.0).3 == 255
   tab.press("right")
-  wait(1s)
+  wait_for_animation()
   expect paint_at(tab, 4.0, 3.0).3 < 100
 
   // The crab steps away, so that the hook's handle isn't on top of it.
   choose_level(tab, "Two Crates")
-  wait(200ms)
+  wait_for_paint()
   expect paint_at(tab, 3.5, 2.06).3 < 100
   press_all(tab, "right right 1 left")
-  wait(1s)
+  wait_for_animation()
   expect paint_at(tab, 3.5, 2.06).3 == 255
 }
 
@@ -167,7 +168,7 @@ test "a tray stands out on an awning, and a hook's handle is clear of the crab's
   tab.resize(1280, 800)
   choose_level(tab, "The Last Tide")
   press_all(tab, "right right e e 2 e")
-  wait(1s)
+  wait_for_animation()
 
   // These are between the tray's wires, over both of the awning's stripes.
   for x in [2.84, 3.0, 3.3] {

@@ -68,7 +68,7 @@ pub fn build_quick_dip(tab: BrowserTab) {
 pub fn choose(tab: BrowserTab, label: Str) {
   tab.click("Markets")
   tab.click(label)
-  wait(200ms)
+  wait(200ms)  // A small market is checked and opened by then.
 }
 
 // Presses a Share button, and gives the link without its site.

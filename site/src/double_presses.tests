@@ -1,9 +1,8 @@
 // The second half of a double click or tap does nothing to what the first half uncovered.
 import test_tabs { BrowserTab, css, wait }
 import ./builder { start_copy, start_floor, verdict }
-import ./player {
-  choose_level, follow, in_words, move_count, open_game, press_all, tally, title, whereabouts,
-}
+import ./pauses { wait_for_card, wait_out_double_press }
+import ./player { choose_level, follow, in_words, move_count, open_game, press_all, tally, title, whereabouts }
 import ./rules/levels
 import ./rules/solver
 import ./tiles { pixel }
@@ -11,6 +10,9 @@ import ./tiles { pixel }
 with test_tabs
 
 type Hand = mouse | finger
+
+// The time between the two halves of a double press.
+const gap = 120ms
 
 // A point of the window.
 type Spot = (F64, F64)
@@ -40,7 +42,7 @@ fn press_spot(tab: BrowserTab, hand: Hand, spot: Spot) {
 
 fn press_twice(tab: BrowserTab, hand: Hand, spot: Spot) {
   press_spot(tab, hand, spot)
-  wait(120ms)
+  wait(gap)
   press_spot(tab, hand, spot)
 }
 
@@ -48,7 +50,7 @@ fn press_twice(tab: BrowserTab, hand: Hand, spot: Spot) {
 fn escape_in_par(tab: BrowserTab, index: Int) {
   start = levels.all[index].start()
   follow(tab, start, solver.best_route(start))
-  wait(1s)
+  wait_for_card()
 }
 
 test "a double click on Edit in the list makes no edit, so the market keeps its best" {
@@ -59,7 +61,7 @@ test "a double click on Edit in the list makes no edit, so the market keeps its 
   expect verdict(tab) == "The par is 12."
   built = in_words(tab)
   tab.click("Play")
-  wait(1s)
+  wait_out_double_press()
   escape_in_par(tab, 13)
   for name in ["Second", "Third"] { start_floor(tab, name, 5) }
   tab.click("Markets")
@@ -89,7 +91,7 @@ test "a double click on Next market makes no move, and a click there a second la
   tab.resize(1440, 900)
   choose_level(tab, "Two Crates")
   press_all(tab, "right right 1 q down")
-  wait(1s)
+  wait_for_card()
   spot = middle_of(tab, "Next market")
   press_twice(tab, :mouse, spot)
   expect title(tab) == "Let It Go" and move_count(tab) == "0"
@@ -106,7 +108,7 @@ test "a double tap on Next market makes no move" {
   tab = open_game()
   tab.resize(390, 844)
   choose_level(tab, "Sorting the Catch")
-  wait(1s)
+  wait_out_double_press()
   escape_in_par(tab, 8)
   press_twice(tab, :finger, middle_of(tab, "Next market"))
   expect tab.texts(css(".level-number")) == ["10"] and move_count(tab) == "0"
@@ -183,7 +185,8 @@ test "wherever a press removes what it pressed, a double one does just what a si
     }
   }
 
-  wait(1s)
+  // This also gives an escape's card time to arrive.
+  wait_out_double_press()
   (x, y) = match way[way.size - 1] {
     "(over the picture)" => (tab.bounding_box(css("dialog")).x - 4.0, F64(height) / 2.0)
     "(over +)" => plus
@@ -192,7 +195,7 @@ test "wherever a press removes what it pressed, a double one does just what a si
 
   before = state_of(tab)
   press_spot(tab, hand, (x, y))
-  wait(120ms)
+  wait(gap)
   single = state_of(tab)
   expect single != before
   for pause in [0ms, 550ms] {
@@ -207,7 +210,7 @@ test "a key, a press somewhere else, and a press after a key has closed a dialog
   (tab, hand) = (open_game(), each(Hand.all))
   choose_level(tab, "Two Crates")
   press_all(tab, "right right 1 q down")
-  wait(1s)
+  wait_for_card()
   press_spot(tab, hand, middle_of(tab, "Play again"))
   press_spot(tab, hand, pixel(tab, 2.0, 3.0))
   expect move_count(tab) == "1"

@@ -1,5 +1,6 @@
 import test_tabs { wait }
 import ./builder { address_of }
+import ./pauses { wait_for_animation, wait_for_card, wait_for_paint }
 import ./player { choose_level, hint, move_count, notice, obey, open_game, press_all, scales }
 import ./rules/layout { charted }
 import ./tiles { paint_at }
@@ -10,12 +11,12 @@ test "a hint names the next move and rings its handle, until a move is made" {
   set_time_limit(2m)
   tab = open_game()
   expect hint(tab) == "Hint: Scuttle right 4 tiles."
-  wait(200ms)
+  wait_for_paint()
   expect paint_at(tab, 5.0, 2.77) == (25, 195, 125, 255)
   expect move_count(tab) == "0"
 
   tab.press("right")
-  wait(1s)
+  wait_for_animation()
   expect notice(tab) == "" and paint_at(tab, 5.0, 2.77).3 < 255
   expect hint(tab) == "Hint: Scuttle right 3 tiles."
 }
@@ -34,7 +35,7 @@ test "a hint that's still being worked out is dropped when the crab moves" {
   tab = open_game()
   choose_level(tab, "The Last Tide")
   press_all(tab, "h right")
-  wait(2s)
+  wait(2s)  // The hint would have come by then.
   expect notice(tab) == ""
 }
 
@@ -64,7 +65,7 @@ test "following the hints through the last market escapes in par" {
   }
 
   expect tab.is_visible("24 moves, and it can’t be done in fewer.")
-  wait(1s)
+  wait_for_card()
   tab.click("See your pearls")
   expect tab.is_visible("3 of 60 pearls")
 }

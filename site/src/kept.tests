@@ -1,5 +1,6 @@
 // Each market keeps its own game, through a reload or a visit to another.
-import test_tabs { BrowserTab, css, wait }
+import test_tabs { BrowserTab, css }
+import ./pauses { wait_for_news, wait_for_paint }
 import ./player {
   choose_level, move_count, notice, open_game, press_all, scales, tally, title, whereabouts,
 }
@@ -9,7 +10,7 @@ with test_tabs
 
 // It looks away from the tile's middle, where a scuttle's handle may be.
 fn shows_tray_at(tab: BrowserTab, x: F64, y: F64) -> Bool {
-  wait(200ms)
+  wait_for_paint()
   paint_at(tab, x - 0.28, y - 0.2).3 > 200
 }
 
@@ -36,7 +37,7 @@ test "a reload keeps the game, and Undo takes it all the way back" {
 
   expect whereabouts(tab) == "The crab is at column 1, row 4, facing up."
   expect scales(tab) == ["3½ lb", "–"] and tab.is_disabled("Undo")
-  wait(200ms)
+  wait_for_paint()
   expect paint_at(tab, 3.0, 4.0).3 == 255 and paint_at(tab, 4.0, 4.0).3 == 255
 }
 
@@ -98,7 +99,7 @@ test "a mark follows another tab's game, and goes when it's escaped or back at t
     ("z", true),
   ] {
     press_all(other, keys)
-    wait(100ms)
+    wait_for_news()
     expect marked(tab) == if is_marked { ["Out of the Basket"] } else { [] }
   }
 }

@@ -1,7 +1,8 @@
 // What a screen reader is given.
-import test_tabs { css, wait }
+import test_tabs { css }
 import ./controls
 import ./listener { expect_announcement, expect_description, tiles_of }
+import ./pauses { wait_for_animation }
 import ./player { announced, choose_level, follow, in_words, open_game, press_all }
 import ./rules/attempt { replay }
 import ./rules/levels
@@ -124,7 +125,7 @@ test "each tile inside the walls is painted as the words say" with test_tabs {
   tab.set_reduced_motion(true)
   choose_level(tab, "The Last Tide")
   follow(tab, start, opening)
-  wait(1s)
+  wait_for_animation()
 
   lines = in_words(tab)
   (awnings, counters) = (tiles_of(lines, "Awnings"), tiles_of(lines, "Counters"))

@@ -1,12 +1,8 @@
 // Your own markets play like the twenty, and each keeps its own best and game.
-import test_tabs { BrowserTab, becomes_true, css, wait }
-import ./builder {
-  address_of, build_quick_dip, choose, listed, place, quick_dip_pieces, rows, start_copy, tab_to,
-  verdict,
-}
-import ./player {
-  choose_level, move_count, notice, open_game, open_phone, press_all, tally, title, whereabouts,
-}
+import test_tabs { BrowserTab, becomes_true, css }
+import ./builder { address_of, build_quick_dip, choose, listed, place, quick_dip_pieces, rows, start_copy, tab_to, verdict }
+import ./pauses { wait_for_check }
+import ./player { choose_level, move_count, notice, open_game, open_phone, press_all, tally, title, whereabouts }
 import ./rules/layout { charted, quick_dip }
 import ./tiles { tap_tile }
 
@@ -169,14 +165,14 @@ test "the market that you were playing is checked again before it opens" {
   tab.reload()
   expect tab.is_visible("Checking the market…")
   tab.press("z")
-  wait(1s)
+  wait_for_check()
   expect move_count(tab) == "5"
     and whereabouts(tab) == "The crab is at column 5, row 2, facing down."
 
   // Choosing another market meanwhile drops the check.
   tab.reload()
   choose_level(tab, "Roundabout")
-  wait(1s)
+  wait_for_check()
   expect title(tab) == "Roundabout"
 }
 

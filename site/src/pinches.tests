@@ -1,7 +1,8 @@
 // A touch with more than one finger makes no move and no edit.
 import random
-import test_tabs { BrowserTab, css, wait }
+import test_tabs { BrowserTab, css }
 import ./builder { start_copy, verdict }
+import ./pauses { wait_for_paint, wait_out_double_press }
 import ./player { announced, in_words, move_count, open_phone, whereabouts }
 import ./tiles { Tile, paint_at, put_finger, slide_finger, tap_tile }
 import ./workshop/orders
@@ -11,7 +12,7 @@ with test_tabs
 fn open_two_crates() -> BrowserTab {
   tab = open_phone()
   start_copy(tab, "6. Two Crates")
-  wait(1s)
+  wait_out_double_press()
   tab
 }
 
@@ -41,10 +42,10 @@ test "a second finger drops a drag, which one finger alone makes as one edit" {
   for order in [[1, 2], [2, 1]] {
     put_finger(tab, (1, 1))
     slide_finger(tab, (3, 1))
-    wait(200ms)
+    wait_for_paint()
     expect is_marked(tab, (2, 1))
     put_finger(tab, (4, 4), finger: 2)
-    wait(200ms)
+    wait_for_paint()
     expect not is_marked(tab, (2, 1))
     for finger in order { tab.finger_up(finger: finger) }
     expect in_words(tab) == before and tab.is_disabled("Undo")

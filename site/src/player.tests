@@ -1,6 +1,7 @@
 // What the page tests share: ways to open the page, read it and play. tiles.tests has those that
-// use the picture, and builder.tests those for the workshop and your own markets.
-import test_tabs { BrowserTab, becomes_true, css, open_blank_tab, wait }
+// use the picture, pauses.tests those that wait, and builder.tests those for your own markets.
+import test_tabs { BrowserTab, becomes_true, css, open_blank_tab }
+import ./pauses { wait_for_paint }
 import ./rules/market { Market, Move }
 import ./tiles { click_tile, numbers_in }
 import ./words
@@ -16,7 +17,7 @@ pub fn open_game(
   tab.resize(size.0, size.1)
   tab.set_frame_rate(10)
   tab.visit(address)
-  wait(200ms)
+  wait_for_paint()
   tab
 }
 

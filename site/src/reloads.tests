@@ -1,7 +1,8 @@
 // A reload comes back to this tab's market, and a new tab opens at the last one that any tab chose.
 import random
-import test_tabs { BrowserTab, css, wait }
+import test_tabs { BrowserTab, css }
 import ./builder { address_of, choose, start_copy }
+import ./pauses { wait_for_news, wait_for_paint, wait_out_double_press }
 import ./player { choose_level, move_count, open_game, press_all, title }
 import ./rules/layout { charted, quick_dip }
 import ./rules/plan { Plan }
@@ -23,7 +24,7 @@ test "a reload comes back to this tab's game or workshop, whatever another tab h
   open_game(address: link_to("A friend’s")).close()
   press_all(first, "e 2 e")
   first.reload()
-  wait(200ms)
+  wait_for_paint()
   expect place_of(first) == "playing The Last Tide" and move_count(first) == "5"
 
   start_copy(first, "6. Two Crates")
@@ -76,9 +77,7 @@ test "whatever three tabs do, each stays in its own market, and a new one opens 
       }
       5 => {
         tab.visit(address_of("Unfinished", Plan { ..charted(quick_dip).plan, steps: none }))
-
-        // Two clicks on Close with no pause would be a double click.
-        wait(1s)
+        wait_out_double_press()
         tab.click("Close")
       }
       6 => {
@@ -93,7 +92,7 @@ test "whatever three tabs do, each stays in its own market, and a new one opens 
       last_chosen = place
     }
 
-    wait(100ms)
+    wait_for_news()
     expect visits.map(visit => place_of(visit.tab)) == visits.map(visit => visit.place)
   }
 }

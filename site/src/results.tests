@@ -1,7 +1,6 @@
 import test_tabs { css, role, wait }
-import ./player {
-  choose_level, follow, move_count, open_game, press_all, tally, title, whereabouts,
-}
+import ./pauses { wait_for_card, wait_for_news }
+import ./player { choose_level, follow, move_count, open_game, press_all, tally, title, whereabouts }
 import ./rules/levels
 import ./rules/solver
 import ./tiles { pixel, tap_tile }
@@ -34,7 +33,7 @@ test "on a small phone, a tap on the steps shows the card, and doesn't press its
   choose_level(tab, "Two Crates")
   press_all(tab, "right right 1 q")
   tap_tile(tab, (5, 5))
-  wait(1s)
+  wait_for_card()
   expect title(tab) == "Two Crates"
   expect tab.is_visible("4 moves, and it can’t be done in fewer.")
 }
@@ -57,14 +56,14 @@ test "tapping the steps once or twice does nothing but escape" {
     for is_reduced in [false, true] {
       tab.resize(width, height)
       tab.set_reduced_motion(is_reduced)
-      wait(100ms)
+      wait_for_news()
 
       // By the second tap the card is over the picture, so these name the stage that holds both.
       (x, y) = pixel(tab, F64(start.floor.steps.x), F64(start.floor.steps.y))
       for _ in 0..2 {
         tab.finger_down(css(".stage"), x, y)
         tab.finger_up()
-        wait(200ms)
+        wait(200ms)  // This is the gap between the taps of a double tap.
         expect title(tab) == level.name
         expect whereabouts(tab) == "The crab has reached the harbor."
       }
@@ -87,7 +86,7 @@ test "wherever the steps are, no button on the card can be pressed as it arrives
     expect whereabouts(tab) == "The crab has reached the harbor."
   }
 
-  wait(1s)
+  wait_for_card()
   tab.tap("Next market")
   expect title(tab) == "Roundabout"
 }
@@ -99,7 +98,7 @@ test "the best score is kept through a worse one, and through a reload" {
   expect tab.is_visible("5 moves. There’s a way to do it in 3.")
   expect tab.count(css(".escape .won")) == 2
   expect tally(tab) == ["5", "3", "5"]
-  wait(1s)
+  wait_for_card()
   tab.click("Play again")
   press_all(tab, "{perfect_escape} r {slow_escape}")
   tab.reload()

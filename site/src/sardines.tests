@@ -1,6 +1,7 @@
 // A sardine changes the crab's weight for good, so the player always has to be able to see it.
-import test_tabs { BrowserTab, css, wait }
+import test_tabs { BrowserTab, css }
 import ./builder { address_of }
+import ./pauses { wait_for_animation, wait_for_paint }
 import ./player { choose_level, follow, open_game }
 import ./rules/clutter { Hook, Thing }
 import ./rules/crab { Crab }
@@ -18,7 +19,7 @@ fn open_level(name: Str) -> BrowserTab {
   tab = open_game()
   tab.set_reduced_motion(true)
   choose_level(tab, name)
-  wait(200ms)
+  wait_for_paint()
   tab
 }
 
@@ -32,7 +33,7 @@ test "a sardine still shows once a parasol is swung over it" {
   tab = open_level("Second Breakfast")
   expect shows_tail_at(tab, 5.0, 1.0)
   tab.press("q")
-  wait(1s)
+  wait_for_animation()
   expect shows_tail_at(tab, 5.0, 1.0)
 }
 
@@ -86,7 +87,7 @@ test "a sardine and its label look the same under anything that can be swung ove
     expect solid.size >= 5
 
     follow(tab, level.start(), burial.route)
-    wait(1s)
+    wait_for_animation()
     for (x, y, before) in solid { expect paint_at(tab, x, y) == before }
     tab.close()
   }
@@ -109,7 +110,7 @@ test "a crab that has eaten many sardines doesn't hide the tiles beside it" {
   set_time_limit(2m)
   tab = open_game(address: address_of("Feast", charted(feast).plan))
   tab.press("down")
-  wait(1s)
+  wait_for_animation()
   expect tab.texts(css(".pan.own b")) == ["15½ lb"]
   expect paint_at(tab, 2.0, 8.0).3 == 255
   for y in [7.25, 7.3, 7.35] {

@@ -1,5 +1,6 @@
-import test_tabs { BrowserTab, becomes_true, css, role, wait }
+import test_tabs { BrowserTab, becomes_true, css, role }
 import ./builder { address_of, choose, listed, place, shared_address, start_copy, verdict }
+import ./pauses { wait_for_news, wait_out_double_press }
 import ./player { choose_level, in_words, open_game, press_all, tally, title }
 import ./rules/design { eleven_wide, quick_dip_at, with_gap }
 import ./rules/edits { at, edited }
@@ -99,9 +100,7 @@ test "a link that's damaged, breaks the rules or has no par adds nothing, and sa
   for index, (address, reason) in refused {
     if index > 0 { tab.visit(address) }
     expect tab.texts(role(:alert)) == ["This link added nothing. {reason}"]
-
-    // Two clicks on Close with no pause would be a double click.
-    wait(1s)
+    wait_out_double_press()
     tab.click("Close")
     expect tab.count(css("dialog")) == 0
     expect title(tab) == "Out of the Basket" and tally(tab)[0] == "{min(index, 1)}"
@@ -130,7 +129,7 @@ test "a link's market that can't be saved still plays, and says so" {
   tab = open_game()
   tab.set_storage_full(true)
   tab.visit(address_of("Quick Dip", charted(quick_dip).plan))
-  wait(100ms)
+  wait_for_news()
   expect title(tab) == "Quick Dip"
   expect tab.is_visible("This market couldn’t be saved, and only lasts until the page is closed.")
 }

@@ -1,6 +1,7 @@
 // Your own markets are kept apart from each other, through renaming, deleting, damage and two tabs.
-import test_tabs { BrowserTab, css, role, wait }
+import test_tabs { BrowserTab, css, role }
 import ./builder { build_quick_dip, choose, listed, place, rows, start_copy, start_floor, verdict }
+import ./pauses { wait_for_news }
 import ./player { choose_level, in_words, notice, open_game, press_all, tally, title }
 import ./rules/design { forged, with_gap }
 
@@ -183,6 +184,6 @@ test "two tabs on one market build on each other's edits, and Undo can't erase t
 
   choose(second, "Delete Ours")
   second.click("Delete it")
-  wait(100ms)
+  wait_for_news()
   expect title(first) == "Out of the Basket" and own_keys(first) == []
 }

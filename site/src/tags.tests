@@ -1,5 +1,6 @@
 // Reads the weight tags off the canvas, as a player would.
-import test_tabs { BrowserTab, css, wait }
+import test_tabs { BrowserTab, css }
+import ./pauses { wait_for_animation, wait_for_paint }
 import ./player { choose_level, open_game, press_all }
 import ./tiles { paint_at, pixel }
 
@@ -63,7 +64,7 @@ fn open_level(name: Str) -> BrowserTab {
   tab = open_game()
   tab.resize(1500, 1000)
   choose_level(tab, name)
-  wait(200ms)
+  wait_for_paint()
   tab
 }
 
@@ -77,7 +78,7 @@ test "each thing has one tag, with its own weight and not its bundle's" {
   expect tag_on(tab, 8.0, 2.0) == 5 and tag_on(tab, 5.0, 5.0) == 5     // Two barrels.
 
   choose_level(tab, "Odds and Ends")
-  wait(200ms)
+  wait_for_paint()
   expect tag_on(tab, 5.0, 3.0) == 1 and tag_on(tab, 6.0, 4.0) == 1  // A parasol and a bucket.
 }
 
@@ -88,7 +89,7 @@ test "a bundle's tags add up to what the scales say, and go with it when it swin
   expect tab.texts(css(".pan.load b")) == ["7 lb"]
 
   press_all(tab, "1 e")
-  wait(1s)
+  wait_for_animation()
   expect [tag_on(tab, 5.0, 2.0), tag_on(tab, 7.0, 2.0), tag_on(tab, 4.0, 3.0)] == [1, 5, 1]
   expect tag_on(tab, 6.0, 3.0) is none and tag_on(tab, 7.0, 4.0) is none
 }

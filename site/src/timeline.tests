@@ -1,7 +1,8 @@
 // Plays against a plain record of what the player should find, with and without the page.
 import random
-import test_tabs { wait }
+import test_tabs
 import ./listener { expect_description }
+import ./pauses { wait_out_double_press }
 import ./player { choose_level, follow, in_words, move_count, open_game }
 import ./rules/grid { Turn }
 import ./rules/kept
@@ -116,9 +117,7 @@ test "the page keeps every game through random play, reloads and changes of mark
         others = played_in.filter(index => index != level)
         level = others[dice.below(others.size)]
         choose_level(tab, levels.all[level].name)
-
-        // A click on the same spot would otherwise make it a double click.
-        wait(1s)
+        wait_out_double_press()
         games[level].come_back()
       }
       4 | 5 | 6 => {

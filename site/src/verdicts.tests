@@ -47,12 +47,12 @@ test "a tangled market's check ends, the page answers meanwhile, and no verdict 
   tab = open_game()
   build_tangle(tab)
   expect in_words(tab).has("Awnings cover row 6, columns 1, 2, 5, 6 and 8.")
-  wait(100ms)
+  wait(100ms)  // The check is well under way by then.
   expect finding(tab) == "Checking…"
   tab.press("delete")
   for _ in 0..10 {
     expect finding(tab) == "The steps are missing."
-    wait(1s)
+    wait(1s)  // The tangle's verdict has ten seconds in all to come late.
   }
 
   tab.press("z")

@@ -1,10 +1,8 @@
 // The crab's weight is chosen in the workshop, and is part of the layout.
-import test_tabs { BrowserTab, css, wait }
+import test_tabs { BrowserTab, css }
 import ./builder { choose, listed, shared_address, start_copy, tab_to, verdict }
-import ./player {
-  announced, choose_level, hint, in_words, notice, obey, open_game, open_phone, press_all, scales,
-  tally,
-}
+import ./pauses { wait_for_check, wait_out_double_press }
+import ./player { announced, choose_level, hint, in_words, notice, obey, open_game, open_phone, press_all, scales, tally }
 import ./tiles { Tile, tap_tile }
 
 with test_tabs
@@ -123,9 +121,9 @@ test "each weight has its own par, best and kept game, and the original keeps it
   press_all(tab, "right right 1 q down r right right 1")
   expect tally(tab) == ["2", "4", "4"]
 
-  // The − comes up where "Edit it" was, so with no pause this would be a double click.
+  // The − comes up where "Edit it" was.
   tab.click("Edit it")
-  wait(1s)
+  wait_out_double_press()
   click_times(tab, "Lighter crab", 2)
   expect verdict(tab) == "The par is 3." and listed(tab) == ["Two Crates | The par is 3."]
   tab.click("Play")
@@ -183,7 +181,7 @@ test "a link and a copy carry the weight, the hints go by it, and another weight
   start_copy(friend, "Your market: Sorting the Catch")
   expect weight(friend) == "5½ lb"
   friend.visit(usual)
-  wait(1s)
+  wait_for_check()
   expect scales(friend)[0] == "3½ lb"
   expect listed(friend) == [
     "Sorting the Catch | The par is 7.***",

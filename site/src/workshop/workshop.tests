@@ -1,5 +1,6 @@
-import test_tabs { BrowserTab, css, role, wait }
+import test_tabs { BrowserTab, css, role }
 import ../builder { build_quick_dip, place, start_copy, start_floor, stroke }
+import ../pauses { wait_for_paint }
 import ../player { announced, choose_level, in_words, notice, open_game, press_all }
 import ../rules/layout { charted, quick_dip }
 import ../tiles { Tile, paint_at, point_to, tap_tile }
@@ -102,7 +103,7 @@ test "a copy is drawn as its original is in play" {
   tab = open_game()
   tab.set_reduced_motion(true)
   choose_level(tab, "The Last Tide")
-  wait(200ms)
+  wait_for_paint()
 
   // A tray, a crate, a barrel, a hose, a sardine, a hook and the crab, and then the floor.
   pieces = [(3.0, 1.25), (7.85, 1.0), (4.8, 5.1), (6.5, 2.0), (3.0, 4.0), (8.06, 1.4), (1.0, 4.05)]
@@ -112,7 +113,7 @@ test "a copy is drawn as its original is in play" {
   expect in_play.all(paint => paint.3 == 255)
 
   start_copy(tab, "20. The Last Tide")
-  wait(200ms)
+  wait_for_paint()
   for at, (x, y) in pieces[..] + floor {
     color = paint_at(tab, x, y, canvas: if at < pieces.size { "#draft" } else { "#backdrop" })
 
