@@ -50,7 +50,9 @@ function startChromium(extraFlags) {
   async function stop() {
     chromium.kill();
     await closed;
-    fs.rmSync(profile, { recursive: true, force: true, maxRetries: 10 });
+
+    // Its helpers may still be writing. Unlike rmSync, this empties the folder again at each retry.
+    await fs.promises.rm(profile, { recursive: true, force: true, maxRetries: 10 });
   }
 
   return { send, stop };
