@@ -24,7 +24,7 @@ function listen() {
 }
 
 await withTab(async (tell, site) => {
-  const { ask, text, expectText, strike, press, startCopy } = playerOf(tell);
+  const { ask, text, expectText, resize, strike, press, startCopy } = playerOf(tell);
 
   // What's announced in answer to a step.
   async function hear(step) {
@@ -35,7 +35,7 @@ await withTab(async (tell, site) => {
     return ask(() => heard);
   }
 
-  await tell("Emulation.setDeviceMetricsOverride", { width: 960, height: 600, deviceScaleFactor: 1, mobile: false });
+  await resize(960, 600);
   await tell("Page.enable");
   await tell("Page.addScriptToEvaluateOnNewDocument", { source: `(${listen})()` });
   await tell("Page.navigate", { url: site });

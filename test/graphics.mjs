@@ -18,7 +18,7 @@ const flags = [
 ];
 
 await withTab(async (tell, site) => {
-  const { ask, text, expectText, strike, press, startCopy } = playerOf(tell);
+  const { ask, text, expectText, resize, strike, press, startCopy } = playerOf(tell);
 
   // A checksum of the pixels of every canvas on the page, which is 0 for a blank one. It reads
   // copies, since Chromium takes a canvas off the GPU if it's read.
@@ -55,9 +55,6 @@ await withTab(async (tell, site) => {
     await eventually(() => ask(() => restored.size), canvases, "the canvases weren't all restored");
     await eventually(checksums, before, "a picture didn't come back as it was");
   }
-
-  const resize = (width, height) =>
-    tell("Emulation.setDeviceMetricsOverride", { width, height, deviceScaleFactor: 1, mobile: false });
 
   // With reduced motion, the waves and the gulls hold still.
   await resize(960, 600);

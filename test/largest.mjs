@@ -1,8 +1,8 @@
 #!/usr/bin/env node
 // Gives the built site its largest inputs, on a real clock, and prints how long each took.
 import assert from "node:assert/strict";
-import { setTimeout as sleep } from "node:timers/promises";
 import { withTab } from "./support/chromium.mjs";
+import { eventually, playerOf } from "./support/player.mjs";
 
 // A floor of 10 by 10, with ten things that all touch, and no way to the steps.
 const tangle =
@@ -21,45 +21,48 @@ const quickDip =
   "rfiyAgLA7YeCH9tp9MBjSIKLrfiyAQMF";
 
 await withTab(async (tell, site) => {
-  const ask = async (expression) => (await tell("Runtime.evaluate", { expression }))?.result.value;
+  const { ask, text, press } = playerOf(tell);
 
   // Returns how many times the page answered before it gave this answer.
-  async function waitFor(label, expression, expected) {
+  async function timeUntil(label, look, expected) {
     const start = Date.now();
-    let answers = 0;
-    let slowest = 0;
-    for (;;) {
+    const delays = [];
+    async function timedLook() {
       const asked = Date.now();
-      const shown = await ask(expression);
-      slowest = Math.max(slowest, Date.now() - asked);
-      if (shown === expected) break;
-      assert.ok(Date.now() - start < 90_000, `${label}: the page shows ${shown}`);
-      answers++;
-      await sleep(20);
+      const shown = await look();
+      delays.push(Date.now() - asked);
+      return shown;
     }
-    console.log(`${label}: ${Date.now() - start} ms, and no answer took over ${slowest} ms`);
-    return answers;
+
+    await eventually(timedLook, expected, undefined, { withinMs: 90_000, everyMs: 20 });
+    console.log(`${label}: ${Date.now() - start} ms, and no answer took over ${Math.max(...delays)} ms`);
+    return delays.length - 1;
   }
 
-  const alert = `document.querySelector("[role=alert]")?.textContent`;
+  const alert = () => text("[role=alert]");
   const nothing = "This link added nothing.";
 
   await tell("Page.navigate", { url: `${site}#market=${"A".repeat(1_000_000)}` });
-  await waitFor("A link of a megabyte", alert, `${nothing} It’s damaged or cut off.`);
+  await timeUntil("A link of a megabyte", alert, `${nothing} It’s damaged or cut off.`);
 
   await tell("Page.navigate", { url: `${site}#market=${tangle}` });
   const gaveUp = `${nothing} Its market has no par. It’s too tangled to check.`;
-  assert.ok((await waitFor("The tangle", alert, gaveUp)) >= 10, "the page froze while it thought");
+  assert.ok((await timeUntil("The tangle", alert, gaveUp)) >= 10, "the page froze while it thought");
 
   // The tangle comes first in the list, and mustn't keep the others waiting.
-  await ask(`for (let number = 0; number <= 1000; number++) {
-    const id = "00000000-0000-7000-8000-" + String(number).padStart(12, "0");
-    localStorage["sideways.own." + id + ".market"] = number ? "${quickDip}" : "${tangle}";
-  }`);
+  await ask((tangle, quickDip) => {
+    for (let number = 0; number <= 1000; number++) {
+      const id = `00000000-0000-7000-8000-${String(number).padStart(12, "0")}`;
+      localStorage[`sideways.own.${id}.market`] = number ? quickDip : tangle;
+    }
+  }, tangle, quickDip);
   await tell("Page.reload");
-  await waitFor("Opening", `document.querySelectorAll("#scene, [role=alert]").length`, 1);
-  await ask(`document.querySelector("[aria-label=Markets]").click()`);
-  const pars = `[...document.querySelectorAll(".state")].map((state) => state.textContent)`;
-  const waiting = `${pars}[0] + ${pars}.filter((text) => text === "The par is 3.").length`;
-  await waitFor("A list of 1,001 markets", waiting, "Checking…1000");
+  await timeUntil("Opening", () => ask(() => document.querySelectorAll("#scene, [role=alert]").length), 1);
+  await press("Markets");
+  const progress = () =>
+    ask(() => {
+      const verdicts = [...document.querySelectorAll(".state")].map((state) => state.textContent);
+      return verdicts[0] + verdicts.filter((verdict) => verdict === "The par is 3.").length;
+    });
+  await timeUntil("A list of 1,001 markets", progress, "Checking…1000");
 });

@@ -3,10 +3,10 @@ import assert from "node:assert/strict";
 import { setTimeout as sleep } from "node:timers/promises";
 
 // Waits until `look` gives what's expected.
-export async function eventually(look, expected, message) {
-  const deadline = Date.now() + 30_000;
+export async function eventually(look, expected, message, { withinMs = 30_000, everyMs = 100 } = {}) {
+  const deadline = Date.now() + withinMs;
   let seen;
-  while ((seen = await look()) !== expected && Date.now() < deadline) await sleep(100);
+  while ((seen = await look()) !== expected && Date.now() < deadline) await sleep(everyMs);
   assert.equal(seen, expected, message);
 }
 
@@ -22,10 +22,14 @@ export function playerOf(tell) {
   const text = (selector) => ask((selector) => document.querySelector(selector)?.textContent, selector);
   const expectText = (selector, expected) => eventually(() => text(selector), expected);
 
-  async function strike(key) {
+  const resize = (width, height) =>
+    tell("Emulation.setDeviceMetricsOverride", { width, height, deviceScaleFactor: 1, mobile: false });
+
+  // `key` is what's typed, and `code` is its place on the keyboard.
+  async function strike(key, { code, modifiers } = {}) {
     const enter = key === "Enter" ? { text: "\r", windowsVirtualKeyCode: 13 } : {};
-    await tell("Input.dispatchKeyEvent", { type: "keyDown", key, ...enter });
-    await tell("Input.dispatchKeyEvent", { type: "keyUp", key });
+    await tell("Input.dispatchKeyEvent", { type: "keyDown", key, code, modifiers, ...enter });
+    await tell("Input.dispatchKeyEvent", { type: "keyUp", key, code, modifiers });
   }
 
   // Presses the button that has this label, or this name on it.
@@ -51,5 +55,5 @@ export function playerOf(tell) {
     await press("Start building");
   }
 
-  return { ask, text, expectText, strike, press, startCopy };
+  return { ask, text, expectText, resize, strike, press, startCopy };
 }
