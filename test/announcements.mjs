@@ -24,14 +24,14 @@ function listen() {
 }
 
 await withTab(async (tell, site) => {
-  const { ask, text, expectText, resize, strike, press, startCopy } = playerOf(tell);
+  const { ask, text, expectText, nextFrame, resize, strike, click, press, startCopy } = playerOf(tell);
 
   // What's announced in answer to a step.
   async function hear(step) {
     await ask(() => (heard = []));
     await step();
     await eventually(() => ask(() => document.querySelector("[aria-busy=true]") === null), true);
-    await ask(() => new Promise((resolve) => requestAnimationFrame(() => setTimeout(resolve))));
+    await nextFrame();
     return ask(() => heard);
   }
 
@@ -96,11 +96,7 @@ await withTab(async (tell, site) => {
   // This is the counter at column 1, row 0, which is never to the crab's side.
   await press("Markets");
   await press("Out of the Basket");
-  await expectAnswers("a click on the picture", async () => {
-    for (const type of ["mousePressed", "mouseReleased"]) {
-      await tell("Input.dispatchMouseEvent", { type, x: 90, y: 30, button: "left", clickCount: 1 });
-    }
-  });
+  await expectAnswers("a click on the picture", () => click({ x: 90, y: 30 }));
 
   async function expectRefusals(refusal, step) {
     for (let times = 0; times < 2; times++) assert.deepEqual(await hear(step), [refusal]);

@@ -1,6 +1,8 @@
 import test_tabs { css }
 import ./pauses { wait_for_animation }
-import ./player { choose_level, move_count, notice, open_game, press_all, scales, whereabouts }
+import ./player {
+  choose_level, hold, move_count, notice, open_game, press_all, scales, whereabouts,
+}
 import ./rules/levels
 import ./tiles { paint_at, shows_crab_at }
 
@@ -66,6 +68,21 @@ test "Undo and Redo step through the moves, and Undo also takes back Start over"
   tab.click("Undo")
   expect move_count(tab) == "2"
     and whereabouts(tab) == "The crab is at column 6, row 2, facing left."
+}
+
+test "a key that's held scuttles or twists just once, but goes on undoing or redoing" {
+  set_time_limit(2m)
+  tab = open_game()
+  hold(tab, "right")
+  expect whereabouts(tab) == "The crab is at column 2, row 3, facing up." and move_count(tab) == "1"
+  press_all(tab, "right right")
+  hold(tab, "q")
+  swung = "The crab is at column 6, row 2, facing left."
+  expect whereabouts(tab) == swung and move_count(tab) == "2"
+  hold(tab, "z")
+  expect whereabouts(tab) == "The crab is at column 1, row 3, facing up." and move_count(tab) == "0"
+  hold(tab, "y")
+  expect whereabouts(tab) == swung and move_count(tab) == "2"
 }
 
 test "sound stays off after a reload" {

@@ -1,5 +1,6 @@
 // What the workshop's page tests share.
 import test_tabs { BrowserTab, becomes_true, css, wait }
+import ./player { press_all }
 import ./rules/design { forged }
 import ./rules/plan { Plan }
 import ./tiles { Tile, click_tile, drag_through }
@@ -69,6 +70,12 @@ pub fn choose(tab: BrowserTab, label: Str) {
   tab.click("Markets")
   tab.click(label)
   wait(200ms)  // A small market is checked and opened by then.
+}
+
+pub fn rename_in_list(tab: BrowserTab, from: Str, to: Str) {
+  choose(tab, "Rename {from}")
+  tab.type("New name", to)
+  press_all(tab, "enter escape")
 }
 
 // Presses a Share button, and gives the link without its site.

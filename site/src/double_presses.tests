@@ -2,7 +2,9 @@
 import test_tabs { BrowserTab, css, wait }
 import ./builder { start_copy, start_floor, verdict }
 import ./pauses { wait_for_card, wait_out_double_press }
-import ./player { choose_level, follow, in_words, move_count, open_game, press_all, tally, title, whereabouts }
+import ./player {
+  choose_level, follow, in_words, move_count, open_game, press_all, tally, title, whereabouts,
+}
 import ./rules/levels
 import ./rules/solver
 import ./tiles { pixel }

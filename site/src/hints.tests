@@ -1,4 +1,4 @@
-import test_tabs { wait }
+import test_tabs { css, wait }
 import ./builder { address_of }
 import ./pauses { wait_for_animation, wait_for_card, wait_for_paint }
 import ./player { choose_level, hint, move_count, notice, obey, open_game, press_all, scales }
@@ -65,6 +65,8 @@ test "following the hints through the last market escapes in par" {
   }
 
   expect tab.is_visible("24 moves, and it can’t be done in fewer.")
+  expect tab.texts(css(".escape h2")) == ["Out to sea at last!"]
+  expect tab.texts(css(".escape button")) == ["Play again", "See your pearls"]
   wait_for_card()
   tab.click("See your pearls")
   expect tab.is_visible("3 of 60 pearls")

@@ -1,8 +1,13 @@
 // Your own markets play like the twenty, and each keeps its own best and game.
 import test_tabs { BrowserTab, becomes_true, css }
-import ./builder { address_of, build_quick_dip, choose, listed, place, quick_dip_pieces, rows, start_copy, tab_to, verdict }
+import ./builder {
+  address_of, build_quick_dip, choose, listed, place, quick_dip_pieces, rows, start_copy, tab_to,
+  verdict,
+}
 import ./pauses { wait_for_check }
-import ./player { choose_level, move_count, notice, open_game, open_phone, press_all, tally, title, whereabouts }
+import ./player {
+  choose_level, move_count, notice, open_game, open_phone, press_all, tally, title, whereabouts,
+}
 import ./rules/layout { charted, quick_dip }
 import ./tiles { tap_tile }
 

@@ -10,7 +10,8 @@ pub fn wait_for_animation() { wait(1s) }
 // Presses pass through the escape's card while it's arriving.
 pub fn wait_for_card() { wait(1s) }
 
-// After this, a press on the spot of the last one isn't taken for the second half of a double press.
+// After this, a press on the spot of the last one isn't taken for the second half of a double
+// press.
 pub fn wait_out_double_press() { wait(1s) }
 
 // One of your own markets is checked before it opens. This is too short for a tangled one.

@@ -1,4 +1,4 @@
-// A touch with more than one finger makes no move and no edit.
+// A touch with more than one finger makes no move and no edit, and nor does one that's canceled.
 import random
 import test_tabs { BrowserTab, css }
 import ./builder { start_copy, verdict }
@@ -74,6 +74,30 @@ test "a pinch between the taps on a tray's two ends doesn't lose the first" {
   spread(tab, [(3, 3), (4, 4)], [(3, 4), (6, 4)])
   tap_tile(tab, (3, 1))
   expect announced(tab) == "Placed a tray at row 1, columns 1 to 3."
+}
+
+test "a touch that the browser cancels makes no move, and the next tap does" {
+  set_time_limit(2m)
+  tab = open_phone()
+  put_finger(tab, (5, 3))
+  tab.cancel_touch()
+  expect move_count(tab) == "0"
+  tap_tile(tab, (5, 3))
+  expect move_count(tab) == "1"
+}
+
+test "unlike a pinch, a touch that the browser cancels loses a tray's first end" {
+  set_time_limit(2m)
+  tab = open_two_crates()
+  before = in_words(tab)
+  tab.tap("Tray")
+  tap_tile(tab, (1, 1))
+  put_finger(tab, (3, 1))
+  tab.cancel_touch()
+  expect announced(tab) == "Canceled."
+  tap_tile(tab, (3, 1))
+  expect announced(tab) == "Laying a tray from column 3, row 1. Press its other end."
+  expect in_words(tab) == before
 }
 
 // A step can't name a disabled button, so this names the row that begins with it.

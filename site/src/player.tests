@@ -27,6 +27,13 @@ pub fn press_all(tab: BrowserTab, keys: Str) {
   for key in keys.words() { tab.press(key) }
 }
 
+// That's one press and three repeats.
+pub fn hold(tab: BrowserTab, key: Str) {
+  tab.key_down(key)
+  for _ in 0..3 { tab.key_repeat(key) }
+  tab.key_up(key)
+}
+
 pub fn whereabouts(tab: BrowserTab) -> Text { tab.attribute(css("#scene"), "aria-label") else "" }
 
 pub fn title(tab: BrowserTab) -> Text { tab.texts(css(".briefing .title")).join("") }

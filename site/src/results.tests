@@ -1,6 +1,8 @@
 import test_tabs { css, role, wait }
 import ./pauses { wait_for_card, wait_for_news }
-import ./player { choose_level, follow, move_count, open_game, press_all, tally, title, whereabouts }
+import ./player {
+  choose_level, follow, move_count, open_game, press_all, tally, title, whereabouts,
+}
 import ./rules/levels
 import ./rules/solver
 import ./tiles { pixel, tap_tile }
@@ -24,6 +26,16 @@ test "an escape in par earns three pearls, and Enter goes on to the next market"
   tab.press("enter")
   expect title(tab) == "Roundabout"
   expect tally(tab) == ["0", "7", "–"] and tab.is_disabled("Undo")
+}
+
+test "an escape in over twice par is safe in the harbor, with one pearl" {
+  set_time_limit(2m)
+  tab = open_game()
+  press_all(tab, "right right right q e q e q down")
+  expect tab.texts(css(".escape :is(h2, p)"))
+    == ["Safe in the harbor!", "7 moves. There’s a way to do it in 3."]
+  expect tab.count(css(".escape .won")) == 1
+  expect tab.texts(css(".escape button")) == ["Play again", "Next market"]
 }
 
 test "on a small phone, a tap on the steps shows the card, and doesn't press its button" {

@@ -1,6 +1,8 @@
 // Your own markets are kept apart from each other, through renaming, deleting, damage and two tabs.
 import test_tabs { BrowserTab, css, role }
-import ./builder { build_quick_dip, choose, listed, place, rows, start_copy, start_floor, verdict }
+import ./builder {
+  build_quick_dip, choose, listed, place, rename_in_list, rows, start_copy, start_floor, verdict,
+}
 import ./pauses { wait_for_news }
 import ./player { choose_level, in_words, notice, open_game, press_all, tally, title }
 import ./rules/design { forged, with_gap }
@@ -9,12 +11,6 @@ with test_tabs
 
 fn own_keys(tab: BrowserTab, ending: Str = "") -> List<Text> {
   tab.stored_keys(:local).filter(key => key.starts_with(prefix) and key.ends_with(ending)).sorted()
-}
-
-fn rename_in_list(tab: BrowserTab, from: Str, to: Str) {
-  choose(tab, "Rename {from}")
-  tab.type("New name", to)
-  press_all(tab, "enter escape")
 }
 
 // Quick Dip has a best and a game, and so has a copy of Two Crates, which is left open.

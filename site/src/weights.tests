@@ -2,7 +2,10 @@
 import test_tabs { BrowserTab, css }
 import ./builder { choose, listed, shared_address, start_copy, tab_to, verdict }
 import ./pauses { wait_for_check, wait_out_double_press }
-import ./player { announced, choose_level, hint, in_words, notice, obey, open_game, open_phone, press_all, scales, tally }
+import ./player {
+  announced, choose_level, hint, in_words, notice, obey, open_game, open_phone, press_all, scales,
+  tally,
+}
 import ./tiles { Tile, tap_tile }
 
 with test_tabs

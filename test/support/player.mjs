@@ -22,6 +22,8 @@ export function playerOf(tell) {
   const text = (selector) => ask((selector) => document.querySelector(selector)?.textContent, selector);
   const expectText = (selector, expected) => eventually(() => text(selector), expected);
 
+  const nextFrame = () => ask(() => new Promise((resolve) => requestAnimationFrame(() => setTimeout(resolve))));
+
   const resize = (width, height) =>
     tell("Emulation.setDeviceMetricsOverride", { width, height, deviceScaleFactor: 1, mobile: false });
 
@@ -32,15 +34,23 @@ export function playerOf(tell) {
     await tell("Input.dispatchKeyEvent", { type: "keyUp", key, code, modifiers });
   }
 
+  // Clicks a point of the window, and waits until the page has been drawn again.
+  async function click({ x, y }, button = "left") {
+    for (const type of ["mousePressed", "mouseReleased"]) {
+      await tell("Input.dispatchMouseEvent", { type, x, y, button, clickCount: 1 });
+    }
+    await nextFrame();
+  }
+
   // Presses the button that has this label, or this name on it.
   async function press(label) {
-    const click = (label) => {
+    const tryToPress = (label) => {
       const nameOf = (button) => button.ariaLabel ?? (button.querySelector(".name") ?? button).textContent;
       const found = [...document.querySelectorAll("button")].find((button) => nameOf(button) === label);
       found?.click();
       return found !== undefined;
     };
-    await eventually(() => ask(click, label), true, `there's no button called ${label}`);
+    await eventually(() => ask(tryToPress, label), true, `there's no button called ${label}`);
   }
 
   // Opens the workshop on a copy of one of the twenty.
@@ -55,5 +65,5 @@ export function playerOf(tell) {
     await press("Start building");
   }
 
-  return { ask, text, expectText, resize, strike, press, startCopy };
+  return { ask, text, expectText, nextFrame, resize, strike, click, press, startCopy };
 }

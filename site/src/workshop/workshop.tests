@@ -1,7 +1,7 @@
 import test_tabs { BrowserTab, css, role }
-import ../builder { build_quick_dip, place, start_copy, start_floor, stroke }
+import ../builder { build_quick_dip, place, start_copy, start_floor, stroke, verdict }
 import ../pauses { wait_for_paint }
-import ../player { announced, choose_level, in_words, notice, open_game, press_all }
+import ../player { announced, choose_level, hold, in_words, notice, open_game, press_all }
 import ../rules/layout { charted, quick_dip }
 import ../tiles { Tile, paint_at, point_to, tap_tile }
 
@@ -82,6 +82,35 @@ test "the keys lay a hose and a tray, hook them and remove them, and Escape canc
   expect not in_words(tab).any(line => line.contains("hose"))
   tab.press("ctrl+z")
   expect in_words(tab).any(line => line.ends_with("It’s hooked to the {hose}."))
+}
+
+test "a held Enter turns the crab just once, and a held Delete leaves its awning" {
+  set_time_limit(2m)
+  tab = open_game()
+  start_copy(tab, "6. Two Crates")
+  press_all(tab, "c down down")
+  expect announced(tab) == "Column 1, row 3: the crab, facing up."
+  hold(tab, "enter")
+  expect in_words(tab)[1] == "The crab is at column 1, row 3, facing right. It weighs 3½ lb."
+  hold(tab, "delete")
+  expect in_words(tab)[1] == "There’s no crab. It will weigh 3½ lb."
+  expect in_words(tab).has("Awnings cover row 3, columns 1, 2 and 4.")
+}
+
+test "Backspace removes, Ctrl+Z undoes, Ctrl+Shift+Z redoes, and the cursor stops at the wall" {
+  set_time_limit(2m)
+  tab = open_game()
+  start_copy(tab, "6. Two Crates")
+  crate = "A crate of 2 lb is at column 4, row 2. It has no hooks."
+  press_all(tab, "right right right down backspace")
+  expect announced(tab) == "Removed a crate at column 4, row 2."
+  expect not in_words(tab).has(crate) and verdict(tab) == "There’s no way out."
+  tab.press("ctrl+z")
+  expect in_words(tab).has(crate) and verdict(tab) == "The par is 4."
+  tab.press("ctrl+shift+z")
+  expect not in_words(tab).has(crate) and verdict(tab) == "There’s no way out."
+  press_all(tab, "up up up")
+  expect announced(tab) == "Column 4, row 0: a counter."
 }
 
 test "a drag that's let go outside the market, or after Escape, changes nothing" {
