@@ -5,7 +5,7 @@ import ./camera { Point }
 import ./controls
 import ./game
 import ./picture { Picture }
-import ./presses
+import ./pointers { follow_pointer }
 import ./words
 
 live site = game.position.floor.site()
@@ -13,38 +13,28 @@ live view_of_market = picture.camera_on(@site)
 
 // A move is shown while the pointer is over it, and made when the pointer is let go. So a finger
 // can look before it leaps, and the crab can be dragged to where it should go.
-var pointer: Point? = none
-var pressing_id: Int? = none
+var aimed_at: Point? = none
+
+live pointer = follow_pointer(
+  @view_of_market,
+  _ => true,
+  on.point: @aimed_at = value,
+  on.release: release(value),
+  on.cancel: @aimed_at = none,
+  on.pinch: @aimed_at = none,
+)
+
+fn release(point: Point) {
+  game.press_at(point)
+  @aimed_at = none
+}
 
 live handles = controls.handles(game.position)
 
-live aim = if @pointer is some(point) {
+live aim = if @aimed_at is some(point) {
   controls.move_at(game.position, point)
 } else {
   game.considered
-}
-
-fn follow(event: PointerEvent) {
-  if @pressing_id is none or @pressing_id == event.id {
-    @pointer = @view_of_market.point_at(event.x, event.y)
-  }
-}
-
-fn press(event: PointerEvent) {
-  if event.button != 0 or not presses.is_meant(event) { return }
-  @pressing_id = event.id
-  follow(event)
-}
-
-fn release(event: PointerEvent) {
-  if @pressing_id != event.id { return }
-  game.press_at(@view_of_market.point_at(event.x, event.y))
-  let_go()
-}
-
-fn let_go() {
-  @pressing_id = none
-  @pointer = none
 }
 
 fn paint_frames(canvas: HTMLCanvasElement) {
@@ -74,23 +64,17 @@ fn paint_frames(canvas: HTMLCanvasElement) {
 }
 
 pub view Board() {
-  task drop_a_pinched_drag {
-    run while presses.is_pinch
-
-    let_go()
-  }
-
   <Picture site={@site}>
     <canvas
       id="scene"
       role="img"
       aria-label={words.position(game.position)}
       class.aiming={@aim is not none}
-      on.pointerdown={press(event)}
-      on.pointermove={follow(event)}
-      on.pointerup={release(event)}
-      on.pointercancel={let_go()}
-      on.pointerleave={if @pressing_id is none { let_go() }}
+      on.pointerdown={@pointer.down(event)}
+      on.pointermove={@pointer.move(event)}
+      on.pointerup={@pointer.up(event)}
+      on.pointercancel={@pointer.cancel()}
+      on.pointerleave={if not @pointer.is_pressing { @aimed_at = none }}
       on.mount={await paint_frames(element)}
     ></canvas>
   </Picture>

@@ -2,38 +2,31 @@
 import browser
 import ../art/draft { draw_pieces }
 import ../art/marks { draw_cursor }
+import ../camera { Point }
 import ../picture { Picture }
-import ../presses
+import ../pointers { follow_pointer }
 import ./drafting
 
 live site = drafting.layout.site()
 live camera = picture.camera_on(@site)
 
-// As in play, an edit is made when the pointer is let go, unless that's outside the market.
-var pressing_id: Int? = none
+// As in play, an edit is made when the pointer is let go. But a press has to begin and end inside
+// the market. A pinch only drops the drag, while a cancel also drops what earlier presses began.
+live pointer = follow_pointer(
+  @camera,
+  point => is_inside(point),
+  on.point: drafting.point_at(value.cell()),
+  on.press: drafting.start_drag(),
+  on.release: release(value),
+  on.cancel: drafting.cancel(),
+  on.pinch: drafting.drop_drag(),
+)
 
-// Returns false if the pointer is outside the market.
-fn follow(event: PointerEvent) -> Bool {
-  cell = @camera.point_at(event.x, event.y).cell()
-  drafting.point_at(cell)
-  drafting.bench.has_tile(cell)
-}
+fn is_inside(point: Point) -> Bool { drafting.bench.has_tile(point.cell()) }
 
-fn press(event: PointerEvent) {
-  if event.button != 0 or not presses.is_meant(event) or not follow(event) { return }
-  @pressing_id = event.id
-  drafting.start_drag()
-}
-
-fn release(event: PointerEvent) {
-  if @pressing_id != event.id { return }
-  @pressing_id = none
-  if follow(event) { drafting.act(:end_drag) } else { drafting.cancel() }
-}
-
-fn let_go() {
-  @pressing_id = none
-  drafting.cancel()
+fn release(point: Point) {
+  drafting.point_at(point.cell())
+  if is_inside(point) { drafting.act(:end_drag) } else { drafting.cancel() }
 }
 
 pub view Easel() {
@@ -50,13 +43,6 @@ pub view Easel() {
     draw_cursor(pen, @cursor, @marked)
   }
 
-  task drop_a_pinched_drag {
-    run while presses.is_pinch
-
-    @pressing_id = none
-    drafting.drop_drag()
-  }
-
   <Picture site={@site}>
     <canvas
       id="draft"
@@ -65,10 +51,10 @@ pub view Easel() {
       autofocus
       aria-label="The market. The arrows move over its tiles, and Enter uses the tool."
       on.mount={element.on_contextrestored(_ => @wipes += 1)}
-      on.pointerdown={press(event)}
-      on.pointermove={if @pressing_id is none or @pressing_id == event.id { _ = follow(event) }}
-      on.pointerup={release(event)}
-      on.pointercancel={let_go()}
+      on.pointerdown={@pointer.down(event)}
+      on.pointermove={@pointer.move(event)}
+      on.pointerup={@pointer.up(event)}
+      on.pointercancel={@pointer.cancel()}
       on.keydown.enter={if not event.repeat { drafting.act(:press) }}
       on.keydown.space.prevent={if not event.repeat { drafting.act(:press) }}
     ></canvas>
