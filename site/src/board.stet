@@ -1,6 +1,7 @@
 // The canvas that the game is played on.
 import browser
 import ./art/scene { Scene, draw_scene }
+import ./art/shapes { fresh_pen }
 import ./camera { Point }
 import ./controls
 import ./game
@@ -51,7 +52,7 @@ fn paint_frames(canvas: HTMLCanvasElement) {
       now / 1000.0
     }
 
-    pen = picture.pen_on(canvas, @view_of_market) else return
+    pen = fresh_pen(canvas, @view_of_market, picture.pixel_ratio) else return
     draw_scene(pen, Scene {
       market: game.position,
       last_motion: game.last_motion,

@@ -2,37 +2,23 @@
 // goes in front of, and the same in words.
 import browser
 import ./art/backdrop { draw_backdrop }
-import ./art/shapes { Pen, fresh_pen }
 import ./camera { Camera }
 import ./message { Message, Spoken }
 import ./rules/floor { Site }
+import ./still_canvas { StillCanvas }
 
 var size = (0.0, 0.0)
 pub var pixel_ratio = 1.0
 
 pub fn camera_on(site: Site) -> Camera { Camera.fit(site, @size.0, @size.1) }
 
-pub fn pen_on(canvas: HTMLCanvasElement, camera: Camera) -> Pen? {
-  fresh_pen(canvas, camera, @pixel_ratio)
-}
-
 fn measure(element: HTMLElement) {
   @size = (F64(element.client_width), F64(element.client_height))
   @pixel_ratio = min(window.device_pixel_ratio, 2.0)
 }
 
-// When the browser resets its graphics, it wipes each canvas and then sends it `contextrestored`.
-// So one that isn't painted at every frame has to be painted again.
 pub view Picture(site: Site, children: view()) {
-  var wipes = 0
-
-  task paint_backdrop {
-    restart on site, @size, @pixel_ratio, @wipes
-
-    await next_draw()
-    camera = camera_on(site)
-    draw_backdrop(pen_on(document.element("canvas#backdrop"), camera) else return, site, camera)
-  }
+  live camera = camera_on(site)
 
   <div
     class="board"
@@ -41,11 +27,14 @@ pub view Picture(site: Site, children: view()) {
       ResizeObserver(_ => measure(element)).observe(element)
     }
   >
-    <canvas
+    <StillCanvas
       id="backdrop"
       aria-hidden="true"
-      on.mount={element.on_contextrestored(_ => @wipes += 1)}
-    ></canvas>
+      subject={site}
+      camera={@camera}
+      pixel_ratio={@pixel_ratio}
+      on.paint={draw_backdrop(value, site, @camera)}
+    />
     children()
   </div>
 }

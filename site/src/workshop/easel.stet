@@ -1,10 +1,10 @@
 // The canvas that a market is built on.
-import browser
 import ../art/draft { draw_pieces }
 import ../art/marks { draw_cursor }
 import ../camera { Point }
 import ../picture { Picture }
 import ../pointers { follow_pointer }
+import ../still_canvas { StillCanvas }
 import ./drafting
 
 live site = drafting.layout.site()
@@ -30,33 +30,29 @@ fn release(point: Point) {
 }
 
 pub view Easel() {
-  var wipes = 0
   live marked = drafting.bench.marked()
   live cursor = drafting.bench.cursor
 
-  task paint {
-    restart on drafting.layout, @cursor, @marked, @camera, picture.pixel_ratio, @wipes
-
-    await next_draw()
-    pen = picture.pen_on(document.element("canvas#draft"), @camera) else return
-    draw_pieces(pen, drafting.layout)
-    draw_cursor(pen, @cursor, @marked)
-  }
-
   <Picture site={@site}>
-    <canvas
+    <StillCanvas
       id="draft"
       role="application"
       tabindex="0"
       autofocus
       aria-label="The market. The arrows move over its tiles, and Enter uses the tool."
-      on.mount={element.on_contextrestored(_ => @wipes += 1)}
+      subject={(drafting.layout, @cursor, @marked)}
+      camera={@camera}
+      pixel_ratio={picture.pixel_ratio}
+      on.paint={
+        draw_pieces(value, drafting.layout)
+        draw_cursor(value, @cursor, @marked)
+      }
       on.pointerdown={@pointer.down(event)}
       on.pointermove={@pointer.move(event)}
       on.pointerup={@pointer.up(event)}
       on.pointercancel={@pointer.cancel()}
       on.keydown.enter={if not event.repeat { drafting.act(:press) }}
       on.keydown.space.prevent={if not event.repeat { drafting.act(:press) }}
-    ></canvas>
+    />
   </Picture>
 }

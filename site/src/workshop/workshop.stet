@@ -1,14 +1,13 @@
 // The workshop's screen.
-import browser
 import icons { Icon }
 import ../art/draft { draw_tool }
-import ../art/shapes { fresh_pen }
 import ../camera { Camera, Point }
 import ../message { Spoken }
 import ../navigation
 import ../picture { InWords }
 import ../sharing
 import ../shelf
+import ../still_canvas { StillCanvas }
 import ../verdicts
 import ./bench { Tool }
 import ./drafting
@@ -57,13 +56,7 @@ pub view Workshop() {
           aria-keyshortcuts={tool.keys}
           on.click={drafting.pick_up(tool.id)}
         >
-          <canvas
-            aria-hidden="true"
-            on.mount={
-              paint_tool(element, tool.id)
-              element.on_contextrestored(_ => paint_tool(element, tool.id))
-            }
-          ></canvas>
+          <ToolPicture tool={tool.id}/>
           {tool.label}<kbd>{tool.keys.upper_ascii()}</kbd>
         </button>
       }
@@ -116,7 +109,12 @@ view Weight() {
   </div>
 }
 
-fn paint_tool(canvas: HTMLCanvasElement, tool: Tool) {
-  camera = Camera { width: 48.0, height: 48.0, tile: 40.0, origin: Point { x: 24.0, y: 24.0 } }
-  draw_tool(fresh_pen(canvas, camera, 2.0) else return, tool)
+view ToolPicture(tool: Tool) {
+  <StillCanvas
+    aria-hidden="true"
+    subject={tool}
+    camera={Camera { width: 48.0, height: 48.0, tile: 40.0, origin: Point { x: 24.0, y: 24.0 } }}
+    pixel_ratio={2.0}
+    on.paint={draw_tool(value, tool)}
+  />
 }
