@@ -1,5 +1,6 @@
 // Tells the presses that were meant from those that weren't, for the whole page.
 import browser
+import widgets/dialog
 import ./camera { Point }
 
 // After a press on something that goes away, another that's this soon and this near is taken for
@@ -28,8 +29,7 @@ fn repeats_last_press(event: PointerEvent) -> Bool {
 
 fn place_of(event: PointerEvent) -> Point { Point { x: event.client_x, y: event.client_y } }
 
-// The page calls this for every press. A pointerdown never leaves a dialog, so one that can be
-// uncovered has to call it too.
+// The page's outermost element calls these two.
 pub fn note_down(event: PointerEvent) { @is_second_half = repeats_last_press(event) }
 
 pub fn note_up(event: PointerEvent) {
@@ -39,6 +39,14 @@ pub fn note_up(event: PointerEvent) {
   // A button has stayed put even if its icon is replaced.
   pressed: Element = target.closest("button") else target
   @last_press = Press { pressed, at: place_of(event), ended_ms: event.time_stamp }
+}
+
+// Use this for a dialog that the first half of a double press can uncover, or put under the
+// pointer. A pointerdown never leaves a dialog, so the page wouldn't hear of the second half.
+pub view GuardedDialog(on.close, children: view(), ...dialog) {
+  <dialog.Dialog ... on.close={on.close()} on.pointerdown={note_down(event)}>
+    children()
+  </dialog.Dialog>
 }
 
 // Keeps the rest of a press that wasn't meant from every handler, and from moving the focus.

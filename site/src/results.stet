@@ -1,10 +1,9 @@
 // The card that's shown after an escape, and the list of levels with their pearls.
 import icons { Icon }
-import widgets/dialog
 import ./game
 import ./navigation
 import ./own_markets { OwnMarkets }
-import ./presses
+import ./presses { GuardedDialog }
 import ./rules/attempt { pearls_for }
 import ./rules/levels
 import ./saved
@@ -75,12 +74,7 @@ pub view EscapeCard(on.browse) {
 }
 
 pub view LevelList(on.close, on.build) {
-  <dialog.Dialog
-    class="level-list"
-    aria-label="Markets"
-    on.close={on.close()}
-    on.pointerdown={presses.note_down(event)}
-  >
+  <GuardedDialog class="level-list" aria-label="Markets" on.close={on.close()}>
     <header class="dialog-top">
       <h2>"Markets"</h2>
       <button class="to-workshop" on.click={on.build()}>
@@ -116,5 +110,5 @@ pub view LevelList(on.close, on.build) {
       </div>
     }
     <OwnMarkets on.close={on.close()}/>
-  </dialog.Dialog>
+  </GuardedDialog>
 }

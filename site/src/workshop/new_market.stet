@@ -1,9 +1,8 @@
 // The way into the workshop, which asks what a new market should start from.
 import unicode
-import widgets/dialog
 import ../message { Message, Spoken }
 import ../navigation
-import ../presses
+import ../presses { GuardedDialog }
 import ../rules/design { Design, Name }
 import ../rules/layout { Layout, largest_side, smallest_side }
 import ../rules/levels
@@ -54,12 +53,7 @@ pub view NewMarket(on.close) {
     on.close()
   }
 
-  <dialog.Dialog
-    class="question"
-    aria-label="A new market"
-    on.close={on.close()}
-    on.pointerdown={presses.note_down(event)}
-  >
+  <GuardedDialog class="question" aria-label="A new market" on.close={on.close()}>
     <h2>"A new market"</h2>
     <form on.submit={start()}>
       <label>
@@ -93,7 +87,7 @@ pub view NewMarket(on.close) {
         <button class="primary">"Start building"</button>
       </footer>
     </form>
-  </dialog.Dialog>
+  </GuardedDialog>
 }
 
 view Sides() {
