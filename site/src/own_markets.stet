@@ -1,11 +1,10 @@
 // The part of the list that has your own markets.
-import unicode
 import uuid { Uuid }
 import widgets/dialog
 import ./message { Message, Spoken }
 import ./navigation
 import ./results { Pearls, UnderWay }
-import ./rules/design { Design, Name }
+import ./rules/design { Design, name_from }
 import ./sharing
 import ./shelf { Entry }
 import ./venue { Venue }
@@ -107,7 +106,7 @@ view Rename(id: Uuid, name: Str, on.close) {
   var problem = Message()
 
   fn rename() {
-    chosen = Name.of(unicode.trim(@typed)) else return @problem.say(remarks.bad_name)
+    chosen = name_from(@typed) else return @problem.say(remarks.bad_name)
     shelf.rename(id, chosen)
     on.close()
   }

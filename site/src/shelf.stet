@@ -55,6 +55,11 @@ pub fn refresh(id: Uuid) {
 
 pub fn design_of(id: Uuid) -> Design? { @markets.get(id)?.design }
 
+pub fn read_afresh(id: Uuid) -> Design? {
+  refresh(id)
+  design_of(id)
+}
+
 pub fn add(design: Design) -> Uuid {
   id = uuid.v7_after(@markets.keys().last(), Clock.now(), Random.bytes(16))
   save(id, design)
@@ -74,10 +79,7 @@ pub fn save(id: Uuid, design: Design) {
 }
 
 // It starts from the latest design, so that it can't take back another tab's edit.
-pub fn rename(id: Uuid, name: Name) {
-  refresh(id)
-  save(id, Design { ..(design_of(id) else return), name })
-}
+pub fn rename(id: Uuid, name: Name) { save(id, Design { ..(read_afresh(id) else return), name }) }
 
 // Its bests and kept games go too.
 pub fn delete(id: Uuid) {

@@ -22,6 +22,9 @@ fn is_name(text: Str) -> Bool {
     and unicode.grapheme_count(text) <= longest_name
 }
 
+// The spaces at the ends of what's typed are dropped.
+pub fn name_from(typed: Str) -> Name? { Name.of(unicode.trim(typed)) }
+
 pub data Design { name: Name, layout: Layout }
 
 // There's no par in here, since it couldn't be trusted.

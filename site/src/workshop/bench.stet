@@ -51,8 +51,44 @@ pub fn Bench.point_at(edit self, cell: Cell) {
   if not @trail.is_empty() { walk(edit @trail, cell) }
 }
 
+// Everything that can change the design.
+pub type Deed = press | end_drag | remove | add_to_weight(pounds: Int) | rename(Name) | undo | redo
+
+// What came of a deed that wasn't refused. `begun` means that a piece needs another press.
+pub type Outcome = changed(Change, before: Design) | begun | nothing_to_remove | nothing
+pub type Change = edited | undone | redone
+
+pub fn Bench.carry_out(edit self, deed: Deed) -> Outcome fails Fault {
+  before = copy @design
+  match deed {
+    :press => @press()
+    :end_drag => @end_drag()
+    :remove => @remove_at_cursor()
+    :add_to_weight(pounds) => @add_to_weight(pounds)
+    :rename(name) => @rename(name)
+    :undo => @take_back()
+    :redo => @put_back()
+  }
+
+  if @design != before { return :changed(change_by(deed), before) }
+  if not @begun.is_empty() { return :begun }
+  if is_removal(deed, @tool) { :nothing_to_remove } else { :nothing }
+}
+
+table change_by(deed: Deed) -> Change {
+  :undo => :undone
+  :redo => :redone
+  else  => :edited
+}
+
+table is_removal(deed: Deed, tool: Tool) -> Bool {
+  :remove             | _       => true
+  :press or :end_drag | :remove => true
+  _                   | _       => false
+}
+
 // Uses the tool on the cursor's tile.
-pub fn Bench.press(edit self) fails Fault {
+fn Bench.press(edit self) fails Fault {
   // A refusal changes nothing.
   claim if fails { @design == old @design }
 
@@ -109,7 +145,7 @@ pub fn Bench.start_drag(edit self) { @trail = [@cursor] }
 pub fn Bench.drop_drag(edit self) { @trail.clear() }
 
 // A drag that ends where it began is a press. Any other is one edit, however many tiles it covers.
-pub fn Bench.end_drag(edit self) fails Fault {
+fn Bench.end_drag(edit self) fails Fault {
   trail = replace(edit @trail, [])
   if trail.is_empty() { return }
   if trail.size == 1 { return @press() }
@@ -133,12 +169,12 @@ pub fn Bench.marked(self) -> List<Cell> {
   if @tool is :add(:tray) | :hook { line } else { [] }
 }
 
-pub fn Bench.remove_at_cursor(edit self) fails Fault {
+fn Bench.remove_at_cursor(edit self) fails Fault {
   @cancel()
   @make(:remove(@cursor))
 }
 
-pub fn Bench.add_to_weight(edit self, pounds: Int) fails Fault {
+fn Bench.add_to_weight(edit self, pounds: Int) fails Fault {
   // A refusal changes nothing, and a new weight changes no piece.
   spec before = old @design
   claim if fails { @design == before }
@@ -169,7 +205,7 @@ fn Bench.make_each(edit self, changes: [Edit]) fails Fault {
   @step_to(Design { ..@design, layout })
 }
 
-pub fn Bench.rename(edit self, name: Name) { @step_to(Design { ..@design, name }) }
+fn Bench.rename(edit self, name: Name) { @step_to(Design { ..@design, name }) }
 
 fn Bench.step_to(edit self, take next: Design) {
   if next != @design { @history.record(replace(edit @design, next)) }
@@ -178,12 +214,12 @@ fn Bench.step_to(edit self, take next: Design) {
 pub fn Bench.can_undo(self) -> Bool { @history.can_undo() }
 pub fn Bench.can_redo(self) -> Bool { @history.can_redo() }
 
-pub fn Bench.take_back(edit self) {
+fn Bench.take_back(edit self) {
   @cancel()
   @history.undo(edit @design)
 }
 
-pub fn Bench.put_back(edit self) {
+fn Bench.put_back(edit self) {
   @cancel()
   @history.redo(edit @design)
 }

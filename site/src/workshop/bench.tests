@@ -87,7 +87,7 @@ test "a hook is done up by pressing its two things, and undone in the same way" 
   expect bench.design.layout.plan.hooks == []
 }
 
-type Deed =
+type Step =
   | pick_up(Tool)
   | point(u8, u8)
   | press
@@ -100,12 +100,12 @@ type Deed =
   | undo
   | redo
 
-test "Undo and Redo bring back each edit, and a refusal is no edit" (deeds: List<Deed>) {
+test "Undo and Redo bring back each edit, and a refusal is no edit" (steps: List<Step>) {
   var bench = bench_with(:lay(:awning), layout: charted(quick_dip))
   var past = List<Design>(), future = List<Design>()
-  for deed in deeds {
+  for step in steps {
     before = copy bench.design
-    match deed {
+    match step {
       :pick_up(tool) => bench.pick_up(tool)
       :point(x, y) => bench.point_at(at(Int(x) % 7 - 1, Int(y) % 7 - 1))
       :press => bench.press() catch _ { expect bench.design == before }
@@ -119,11 +119,11 @@ test "Undo and Redo bring back each edit, and a refusal is no edit" (deeds: List
       :redo => bench.put_back()
     }
 
-    if deed is :undo | :redo {
-      earlier = if deed == :undo { past.pop() } else { future.pop() }
+    if step is :undo | :redo {
+      earlier = if step == :undo { past.pop() } else { future.pop() }
       expect bench.design == (earlier else before)
       if earlier is none { continue }
-      if deed == :undo { future.push(before) } else { past.push(before) }
+      if step == :undo { future.push(before) } else { past.push(before) }
     } else if bench.design != before {
       past.push(before)
       future.clear()
@@ -131,4 +131,21 @@ test "Undo and Redo bring back each edit, and a refusal is no edit" (deeds: List
 
     expect (bench.can_undo(), bench.can_redo()) == (not past.is_empty(), not future.is_empty())
   }
+}
+
+test "each deed says what came of it" {
+  var bench = bench_with(:add(:tray))
+  empty = copy bench.design
+  expect bench.carry_out(:undo) == :nothing and bench.carry_out(:remove) == :nothing_to_remove
+  expect bench.carry_out(:press) == :begun
+  bench.point_at(at(2, 1))
+  expect bench.carry_out(:press) == :changed(:edited, empty)
+  with_tray = copy bench.design
+  expect bench.carry_out(:undo) == :changed(:undone, with_tray)
+  expect bench.carry_out(:redo) == :changed(:redone, empty)
+
+  bench.pick_up(:remove)
+  bench.point_at(at(5, 5))
+  expect bench.carry_out(:press) == :nothing_to_remove
+  expect bench.carry_out(:rename("Test")) == :nothing
 }

@@ -1,12 +1,11 @@
 // The market that's open in the workshop, and everything that the builder can do to it.
-import unicode
 import uuid { Uuid }
 import ../message { Message }
-import ../rules/design { Design, Name }
+import ../rules/design { Design, name_from }
 import ../rules/grid { Cell, Heading }
-import ../rules/layout { Fault, Layout }
+import ../rules/layout { Layout }
 import ../shelf
-import ./bench { Bench, Tool }
+import ./bench { Bench, Deed, Outcome, Tool }
 import ./remarks
 
 // These two stand for nothing until a market is opened.
@@ -26,29 +25,32 @@ pub live layout = @bench.design.layout
 
 // Coming back to the same market, as after trying it out, keeps its Undo.
 pub fn open(market: Uuid, design: Design) {
-  say("")
+  clear_messages()
   @bench.cancel()
   if market == @id and design == @bench.design { return }
   @id = market
   @bench = Bench(design)
+  take_up(design)
+}
+
+// Goes on from a design that's on the shelf. Undo starts afresh, since it would erase that work.
+fn take_up(design: Design) {
+  @bench.take_up(design)
   @last_seen = design
   @typed_name = design.name
 }
 
-// If the market has been changed elsewhere, that's taken up. Undo starts afresh, since it would
-// erase that work.
 task follow_the_shelf {
   restart on shelf.design_of(@id)
 
-  catch_up()
+  take_up_if_new(shelf.design_of(@id))
 }
 
-fn catch_up() {
-  if shelf.design_of(@id) is some(design) and design != @last_seen {
-    @bench.take_up(design)
-    @last_seen = design
-    @typed_name = design.name
-  }
+// This comes before each save, in case another tab has only just changed the market.
+fn catch_up() { take_up_if_new(shelf.read_afresh(@id)) }
+
+fn take_up_if_new(found: Design?) {
+  if found is some(design) and design != @last_seen { take_up(design) }
 }
 
 fn save(design: Design) {
@@ -56,64 +58,59 @@ fn save(design: Design) {
   shelf.save(@id, design)
 }
 
-fn say(text: Str) {
+pub fn act(deed: Deed) {
+  // A finger can make an edit before the name's field has lost the focus.
+  if @typed_name != @bench.design.name { finish_name() }
+  apply(deed)
+}
+
+// Every edit comes through here, and is saved and announced, or else refused.
+fn apply(deed: Deed) {
+  catch_up()
+  clear_messages()
+  outcome = @bench.carry_out(deed) catch fault { return @notice.say(remarks.refusal(fault)) }
+  if outcome is :changed(_, _) {
+    save(@bench.design)
+    @typed_name = @bench.design.name
+  }
+
+  report(outcome)
+}
+
+fn report(outcome: Outcome) {
+  match outcome {
+    :changed(change, before) =>
+      announce(remarks.opening(change) + remarks.changes(before, @bench.design))
+    :begun => announce(remarks.begun(@bench.tool, @bench.begun))
+    :nothing_to_remove => @notice.say(remarks.nothing_to_remove)
+    :nothing => {}
+  }
+}
+
+// An announcement takes the place of any notice.
+fn announce(text: Str) {
   @notice.clear()
   @announcement.say(text)
 }
 
-pub type Deed = press | end_drag | remove | add_to_weight(pounds: Int) | rename(Name) | undo | redo
-
-// Every edit comes through here, and is saved and announced, or else refused.
-pub fn act(deed: Deed) {
-  // A finger can make an edit before the name's field has lost the focus.
-  if deed is not :rename(_) and @typed_name != @bench.design.name { finish_name() }
-  shelf.refresh(@id)
-  catch_up()
-  before = copy @bench.design
-  say("")
-  carry_out(deed) catch fault {
-    @notice.say(remarks.refusal(fault))
-    return
-  }
-
-  if @bench.design != before {
-    save(@bench.design)
-    @typed_name = @bench.design.name
-    opening = if deed == :undo { "Undone. " } else if deed == :redo { "Redone. " } else { "" }
-    say(opening + remarks.changes(before, @bench.design))
-  } else if not @bench.begun.is_empty() {
-    say(remarks.begun(@bench.tool, @bench.begun))
-  } else if deed == :remove or (deed is :press | :end_drag and @bench.tool == :remove) {
-    @notice.say(remarks.nothing_to_remove)
-  }
-}
-
-fn carry_out(deed: Deed) fails Fault {
-  match deed {
-    :press => @bench.press()
-    :end_drag => @bench.end_drag()
-    :remove => @bench.remove_at_cursor()
-    :add_to_weight(pounds) => @bench.add_to_weight(pounds)
-    :rename(name) => @bench.rename(name)
-    :undo => @bench.take_back()
-    :redo => @bench.put_back()
-  }
+fn clear_messages() {
+  @notice.clear()
+  @announcement.clear()
 }
 
 // A name is saved as it's typed, but only becomes an edit when the field is left. Whenever what's
 // typed is no name, the market has its old one.
 pub fn type_name(text: Str) {
-  shelf.refresh(@id)
   catch_up()
   @typed_name = text
-  name = Name.of(unicode.trim(text))
+  name = name_from(text)
   save(Design { ..@bench.design, name: name else @bench.design.name })
   if name is none { @notice.say(remarks.bad_name) } else { @notice.clear() }
 }
 
 pub fn finish_name() {
-  if Name.of(unicode.trim(@typed_name)) is some(name) {
-    act(:rename(name))
+  if name_from(@typed_name) is some(name) {
+    apply(:rename(name))
   } else {
     @notice.say(remarks.bad_name)
   }
@@ -123,17 +120,17 @@ pub fn finish_name() {
 
 pub fn pick_up(tool: Tool) {
   @bench.pick_up(tool)
-  say("")
+  clear_messages()
 }
 
 pub fn cancel() {
-  if not @bench.begun.is_empty() { say("Canceled.") }
+  if not @bench.begun.is_empty() { announce("Canceled.") }
   @bench.cancel()
 }
 
 pub fn step_cursor(heading: Heading) {
   @bench.point_at(@bench.cursor.step(heading))
-  say(remarks.tile(@layout, @bench.cursor))
+  announce(remarks.tile(@layout, @bench.cursor))
 }
 
 pub fn point_at(cell: Cell) {

@@ -1,9 +1,8 @@
 // The way into the workshop, which asks what a new market should start from.
-import unicode
 import ../message { Message, Spoken }
 import ../navigation
 import ../presses { GuardedDialog }
-import ../rules/design { Design, Name }
+import ../rules/design { Design, name_from }
 import ../rules/layout { Layout, largest_side, smallest_side }
 import ../rules/levels
 import ../shelf
@@ -44,7 +43,7 @@ pub view NewMarket(on.close) {
       }
     }
 
-    chosen = Name.of(unicode.trim(@name)) else {
+    chosen = name_from(@name) else {
       @problem.say(remarks.bad_name)
       return
     }

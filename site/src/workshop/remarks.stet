@@ -6,7 +6,7 @@ import ../rules/grid { Cell }
 import ../rules/layout { Fault, Layout }
 import ../rules/plan { Ground }
 import ../words
-import ./bench { Tool }
+import ./bench { Change, Tool }
 
 pub table refusal(fault: Fault) -> Str {
   :wrong_size          => "A floor has 5 to 10 tiles each way, counting its wall."
@@ -102,6 +102,12 @@ table one(ground: Ground) -> Str {
   :counter => "a counter"
   :awning  => "an awning"
   :sardine => "a sardine"
+}
+
+pub table opening(change: Change) -> Str {
+  :edited => ""
+  :undone => "Undone. "
+  :redone => "Redone. "
 }
 
 // It goes by what differs between the two designs, which suits an Undo as well as an edit.
