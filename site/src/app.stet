@@ -3,10 +3,12 @@ import icons { Icon }
 import router
 import widgets/dialog
 import widgets/tooltips
+import ./bests
 import ./board { Board }
 import ./commands
 import ./game
 import ./help { Help }
+import ./kept_games
 import ./locker
 import ./message { Message, Spoken }
 import ./narration
@@ -16,7 +18,6 @@ import ./picture { InWords }
 import ./presses
 import ./results { EscapeCard, LevelList }
 import ./rules/scores { Scores }
-import ./saved
 import ./sharing { ShareDialog }
 import ./shelf
 import ./sound
@@ -28,10 +29,10 @@ import ./workshop/workshop { Workshop }
 with Speaker = WebAudio {}
 
 // No handler has another way to record a score, so each is of an attempt that reached the steps.
-claim never uses Scores.record except [saved.record_escape]
+claim never uses Scores.record except [bests.record_escape]
 
 // Each of these claims that it only writes under its own market's keys.
-claim never uses locker.put except [shelf.save, shelf.save_bests, shelf.delete, saved.keep_game]
+claim never uses locker.put except [shelf.save, shelf.save_bests, shelf.delete, kept_games.keep]
 
 // A market is only deleted once you've said yes.
 claim before shelf.delete(_) { dialog.confirm returned true }
@@ -111,7 +112,7 @@ view Problem(message: Message) {
 }
 
 view Masthead() {
-  live sound_label = if saved.is_muted { "Turn sound on" } else { "Turn sound off" }
+  live sound_label = if sound.is_muted { "Turn sound on" } else { "Turn sound off" }
 
   <header class="masthead">
     <h1>"Sideways " <span>"Through the Market"</span></h1>
@@ -119,9 +120,9 @@ view Masthead() {
       class="ghost icon"
       aria-label={@sound_label}
       data-tip={@sound_label}
-      on.click={saved.toggle_sound()}
+      on.click={sound.toggle()}
     >
-      <Icon name={if saved.is_muted { icons.volume_x } else { icons.volume_2 }}/>
+      <Icon name={if sound.is_muted { icons.volume_x } else { icons.volume_2 }}/>
     </button>
     <button
       class="ghost icon"

@@ -1,6 +1,8 @@
 // The game that's being played, and everything that the player can do to it.
+import ./bests
 import ./camera { Point }
 import ./controls
+import ./kept_games
 import ./message { Message }
 import ./motion { Motion }
 import ./narration { Change }
@@ -8,7 +10,6 @@ import ./rules/attempt { Attempt }
 import ./rules/grid { Heading }
 import ./rules/market { Market, Move }
 import ./rules/solver { Search, positions_per_slice }
-import ./saved
 import ./sound
 import ./timeline { Timeline }
 import ./venue { Venue }
@@ -48,7 +49,7 @@ pub fn play(move: Move) {
   changed(:move(move), before)
   @last_motion = Motion { from: before, move }
   sound.moved(before, move, @position)
-  if @current.now.market.is_escaped() and not saved.record_escape(@venue, @current.now) {
+  if @current.now.market.is_escaped() and not bests.record_escape(@venue, @current.now) {
     @notice.say(words.score_not_saved)
   }
 }
@@ -95,7 +96,7 @@ pub fn start_over() {
 pub fn open(take next: Venue) {
   @venue = next
   settle()
-  attempt = saved.kept_game(@venue) catch damage {
+  attempt = kept_games.restore(@venue) catch damage {
     @notice.say(words.not_restored(damage))
     Attempt(@venue.start())
   }
@@ -132,7 +133,7 @@ pub action ask_for_hint() {
 fn changed(change: Change, before: Market) {
   settle()
   @announcement.say(narration.announce(change, before, @position, @move_count))
-  if not saved.keep_game(@venue, @current.now) { @notice.say(words.not_saved) }
+  if not kept_games.keep(@venue, @current.now) { @notice.say(words.not_saved) }
 }
 
 // Clears whatever was about the position before this one.

@@ -3,8 +3,8 @@ import router
 import uuid { Uuid }
 import ./game
 import ./message { Message }
+import ./places { Place }
 import ./rules/design { Design }
-import ./saved { Place }
 import ./shelf
 import ./venue { Venue }
 import ./verdicts
@@ -52,12 +52,12 @@ action go(goal: Goal) {
 
   @problem.clear()
   match goal {
-    :last_place => await open_place(saved.last_place())
+    :last_place => await open_place(places.starting_place())
     :place(place) => await choose(place)
     :link(fragment) => if await admit(fragment) is some(id) {
       await choose(:playing(id))
     } else if @screen == :checking {
-      await open_place(saved.last_place())
+      await open_place(places.starting_place())
     }
   }
 
@@ -82,12 +82,12 @@ fn admit(fragment: Text) -> Uuid? {
 // Coming back to a place, as by a reload, isn't choosing it.
 fn choose(place: Place) {
   await open_place(place)
-  saved.start_new_tabs_here()
+  places.pass_on_to_new_tabs()
 }
 
 // It's remembered first, so that the tab has a place of its own even if this one can't be opened.
 fn open_place(place: Place) {
-  saved.remember(place)
+  places.remember_for_this_tab(place)
   match place {
     :level(index) => show(:level(index))
     :playing(id) => await open_own(id)
@@ -114,7 +114,7 @@ fn open_own(id: Uuid) {
 fn show_workshop(id: Uuid) {
   drafting.open(id, read_own(id) else return)
   @screen = :workshop
-  saved.remember(:building(id))
+  places.remember_for_this_tab(:building(id))
 }
 
 // If it's gone or can't be read, the first market opens in its place.

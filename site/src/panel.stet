@@ -1,5 +1,6 @@
 // The words and buttons beside the market.
 import icons { Icon }
+import ./bests
 import ./controls
 import ./game
 import ./navigation
@@ -7,13 +8,12 @@ import ./results { ScoresWarning }
 import ./rules/grid { Heading, Turn }
 import ./rules/levels
 import ./rules/market { Market, Move }
-import ./saved
 import ./shelf
 import ./words
 import ./workshop/remarks
 
 pub view Briefing() {
-  live best = saved.scores_for(game.venue)?.best(game.target)
+  live best = bests.scores_for(game.venue)?.best(game.target)
 
   <section class="briefing">
     <h2>
@@ -49,7 +49,7 @@ pub view Briefing() {
         }
       }
     </p>
-    if saved.scores_for(game.venue) is none { <ScoresWarning/> }
+    if bests.scores_for(game.venue) is none { <ScoresWarning/> }
     if game.venue is :own(id, _) and shelf.markets.get(id)?.is_saved == false {
       <p class="alert warning" role="alert">{remarks.not_saved}</p>
     }

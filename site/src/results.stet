@@ -1,12 +1,13 @@
 // The card that's shown after an escape, and the list of levels with their pearls.
 import icons { Icon }
+import ./bests
 import ./game
+import ./kept_games
 import ./navigation
 import ./own_markets { OwnMarkets }
 import ./presses { GuardedDialog }
 import ./rules/attempt { pearls_for }
 import ./rules/levels
-import ./saved
 import ./venue { Venue }
 
 pub view Pearls(count: Int) {
@@ -22,7 +23,7 @@ pub view ScoresWarning() {
 }
 
 pub view UnderWay(venue: Venue) {
-  live kept_game = saved.game_in(venue)
+  live kept_game = kept_games.game_in(venue)
 
   if @kept_game.is_under_way { <small class="under-way">"Under way"</small> }
 }
@@ -80,12 +81,12 @@ pub view LevelList(on.close, on.build) {
       <button class="to-workshop" on.click={on.build()}>
         <Icon name={icons.hammer}/>"Workshop: build a market"
       </button>
-      <p class="total">"{saved.total_pearls} of {3 * levels.all.size} pearls"</p>
+      <p class="total">"{bests.total_pearls} of {3 * levels.all.size} pearls"</p>
       <button class="ghost icon" aria-label="Close" on.click={on.close()}>
         <Icon name={icons.x}/>
       </button>
     </header>
-    if saved.are_scores_unreadable { <ScoresWarning/> }
+    if bests.are_scores_unreadable { <ScoresWarning/> }
     for chapter in levels.chapters key chapter.name {
       <h3>{chapter.name}</h3>
       <div class="chapter">
@@ -103,7 +104,7 @@ pub view LevelList(on.close, on.build) {
           >
             <b>"{index + 1}"</b>
             <span class="name">{level.name}</span>
-            <Pearls count={saved.scores.pearls(level.target())}/>
+            <Pearls count={bests.scores.pearls(level.target())}/>
             <UnderWay venue={:level(index)}/>
           </button>
         }

@@ -1,7 +1,12 @@
-// Small synthesized noises for each thing that happens.
+// Small synthesized noises for each thing that happens, and the switch that turns them off.
+import storage
 import ./rules/market { Market, Move, Refusal }
-import ./saved
 import ./speaker { Note, Speaker }
+
+live muted_slot = storage.slot("sideways.muted", false)
+pub live is_muted = @muted_slot.value
+
+pub fn toggle() { @muted_slot.set(not @is_muted) }
 
 pub fn moved(before: Market, move: Move, after: Market) {
   match move {
@@ -52,6 +57,6 @@ fn play_run(pitches: [F64], delay: F64 = 0.0, length: F64 = 0.1) {
 }
 
 fn play(note: Note) {
-  if saved.is_muted { return }
+  if @is_muted { return }
   Speaker.play(note)
 }

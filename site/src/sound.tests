@@ -23,14 +23,14 @@ test "an escape plays notes with the sound on, and none with it off" {
 
 test "hooks, sardines and refusals are silent too, after a reload" {
   set_time_limit(2m)
-  is_muted = each(true, false)
+  is_off = each(true, false)
   tab = open_game()
   choose_level(tab, "The Last Tide")
-  if is_muted { tab.click("Turn sound off") }
+  if is_off { tab.click("Turn sound off") }
   tab.reload()
   for key in "left right right e e 2 e".words() {
     heard = Speaker.play.calls.size
     tab.press(key)
-    expect (Speaker.play.calls.size == heard) == is_muted
+    expect (Speaker.play.calls.size == heard) == is_off
   }
 }
