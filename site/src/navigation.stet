@@ -1,4 +1,5 @@
-// Which screen is showing, and the ways from one to another.
+// Which screen is showing, and the ways from one to another. `go` remembers where it leads, by the
+// `open_and_remember` functions. The `show` functions only change the screen, and remember nothing.
 import router
 import uuid { Uuid }
 import ./game
@@ -28,23 +29,24 @@ pub live own_id: Uuid? = match (@screen, game.venue) {
   else => none
 }
 
-task open_last_place {
-  if router.fragment() == "" { go(:last_place) }
+task open_starting_place {
+  if router.fragment() == "" { go(:starting_place) }
 }
 
 // It may have been deleted in this tab or another.
 task leave_a_deleted_market {
   run while @own_id is some(id) and not shelf.markets.has(id)
 
-  show(:level(0))
+  show_game(:level(0))
 }
 
-pub fn play_level(index: Int) { go(:place(:level(index))) }
-pub fn play_own(id: Uuid) { go(:place(:playing(id))) }
-pub fn build(id: Uuid) { go(:place(:building(id))) }
+pub fn play_level(index: Int) { go(:chosen(:level(index))) }
+pub fn play_own(id: Uuid) { go(:chosen(:playing(id))) }
+pub fn build(id: Uuid) { go(:chosen(:building(id))) }
 pub fn open_link(fragment: Str) { go(:link(fragment)) }
 
-type Goal = last_place | place(Place) | link(fragment: Text)
+// Coming back to a place, as by a reload, isn't choosing it.
+type Goal = starting_place | chosen(Place) | link(fragment: Text)
 
 // Going anywhere drops a check that's under way, so no market opens late.
 action go(goal: Goal) {
@@ -52,12 +54,12 @@ action go(goal: Goal) {
 
   @problem.clear()
   match goal {
-    :last_place => await open_place(places.starting_place())
-    :place(place) => await choose(place)
+    :starting_place => await open_and_remember_for_this_tab(places.starting_place())
+    :chosen(place) => await open_and_remember_for_new_tabs_too(place)
     :link(fragment) => if await admit(fragment) is some(id) {
-      await choose(:playing(id))
+      await open_and_remember_for_new_tabs_too(:playing(id))
     } else if @screen == :checking {
-      await open_place(places.starting_place())
+      await open_and_remember_for_this_tab(places.starting_place())
     }
   }
 
@@ -79,58 +81,56 @@ fn admit(fragment: Text) -> Uuid? {
   none
 }
 
-// Coming back to a place, as by a reload, isn't choosing it.
-fn choose(place: Place) {
-  await open_place(place)
+fn open_and_remember_for_new_tabs_too(place: Place) {
+  await open_and_remember_for_this_tab(place)
   places.pass_on_to_new_tabs()
 }
 
-// It's remembered first, so that the tab has a place of its own even if this one can't be opened.
-fn open_place(place: Place) {
+fn open_and_remember_for_this_tab(place: Place) {
+  // This comes first, so that the tab has a place of its own even if this one can't be opened.
   places.remember_for_this_tab(place)
   match place {
-    :level(index) => show(:level(index))
-    :playing(id) => await open_own(id)
-    :building(id) => show_workshop(id)
-  }
-}
-
-// One that has no par opens in the workshop, which says why. It's read again after the check, since
-// another tab may have changed it meanwhile.
-fn open_own(id: Uuid) {
-  loop {
-    layout = (read_own(id) else return).layout
-    match verdicts.of(layout) {
-      some(:playable(playable)) => return show(:own(id, playable))
-      some(_) => return show_workshop(id)
-      none => {
-        @screen = :checking
-        _ = await verdicts.work_out(layout)
+    :level(index) => show_game(:level(index))
+    :building(id) => show_workshop(id, shelf.read_afresh(id) else return show_stand_in_for(id))
+    :playing(id) => {
+      design = (await wait_for_checked_design(id)) else return show_stand_in_for(id)
+      if verdicts.of(design.layout) is some(:playable(playable)) {
+        return show_game(:own(id, playable))
       }
+
+      // It has no par, and the workshop says why.
+      show_workshop(id, design)
+      places.remember_for_this_tab(:building(id))
     }
   }
 }
 
-fn show_workshop(id: Uuid) {
-  drafting.open(id, read_own(id) else return)
-  @screen = :workshop
-  places.remember_for_this_tab(:building(id))
+// It reads the market again after a check, since another tab may have changed it meanwhile.
+fn wait_for_checked_design(id: Uuid) -> Design? {
+  loop {
+    design = try shelf.read_afresh(id)
+    if verdicts.of(design.layout) is not none { return design }
+    @screen = :checking
+    _ = await verdicts.work_out(design.layout)
+  }
 }
 
-// If it's gone or can't be read, the first market opens in its place.
-fn read_own(id: Uuid) -> Design? {
-  shelf.refresh(id)
-  if shelf.design_of(id) is some(design) { return design }
+// The first market stands in for one that's gone or can't be read.
+fn show_stand_in_for(id: Uuid) {
   if shelf.markets.has(id) {
     @problem.say("What was saved for your market can’t be read.")
   }
 
-  show(:level(0))
-  none
+  show_game(:level(0))
+}
+
+fn show_workshop(id: Uuid, design: Design) {
+  drafting.open(id, design)
+  @screen = :workshop
 }
 
 // A game that's showing already is left alone, unless it's over.
-fn show(venue: Venue) {
+fn show_game(venue: Venue) {
   if @screen != :game or venue != game.venue or game.position.is_escaped() { game.open(venue) }
   @screen = :game
 }

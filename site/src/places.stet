@@ -1,5 +1,5 @@
-// Where a tab is, as the browser remembers it. Each tab has its own place, which a reload comes back
-// to. A new tab starts at the one that was chosen last, in any tab.
+// Where a tab is, as the browser remembers it. Each tab has its own place, which a reload comes
+// back to. A new tab starts at the one that was chosen last, in any tab.
 import storage
 import uuid { Uuid }
 import ./rules/levels
@@ -21,7 +21,9 @@ pub fn remember_for_this_tab(place: Place) {
 
 // New tabs will start at the place that this tab remembers.
 pub fn pass_on_to_new_tabs() {
-  if @this_tab_slot.found is some(text) and text != @new_tabs_slot.value { @new_tabs_slot.set(text) }
+  if @this_tab_slot.found is some(text) and text != @new_tabs_slot.value {
+    @new_tabs_slot.set(text)
+  }
 }
 
 fn text_of(place: Place) -> Text {
