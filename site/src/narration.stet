@@ -36,13 +36,12 @@ pub fn describe_pieces(
 
   for cell in sardines { lines.push("A sardine is at {place([cell])}.") }
   for row in rows_of(site.awnings) { lines.push("Awnings cover {row}.") }
-
-  // The last row stops things as a counter does, but it's drawn as the harbor wall.
-  for row in rows_of(site.counters.filter(cell => cell.y != bottom)) {
+  for row in rows_of(site.counters.filter(cell => not site.is_in_harbor_wall(cell))) {
     lines.push("Counters fill {row}.")
   }
 
-  lines.push("The harbor wall fills {place(site.counters.filter(cell => cell.y == bottom))}.")
+  wall = site.counters.filter(cell => site.is_in_harbor_wall(cell))
+  lines.push("The harbor wall fills {place(wall)}.")
   lines
 }
 

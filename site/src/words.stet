@@ -45,7 +45,8 @@ fn obstacle(market: Market, cells: [Cell]) -> Text {
     if thing.cells.any(cell => cells.has(cell)) { return thing.kind.name }
   }
 
-  if cells.all(cell => cell.y == market.floor.height - 1) { "harbor wall" } else { "counter" }
+  site = market.floor.site()
+  if cells.all(cell => site.is_in_harbor_wall(cell)) { "harbor wall" } else { "counter" }
 }
 
 pub table not_restored(damage: Damage) -> Str {

@@ -11,9 +11,9 @@ pub fn draw_backdrop(pen: Pen, site: Site, camera: Camera) {
   draw_street(pen, camera)
   draw_paving(pen, site)
   for cell in site.awnings { draw_awning(pen, site.awnings, cell) }
-  draw_counters(pen, site.counters.filter(cell => cell.y < site.height - 1))
+  draw_counters(pen, site.counters.filter(cell => not site.is_in_harbor_wall(cell)))
   draw_sea(pen, F64(site.height) - 0.5, camera)
-  draw_quay(pen, F64(site.height - 1), camera)
+  draw_quay(pen, F64(site.harbor_wall_row()), camera)
   if site.steps is some(steps) { placed(pen, center_of(steps), 0.0, () => draw_steps(pen)) }
 }
 

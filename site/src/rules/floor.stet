@@ -12,6 +12,10 @@ pub fn Floor.site(self) -> Site {
   Site { width: @width, height: @height, counters: @counters, awnings: @awnings, steps: @steps }
 }
 
+// The last row stops things as counters do, but it's drawn and spoken of as the harbor wall.
+pub fn Site.harbor_wall_row(self) -> Int { @height - 1 }
+pub fn Site.is_in_harbor_wall(self, cell: Cell) -> Bool { cell.y == @harbor_wall_row() }
+
 // The steps have a canopy of their own, so they're cover too.
 pub fn Floor.is_covered(self, things: [Thing], cell: Cell) -> Bool {
   claim result

@@ -89,7 +89,7 @@ pub fn tile(layout: Layout, cell: Cell) -> Text {
     _ if plan.crab is some(crab) and crab.cell == cell => "the crab, facing {crab.facing.name}"
     _ if plan.steps == cell => "the steps"
     _ if plan.thing_at(cell) is some(at) => "a {plan.things[at].kind.name}"
-    some(:counter) if cell.y == plan.rows.size - 1 => "the harbor wall"
+    some(:counter) if layout.site().is_in_harbor_wall(cell) => "the harbor wall"
     some(ground) => one(ground)
     none => panic("the cursor never leaves the market")
   }
