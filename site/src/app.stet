@@ -6,9 +6,11 @@ import widgets/tooltips
 import ./bests
 import ./board { Board }
 import ./commands
+import ./escape_card { EscapeCard }
 import ./game
 import ./help { Help }
 import ./kept_games
+import ./level_list { LevelList }
 import ./locker
 import ./message { Message, Spoken }
 import ./narration
@@ -16,7 +18,6 @@ import ./navigation
 import ./panel { Briefing, Panel }
 import ./picture { InWords }
 import ./presses
-import ./results { EscapeCard, LevelList }
 import ./rules/scores { Scores }
 import ./sharing { ShareDialog }
 import ./shelf

@@ -1,14 +1,15 @@
 // The part of the list that has your own markets.
 import uuid { Uuid }
 import widgets/dialog
+import ./badges { Pearls, UnderWay }
 import ./message { Message, Spoken }
 import ./navigation
-import ./results { Pearls, UnderWay }
 import ./rules/design { Design, name_from }
 import ./sharing
 import ./shelf { Entry }
 import ./venue { Venue }
 import ./verdicts
+import ./warnings { UnsavedWarning }
 import ./workshop/remarks
 
 pub view OwnMarkets(on.close) {
@@ -89,9 +90,7 @@ view Row(entry: Entry, design: Design, on.close) {
       </button>
       <Delete id={entry.id} name={design.name}/>
     </div>
-    if not entry.is_saved {
-      <p class="alert warning" role="alert">{remarks.not_saved}</p>
-    }
+    <UnsavedWarning entry={entry}/>
     if entry.bests is none {
       <p class="alert warning" role="alert">"Your best here couldn’t be read."</p>
     }

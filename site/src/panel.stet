@@ -4,13 +4,12 @@ import ./bests
 import ./controls
 import ./game
 import ./navigation
-import ./results { ScoresWarning }
 import ./rules/grid { Heading, Turn }
 import ./rules/levels
 import ./rules/market { Market, Move }
 import ./shelf
+import ./warnings { ScoresWarning, UnsavedWarning }
 import ./words
-import ./workshop/remarks
 
 pub view Briefing() {
   live best = bests.scores_for(game.venue)?.best(game.target)
@@ -50,9 +49,7 @@ pub view Briefing() {
       }
     </p>
     if bests.scores_for(game.venue) is none { <ScoresWarning/> }
-    if game.venue is :own(id, _) and shelf.markets.get(id)?.is_saved == false {
-      <p class="alert warning" role="alert">{remarks.not_saved}</p>
-    }
+    if game.venue is :own(id, _) { <UnsavedWarning entry={shelf.markets.get(id)}/> }
   </section>
 }
 

@@ -1,3 +1,4 @@
+// What follows an escape: its card, the best score, and the pearls in the list of markets.
 import test_tabs { css, role, wait }
 import ./pauses { wait_for_card, wait_for_news }
 import ./player {

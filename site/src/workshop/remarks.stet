@@ -26,7 +26,6 @@ pub table refusal(fault: Fault) -> Str {
 
 pub const bad_name = "A name has 1 to 30 characters."
 pub const nothing_to_remove = "There’s nothing there to remove."
-pub const not_saved = "This market couldn’t be saved, and only lasts until the page is closed."
 
 pub fn advice(tool: Tool) -> Text {
   match tool {

@@ -9,6 +9,7 @@ import ../sharing
 import ../shelf
 import ../still_canvas { StillCanvas }
 import ../verdicts
+import ../warnings { UnsavedWarning }
 import ./bench { Tool }
 import ./drafting
 import ./easel { Easel }
@@ -37,9 +38,7 @@ pub view Workshop() {
       {remarks.verdict(@verdict)}
     </p>
     <Weight/>
-    if shelf.markets.get(drafting.id)?.is_saved == false {
-      <p class="alert warning" role="alert">{remarks.not_saved}</p>
-    }
+    <UnsavedWarning entry={shelf.markets.get(drafting.id)}/>
   </section>
   <div class="stage">
     <Easel key={drafting.id}/>
