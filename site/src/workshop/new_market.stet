@@ -10,16 +10,23 @@ import ./remarks
 
 const first_name = "My market"
 
-// The markets that can be copied, each under the value of its option.
-fn copyable() -> Map<Text, Design> {
-  var found = Map<Text, Design>()
-  for index, level in levels.all {
-    layout = Layout.copy_of(level.start()) catch _ { panic("the twenty obey the building rules") }
-    found["{index + 1}"] = Design { name: level.name, layout }
-  }
+// A market that can be copied. `option` only tells it from the others, as a select needs.
+data Original { key option: Text, label: Text, design: Design }
 
-  for id, entry in shelf.markets { found["{id}"] = entry.design else continue }
-  found
+fn originals_of_the_twenty() -> List<Original> {
+  List.filled_by(levels.all.size, index => {
+    (number, level) = (index + 1, levels.all[index])
+    layout = Layout.copy_of(level.start()) catch _ { panic("the twenty obey the building rules") }
+    design = Design { name: level.name, layout }
+    Original { option: "{number}", label: "{number}. {design.name}", design }
+  })
+}
+
+fn originals_of_your_own() -> List<Original> {
+  shelf.markets.values().filter_map(entry => {
+    design = try entry.design
+    Original { option: "{entry.id}", label: "Your market: {design.name}", design }
+  })
 }
 
 pub view NewMarket(on.close) {
@@ -27,14 +34,17 @@ pub view NewMarket(on.close) {
   var width = 8
   var height = 7
   var problem = Message()
-  live sources = copyable()
+  live originals = originals_of_the_twenty() + originals_of_your_own()
+
+  // This is none for an empty floor.
+  live copied = @originals.first_where(original => original.option == @source)?.design
 
   // Until a name is typed, it follows the market that's being copied.
   var typed_name: Text? = none
-  live name = @typed_name else @sources.get(@source)?.name else first_name
+  live name = @typed_name else @copied?.name else first_name
 
   fn start() {
-    layout = if @sources.get(@source) is some(copied) {
+    layout = if @copied is some(copied) {
       copy copied.layout
     } else {
       Layout.empty(@width, @height) catch fault {
@@ -59,18 +69,12 @@ pub view NewMarket(on.close) {
         "Start from"
         <select value={edit @source}>
           <option value="">"An empty floor"</option>
-          for key, design in @sources {
-            <option value={key}>
-              if key.to_int() is none {
-                "Your market: {design.name}"
-              } else {
-                "{key}. {design.name}"
-              }
-            </option>
+          for original in @originals {
+            <option value={original.option}>{original.label}</option>
           }
         </select>
       </label>
-      if not @sources.has(@source) {
+      if @copied is none {
         <div class="sides">
           <label>"Width" <select value={edit @width}><Sides/></select></label>
           <label>"Height" <select value={edit @height}><Sides/></select></label>
