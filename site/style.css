@@ -250,7 +250,7 @@ body { background: var(--harbor) }
   line-height: 1.15;
 }
 
-.scales .verdict {
+.scales .scales-caption {
   grid-column: 1 / -1;
   margin-top: 0.5rem;
   font-weight: 600;
@@ -599,7 +599,7 @@ body { background: var(--harbor) }
   .pan { height: auto; translate: none }
   .pan b { width: 3.8rem; padding: 0; border-bottom-width: 3px; border-radius: 0 0 0.6rem 0.6rem; background: none; font-size: 0.95rem }
   .pan small { display: block; width: 3.8rem; overflow: hidden; text-overflow: ellipsis; white-space: nowrap }
-  .scales .verdict { grid-column: auto; margin: 0; font-size: 0.8rem; line-height: 1.2; text-align: right }
+  .scales .scales-caption { grid-column: auto; margin: 0; font-size: 0.8rem; line-height: 1.2; text-align: right }
 }
 
 /* On a phone on its side, the controls go beside the market, which stays in view if they ever

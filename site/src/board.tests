@@ -177,7 +177,7 @@ test "a tray stands out on an awning, and a hook's handle is clear of the crab's
     expect 2 * brightness(tray) < brightness(paint_at(tab, x, 1.72, canvas: "#backdrop"))
   }
 
-  // The handle is on the hose, and its dark disc is no longer just below the crab's eyes.
+  // The handle's dark disc is on the tile ahead, and clear of the crab's eyes.
   ink = (27, 43, 51, 255)
   expect paint_at(tab, 5.0, 2.9) == ink and paint_at(tab, 5.0, 2.4) != ink
   click_tile(tab, (5, 3))

@@ -98,7 +98,7 @@ view Scales(market: Market) {
         <b>"–"</b><small>"nothing"</small>
       }
     </p>
-    <p class="verdict">{words.verdict(market)}</p>
+    <p class="scales-caption">{words.scales_caption(market)}</p>
   </div>
 }
 

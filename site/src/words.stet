@@ -13,7 +13,7 @@ pub fn bundle_name(market: Market, grip: Grip) -> Text {
   grip.members.map(member => market.things[member].kind.name).join(" + ")
 }
 
-pub fn verdict(market: Market) -> Str {
+pub fn scales_caption(market: Market) -> Str {
   match market.grip() {
     _ if market.is_escaped() => "Nobody’s weighing you today."
     none => "Face something to pinch it."
@@ -22,7 +22,7 @@ pub fn verdict(market: Market) -> Str {
   }
 }
 
-// For someone who can't see the canvas. Columns and rows are counted from the first floor tile.
+// For someone who can't see the canvas. Columns and rows count from 0, which is the wall.
 pub fn position(market: Market) -> Text {
   if market.is_escaped() { return "The crab has reached the harbor." }
   crab = market.crab

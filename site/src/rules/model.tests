@@ -1,6 +1,6 @@
 // A slow, plain version of the rules, which shares no code with them. It moves things through real
-// angles, a little at a time. The claims say that a move which is made is right, and this also
-// checks that a move which is refused should be.
+// angles, a little at a time. The claims cover moves and refusals alike, but take a sweep's formula
+// and each thing's weight on trust. This works those out for itself.
 import math { pi }
 import random
 import ./clutter { Hook, Kind, Thing }
