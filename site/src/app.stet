@@ -33,7 +33,12 @@ with Speaker = WebAudio {}
 claim never uses Scores.record except [bests.record_escape]
 
 // Each of these claims that it only writes under its own market's keys.
-claim never uses locker.put except [shelf.save, shelf.save_bests, shelf.delete, kept_games.keep]
+claim never uses locker.put except [
+  shelf.save,
+  shelf.save_bests,
+  shelf.delete,
+  kept_games.keep_game,
+]
 
 // A market is only deleted once you've said yes.
 claim before shelf.delete(_) { dialog.confirm returned true }

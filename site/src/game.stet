@@ -133,7 +133,7 @@ pub action ask_for_hint() {
 fn changed(change: Change, before: Market) {
   settle()
   @announcement.say(narration.announce(change, before, @position, @move_count))
-  if not kept_games.keep(@venue, @current.now) { @notice.say(words.not_saved) }
+  if not kept_games.keep_game(@venue, @current.now) { @notice.say(words.not_saved) }
 }
 
 // Clears whatever was about the position before this one.

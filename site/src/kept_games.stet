@@ -20,7 +20,7 @@ fn game_key(venue: Venue) -> Text {
 }
 
 // Returns false if the browser wouldn't save it.
-pub fn keep(venue: Venue, game: Attempt) -> Bool {
+pub fn keep_game(venue: Venue, game: Attempt) -> Bool {
   claim before locker.put(key, _) {
     match venue {
       :level(index) => key == "sideways.game.{levels.all[index].name}"
