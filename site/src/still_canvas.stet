@@ -3,9 +3,8 @@ import browser
 import ./art/shapes { Pen, fresh_pen }
 import ./camera { Camera }
 
-// `subject` is all that's drawn on it, so `on.paint` is called again whenever that changes. So it
-// is when the browser resets its graphics, which wipes each canvas and then sends
-// `contextrestored`.
+// `subject` is all that's drawn on it, and `on.paint` is called whenever that changes. It's also
+// called after the browser resets its graphics, which wipes a canvas and sends `contextrestored`.
 pub view StillCanvas<T: Copy + Equal + Owned>(
   subject: T,
   camera: Camera,
